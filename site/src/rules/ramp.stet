@@ -1,0 +1,54 @@
+// The grid that the player draws on, and what a straight line across it costs.
+import json { Json }
+
+// The room is this many squares across, and a square is a meter.
+pub const room_size = 24
+
+pub type Coordinate = Int where 0 <= it <= room_size
+
+// A corner of the grid, counted from the top left of the room.
+pub data Peg { x: Coordinate, y: Coordinate }
+pub Peg is Json
+
+pub data Ramp { from: Peg, to: Peg } where from != to
+pub Ramp is Json
+
+pub fn peg(x: Coordinate, y: Coordinate) -> Peg { Peg { x, y } }
+
+pub fn Ramp.between(from: Peg, to: Peg) -> Ramp? {
+  if from == to { none } else { Ramp { from, to } }
+}
+
+// A short way to write a ramp in a level or a test.
+pub fn line(x1: Coordinate, y1: Coordinate, x2: Coordinate, y2: Coordinate) -> Ramp {
+  Ramp.between(peg(x1, y1), peg(x2, y2)) else panic("a ramp needs two different ends")
+}
+
+fn squared_distance(a: Peg, b: Peg) -> Int { (a.x - b.x) * (a.x - b.x) + (a.y - b.y) * (a.y - b.y) }
+
+// A ramp takes a unit of ink for each square of its length, rounded up.
+pub fn Ramp.cost(self) -> Int {
+  claim (result - 1) * (result - 1) < squared_distance(@from, @to) <= result * result
+
+  // No ramp is free, however short it is.
+  claim result >= 1
+
+  (squared_distance(@from, @to) - 1).isqrt() + 1
+}
+
+// Whether the two join the same pegs, whichever way round they were drawn.
+pub fn Ramp.is_same_as(self, other: Ramp) -> Bool {
+  self == other or (@from == other.to and @to == other.from)
+}
+
+// Whether any part of the ramp is less than one square from the peg.
+pub fn Ramp.crowds(self, spot: Peg) -> Bool {
+  (run, rise) = (@to.x - @from.x, @to.y - @from.y)
+  (x, y) = (spot.x - @from.x, spot.y - @from.y)
+  squared_length = squared_distance(@from, @to)
+
+  // Both of these are scaled by the ramp's length, which keeps them whole.
+  along = x * run + y * rise
+  across = x * rise - y * run
+  0 <= along <= squared_length and across * across < squared_length
+}
