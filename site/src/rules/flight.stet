@@ -1,0 +1,70 @@
+// One parcel's journey, from its hatch to wherever it ends up.
+import ./geometry { Vector, position_of }
+import ./level { Parcel }
+import ./physics { Body, Surface, softest_knock, ticks_per_second }
+
+pub const seconds_allowed = 15
+
+// A parcel has come to rest once it has stayed this near one spot for this long.
+const resting_distance = 0.02
+const resting_ticks = ticks_per_second / 3
+
+pub type Outcome = delivered | broken | stranded | late
+pub data Knock { tick: Int, spot: Vector, speed: F64 }
+
+// `path` has the parcel's position at every tick.
+pub data Flight { path: List<Vector>, knocks: List<Knock>, outcome: Outcome }
+  where not path.is_empty()
+
+pub fn Flight.last_tick(self) -> Int { @path.size - 1 }
+pub fn Flight.end(self) -> Vector { @path[@last_tick()] }
+
+// After its last tick, a parcel stays where it ended.
+pub fn Flight.position_at(self, tick: Size) -> Vector { @path[min(tick, @last_tick())] }
+
+pub fn Flight.hardest_knock_by(self, tick: Int) -> F64 {
+  @knocks.filter(knock => knock.tick <= tick).map(knock => knock.speed).max() else 0.0
+}
+
+pub fn fly(parcel: Parcel, surfaces: [Surface]) -> Flight {
+  // A parcel breaks if, and only if, it takes a knock above the speed on its label.
+  claim (result.outcome == :broken)
+    == (any knock in result.knocks { knock.speed > F64(parcel.limit) })
+
+  // Nobody is told that their parcel has come unless it's in their own tray.
+  claim if result.outcome == :delivered { parcel.is_in_tray(result.end()) }
+  claim if result.outcome == :stranded { not parcel.is_in_tray(result.end()) }
+
+  var body = release(parcel)
+  var path: List<Vector> = [body.position], knocks = List<Knock>()
+  for tick in 1..=seconds_allowed * ticks_per_second {
+    impact = body.advance(surfaces)
+    path.push(body.position)
+    if impact is some(hit) and hit.speed > softest_knock {
+      knocks.push(Knock { tick, spot: hit.spot, speed: hit.speed })
+      if hit.speed > F64(parcel.limit) { return Flight { path, knocks, outcome: :broken } }
+    }
+
+    if has_come_to_rest(path) {
+      outcome: Outcome = if parcel.is_in_tray(body.position) { :delivered } else { :stranded }
+      return Flight { path, knocks, outcome }
+    }
+  }
+
+  Flight { path, knocks, outcome: :late }
+}
+
+fn release(parcel: Parcel) -> Body {
+  owner = parcel.owner
+  Body {
+    position: position_of(parcel.hatch),
+    gravity: owner.down() * owner.pull,
+    bounce: owner.bounce,
+  }
+}
+
+fn has_come_to_rest(path: [Vector]) -> Bool {
+  if path.size < resting_ticks { return false }
+  recent = path[path.size - resting_ticks..]
+  recent.all(position => (position - recent[0]).length() < resting_distance)
+}

@@ -1,0 +1,91 @@
+import ./ambassador { Ambassador }
+import ./geometry { Segment }
+import ./level { SpeedLimit }
+import ./ramp { Ramp, line, peg }
+import ./room
+
+type Inside = Int where 2 <= it <= 22
+
+fn send(parcel: Parcel, ramps: [Ramp] = []) -> Flight {
+  fly(parcel, room.surfaces([parcel], [], ramps))
+}
+
+const letter = Parcel { owner: :plumb, hatch: peg(6, 2), tray: peg(18, 24), limit: 99 }
+
+test "each parcel falls its owner's way, into a tray that faces it" {
+  (owner, tray) = each(
+    (Ambassador.plumb, peg(12, 20)),
+    (Ambassador.oolu, peg(12, 4)),
+    (Ambassador.krabb, peg(20, 12)),
+    (Ambassador.tock, peg(4, 12)),
+    (Ambassador.vesper, peg(20, 4)),
+    (Ambassador.blorp, peg(4, 20)),
+  )
+  expect send(Parcel { owner, hatch: peg(12, 12), tray, limit: 20 }).outcome == :delivered
+}
+
+test "a drop of 5.18 meters lands at 10.2 meters a second, which is over 10 and under 11" {
+  parcel = Parcel { ..letter, hatch: peg(18, 18), limit: 11 }
+  expect send(parcel).knocks[0].speed.is_near(10.18, 0.09)
+  expect send(parcel).outcome == :delivered
+  expect send(Parcel { ..parcel, limit: 10 }).outcome == :broken
+}
+
+test "a glancing blow counts for less than a square one" {
+  // It falls 8.84 meters, reaching 13.3 meters a second, and meets the ramp at 45 degrees.
+  expect send(letter, ramps: [line(3, 9, 9, 15)]).knocks[0].speed.is_near(9.4, 0.1)
+}
+
+test "a parcel that stops on a shelf, or in someone else's tray, is stranded" {
+  expect send(letter, ramps: [line(4, 5, 8, 5)]).outcome == :stranded
+
+  other = Parcel { ..letter, tray: peg(6, 24) }
+  flight = fly(letter, room.surfaces([letter, other], [], []))
+  expect flight.outcome == :stranded and other.is_in_tray(flight.end())
+}
+
+test "a parcel that stops beside its tray, or on a lid over it, isn't delivered" {
+  expect send(Parcel { ..letter, hatch: peg(15, 20) }).outcome == :stranded
+  expect send(Parcel { ..letter, hatch: peg(18, 20) }, ramps: [line(16, 22, 20, 22)]).outcome
+    == :stranded
+}
+
+test "a parcel that's still moving when time is up is late" {
+  zigzag = [line(4, 3, 21, 4), line(24, 6, 3, 8), line(0, 10, 21, 12)]
+  flight = send(letter, ramps: zigzag)
+  expect flight.outcome == :late and flight.last_tick() == 1800
+}
+
+test "a parcel slides over a joint as if it weren't there" {
+  whole = send(letter, ramps: [line(4, 3, 16, 9)])
+  jointed = send(letter, ramps: [line(10, 6, 16, 9), line(4, 3, 10, 6)])
+  expect (whole.position_at(330) - jointed.position_at(330)).length() < 0.001
+}
+
+fn crosses(a: Segment, b: Segment) -> Bool { straddles(a, b) and straddles(b, a) }
+
+fn straddles(a: Segment, b: Segment) -> Bool {
+  span = b.to - b.from
+  span.cross(a.from - b.from) * span.cross(a.to - b.from) < -1e-12
+}
+
+test "no parcel passes through a line, or hits harder than its fall allows" (
+  owner: Ambassador,
+  x: Inside,
+  y: Inside,
+  ramps: List<Ramp>,
+) {
+  parcel = Parcel { owner, hatch: peg(x, y), tray: peg(12, if y > 12 { 4 } else { 20 }), limit: 99 }
+  surfaces = room.surfaces([parcel], [], ramps.filter(ramp => not ramp.crowds(parcel.hatch)))
+  flight = fly(parcel, surfaces)
+  for tick in 1..flight.path.size {
+    step = Segment { from: flight.path[tick - 1], to: flight.path[tick] }
+    expect not surfaces.any(surface => crosses(step, surface.segment))
+  }
+
+  for knock in flight.knocks {
+    // A tick's travel, of under a third of a meter, is undone by the knock itself.
+    fall = (flight.path[knock.tick] - flight.path[0]).dot(owner.down()) + 0.33
+    expect knock.speed * knock.speed <= 2.0 * owner.pull * fall
+  }
+}

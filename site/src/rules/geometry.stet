@@ -1,0 +1,21 @@
+// Positions in the room, in meters from its top left corner.
+import vectors { Vec2, vec2 }
+import ./ramp { Peg, Ramp }
+
+pub type Vector = Vec2<F64>
+pub data Segment { from: Vector, to: Vector }
+
+pub fn vector(x: F64, y: F64) -> Vector { vec2(x, y) }
+pub fn position_of(peg: Peg) -> Vector { vector(F64(peg.x), F64(peg.y)) }
+
+pub fn segment_of(ramp: Ramp) -> Segment {
+  Segment { from: position_of(ramp.from), to: position_of(ramp.to) }
+}
+
+pub fn Segment.nearest_to(self, point: Vector) -> Vector {
+  span = @to - @from
+  fraction = (point - @from).dot(span) / span.length_squared()
+  @from + span * fraction.clamp(0.0, 1.0)
+}
+
+pub fn Segment.distance_to(self, point: Vector) -> F64 { (point - @nearest_to(point)).length() }
