@@ -1,7 +1,8 @@
 // What a level is made of. The levels themselves are in levels.stet.
 import ./ambassador { Ambassador }
+import ./drawing { Drawing, Ink }
 import ./geometry { Vector, position_of }
-import ./ramp { Peg }
+import ./ramp { Peg, Ramp }
 
 pub const parcel_radius = 0.7
 pub const tray_half_width = 2.0
@@ -22,4 +23,42 @@ pub fn Parcel.is_in_tray(self, position: Vector) -> Bool {
   offset = position - position_of(@tray)
   offset.dot(@owner.right()).abs() < tray_half_width
     and 0.0 < -offset.dot(@owner.down()) < tray_depth
+}
+
+// `girders` are lines that come with the room. `plan` is the postmaster's own answer, which sets
+// the par and supplies the hints.
+pub data Level {
+  title: Text,
+  memo: Text,
+  parcels: List<Parcel>,
+  girders: List<Ramp> = [],
+  bottle: Ink,
+  plan: List<Ramp>,
+} where not parcels.is_empty()
+
+pub table Seal | label: Str {
+  bronze       | "Bronze"
+  silver       | "Silver"
+  gold         | "Gold"
+}
+
+pub fn Level.blank_drawing(self) -> Drawing {
+  Drawing(@bottle, @parcels.map(parcel => parcel.hatch))
+}
+
+// This is none if the player couldn't have drawn those ramps here.
+pub fn Level.drawing_of(self, ramps: [Ramp]) -> Drawing? {
+  var drawing = @blank_drawing()
+  for ramp in ramps {
+    drawing.add(ramp) catch _ { return none }
+  }
+
+  drawing
+}
+
+pub fn Level.par(self) -> Int { @plan.sum(ramp => ramp.cost()) }
+pub fn Level.silver_limit(self) -> Int { @par() * 3 / 2 }
+
+pub fn Level.seal_for(self, ink: Int) -> Seal {
+  if ink <= @par() { :gold } else if ink <= @silver_limit() { :silver } else { :bronze }
 }

@@ -1,0 +1,29 @@
+import ./ramp { Ramp }
+import ./trial { Trial }
+
+fn passes(level: Level, ramps: [Ramp]) -> Bool {
+  Trial(level, level.drawing_of(ramps) else panic("those ramps can't be drawn")).passes()
+}
+
+expect levels.size == level_count
+
+test "every level can be passed at par, and needs each ramp of its plan" {
+  level = level_at(each(1..=level_count))
+  expect passes(level, level.plan)
+  expect passes(level, level.plan.reversed().map(ramp => Ramp { from: ramp.to, to: ramp.from }))
+  expect not passes(level, [])
+  for left_out in level.plan {
+    expect not passes(level, level.plan.filter(ramp => ramp != left_out))
+  }
+}
+
+test "gravity points a different way for each of a level's parcels" {
+  parcels = level_at(each(1..=level_count)).parcels
+  expect parcels.size >= 2
+  expect Set.of(parcels.map(parcel => parcel.owner.heading)).size == parcels.size
+}
+
+test "a par of 7 gives gold up to 7 and silver up to 10" {
+  expect [6, 7, 8, 10, 11].map(ink => level_at(1).seal_for(ink))
+    == [:gold, :gold, :silver, :silver, :bronze]
+}

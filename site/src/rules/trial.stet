@@ -1,0 +1,49 @@
+// A trial sends all of a level's parcels through one drawing. Gravity is reset between them, so
+// they never meet each other.
+import ./drawing { Drawing }
+import ./flight { Flight, fly }
+import ./level { Level, Parcel }
+import ./room
+
+pub type Trial {
+  pub readonly level: Level,
+  pub readonly drawing: Drawing,
+  pub readonly flights: List<Flight>,
+}
+  // There's a flight for each parcel, and every one of them went through this very drawing.
+  claim @flights.size == @level.parcels.size
+  claim every i in 0..@flights.size { identical(@flights[i], flight_of(@level, i, @drawing)) }
+  claim every i in 0..@flights.size {
+    if @flights[i].outcome == :delivered { is_safely_home(@level.parcels[i], @flights[i]) }
+  }
+
+spec fn is_safely_home(parcel: Parcel, flight: Flight) -> Bool {
+  parcel.is_in_tray(flight.end())
+    and not (any knock in flight.knocks { knock.speed > F64(parcel.limit) })
+}
+
+fn flight_of(level: Level, index: Int, drawing: Drawing) -> Flight {
+  fly(level.parcels[index], room.surfaces(level.parcels, level.girders, drawing.ramps))
+}
+
+pub fn Trial.new(level: Level, drawing: Drawing) -> Trial {
+  claim identical(result.level, level) and identical(result.drawing, drawing)
+
+  flights = List.filled_by(level.parcels.size, i => flight_of(level, i, drawing))
+  Trial { level, drawing, flights }
+}
+
+pub fn Trial.passes(self) -> Bool {
+  claim result
+    == (every i in 0..@level.parcels.size { flight_of(@level, i, @drawing).outcome == :delivered })
+
+  // No level is passed while any ambassador's tray is empty, or holds damaged goods.
+  claim if result {
+    every i in 0..@level.parcels.size { is_safely_home(@level.parcels[i], @flights[i]) }
+  }
+
+  @flights.all(flight => flight.outcome == :delivered)
+}
+
+pub fn Trial.delivered_count(self) -> Int { @flights.count(flight => flight.outcome == :delivered) }
+pub fn Trial.last_tick(self) -> Int { @flights.map(flight => flight.last_tick()).max() else 0 }
