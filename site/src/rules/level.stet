@@ -5,8 +5,8 @@ import ./geometry { Vector, position_of }
 import ./ramp { Peg, Ramp }
 
 pub const parcel_radius = 0.7
-pub const tray_half_width = 2.0
-pub const tray_depth = 2.0
+const tray_half_width = 2.0
+const tray_depth = 2.0
 
 // In meters a second.
 pub type SpeedLimit = Int where 1 <= it <= 99
@@ -17,6 +17,16 @@ pub data Parcel { owner: Ambassador, hatch: Peg, tray: Peg, limit: SpeedLimit }
 // A point near the tray, measured as its owner sees it.
 pub fn Parcel.tray_point(self, right: F64, up: F64) -> Vector {
   position_of(@tray) + @owner.right() * right - @owner.down() * up
+}
+
+// From one lip of the tray, round its bottom, to the other.
+pub fn Parcel.tray_corners(self) -> List<Vector> {
+  [
+    @tray_point(-tray_half_width, tray_depth),
+    @tray_point(-tray_half_width, 0.0),
+    @tray_point(tray_half_width, 0.0),
+    @tray_point(tray_half_width, tray_depth),
+  ]
 }
 
 pub fn Parcel.is_in_tray(self, position: Vector) -> Bool {

@@ -1,6 +1,6 @@
 // Gathers all that a parcel can run into.
 import ./geometry { Segment, segment_of }
-import ./level { Parcel, tray_depth, tray_half_width }
+import ./level { Parcel }
 import ./physics { Material, Surface }
 import ./ramp { Ramp, line, room_size }
 
@@ -25,12 +25,7 @@ fn made_of(material: Material, lines: [Ramp]) -> List<Surface> {
 }
 
 fn tray_surfaces(parcel: Parcel) -> List<Surface> {
-  corners = [
-    parcel.tray_point(-tray_half_width, tray_depth),
-    parcel.tray_point(-tray_half_width, 0.0),
-    parcel.tray_point(tray_half_width, 0.0),
-    parcel.tray_point(tray_half_width, tray_depth),
-  ]
+  corners = parcel.tray_corners()
   List.filled_by(3, i => Surface {
     segment: Segment { from: corners[i], to: corners[i + 1] },
     material: :felt,

@@ -1,0 +1,37 @@
+.embassy {
+  --room: clamp(22rem, min(100dvh - 10rem, 100vw - 39rem), 58rem);
+
+  min-height: 100dvh;
+  padding: 0.9rem 1.5rem 0.75rem;
+  color: var(--paper);
+  background:
+    repeating-linear-gradient(135deg, #c8404c 0 18px, var(--paper) 0 30px, #3f66c0 0 48px, var(--paper) 0 60px)
+      top / 100% 6px no-repeat,
+    radial-gradient(ellipse at 50% 40%, #27315e, var(--night) 75%);
+}
+
+header, main { max-width: calc(var(--room) + 44rem); margin-inline: auto }
+
+header {
+  display: flex;
+  align-items: center;
+  justify-content: space-between;
+  gap: 0.25rem 1rem;
+  margin-bottom: 0.9rem;
+}
+
+h1 { font-size: 1.6rem; white-space: nowrap }
+h1 small { color: var(--gold); font: italic 1.05rem var(--font-heading) }
+
+main {
+  display: grid;
+  grid-template-columns: minmax(0, 5fr) var(--room) minmax(0, 6fr);
+  gap: 1.25rem;
+  align-items: start;
+}
+
+.desk, .easel { display: grid; grid-template-columns: minmax(0, 1fr); gap: 1.25rem }
+.easel { gap: 0.75rem }
+
+.memo h2 { margin-block: 0.3rem 0.5rem; font-size: 1.75rem; line-height: 1.1 }
+.memo h2 + p { color: var(--haze) }
