@@ -25,3 +25,7 @@ canvas { display: block; width: 100%; height: auto; aspect-ratio: 1 }
   letter-spacing: 0.14em;
   text-transform: uppercase;
 }
+
+.seal-gold { --seal: var(--gold) }
+.seal-silver { --seal: var(--silver) }
+.seal-bronze { --seal: var(--bronze) }

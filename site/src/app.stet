@@ -1,8 +1,10 @@
 // Mail Chutes for the Embassy. README.md says how the files fit together.
+import widgets/toasts { ToastList }
 import widgets/tooltips { Tooltips }
 import ./rules/levels { level_count }
 import ./state/game
 import ./views/board { Board }
+import ./views/inkwell { Inkwell }
 import ./views/level_picker { LevelPicker }
 
 view Page() {
@@ -14,11 +16,13 @@ view Page() {
     <main>
       <div class="desk">
         <Memo/>
+        <Inkwell/>
       </div>
       <div class="easel">
         <Board/>
       </div>
     </main>
+    <ToastList/>
     <Tooltips/>
   </div>
 }

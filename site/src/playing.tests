@@ -12,3 +12,20 @@ pub fn color_at(tab: BrowserTab, canvas: Str, x: F64, y: F64) -> Text {
   color = tab.color_at(canvas, pixels_to(tab, canvas, x), pixels_to(tab, canvas, y))
   "#{color.r.hex(2)}{color.g.hex(2)}{color.b.hex(2)}"
 }
+
+pub fn point_at(tab: BrowserTab, x: F64, y: F64) {
+  tab.point_at(room(), pixels_to(tab, room(), x), pixels_to(tab, room(), y))
+}
+
+pub fn drag_and_hold(tab: BrowserTab, x1: F64, y1: F64, x2: F64, y2: F64) {
+  point_at(tab, x1, y1)
+  tab.pointer_down()
+  point_at(tab, x2, y2)
+}
+
+pub fn drag(tab: BrowserTab, x1: F64, y1: F64, x2: F64, y2: F64) {
+  drag_and_hold(tab, x1, y1, x2, y2)
+  tab.pointer_up()
+}
+
+pub fn ink(tab: BrowserTab) -> Text { tab.texts(css(".ink-count")).join("") }

@@ -1,6 +1,6 @@
 // Positions in the room, in meters from its top left corner.
 import vectors { Vec2, vec2 }
-import ./ramp { Peg, Ramp }
+import ./ramp { Peg, Ramp, room_size }
 
 pub type Vector = Vec2<F64>
 pub data Segment { from: Vector, to: Vector }
@@ -19,3 +19,11 @@ pub fn Segment.nearest_to(self, point: Vector) -> Vector {
 }
 
 pub fn Segment.distance_to(self, point: Vector) -> F64 { (point - @nearest_to(point)).length() }
+
+// A place outside the room gets the nearest peg on its wall.
+pub fn nearest_peg(place: Vector) -> Peg {
+  Peg {
+    x: place.x.round().to_int_clamped(0, room_size),
+    y: place.y.round().to_int_clamped(0, room_size),
+  }
+}

@@ -1,7 +1,37 @@
 // The level that's open, and the player's drawing for it.
+import widgets/toasts
+import ../rules/geometry { Vector }
+import ../rules/gesture { Gesture }
 import ../rules/levels { LevelNumber, level_at }
+import ../rules/trial { Trial }
+import ../wording
 
 pub var number: LevelNumber = 1
+pub var drawing = level_at(1).blank_drawing()
+pub var gesture: Gesture? = none
+
 pub live level = level_at(@number)
 
-pub fn open(chosen: LevelNumber) { @number = chosen }
+// During a gesture, the page previews what letting go would do.
+pub live shown_drawing = @gesture?.after else @drawing
+pub live trial = Trial(@level, @shown_drawing)
+
+pub fn open(chosen: LevelNumber) {
+  @gesture = none
+  @number = chosen
+  @drawing = @level.blank_drawing()
+}
+
+pub fn begin_gesture(place: Vector) { @gesture = Gesture.begin(@drawing, place) }
+
+pub fn move_gesture(place: Vector) {
+  if edit @gesture is some(gesture) { gesture.move_to(place) }
+}
+
+pub fn cancel_gesture() { @gesture = none }
+
+pub fn finish_gesture() {
+  finished = @gesture.take() else return
+  if finished.refusal is some(refusal) { toasts.show(wording.advice_on(refusal)) }
+  @drawing = finished.after
+}

@@ -1,0 +1,51 @@
+import test_tabs { css, open_tab }
+import ./paint/colors
+import ./playing { color_at, drag, drag_and_hold, ink, point_at, room }
+
+with test_tabs
+
+test "a drag draws a ramp between the nearest pegs, and pays for it" {
+  tab = open_tab("/")
+  expect ink(tab) == "0 used 30 left"
+  expect tab.texts(css(".targets li")) == ["Gold ≤ 7", "Silver ≤ 10", "Bronze ≤ 30"]
+  drag(tab, 2.3, 13.6, 6.8, 15.4)
+  expect ink(tab) == "6 used 24 left" and tab.count(css(".drop.spent")) == 6
+  expect color_at(tab, room(), 4.5, 14.5) == colors.ink
+}
+
+test "a drag is priced as it goes, and is free if it ends where it began" {
+  tab = open_tab("/")
+  drag_and_hold(tab, 2.0, 14.0, 5.0, 18.0)
+  expect ink(tab) == "5 used 25 left"
+  point_at(tab, 2.0, 14.0)
+  tab.pointer_up()
+  expect ink(tab) == "0 used 30 left"
+}
+
+test "a drag that leaves the room stops at the wall" {
+  tab = open_tab("/")
+  drag(tab, 4.0, 14.0, -5.0, 14.0)
+  expect ink(tab) == "4 used 26 left"
+}
+
+test "a ramp that's refused costs nothing, and the page says why" {
+  tab = open_tab("/")
+  drag(tab, 8.0, 5.0, 12.0, 5.0)
+  expect tab.is_visible("A ramp can’t cover a hatch.")
+  drag(tab, 0.0, 24.0, 24.0, 0.0)
+  expect tab.is_visible("There isn’t enough ink. Erase a ramp to get its ink back.")
+  expect ink(tab) == "0 used 30 left"
+}
+
+test "a second finger doesn't disturb a stroke, and an interrupted stroke is dropped" {
+  tab = open_tab("/")
+  square = tab.bounding_box(room()).width / 26.0
+  tab.finger_down(room(), 3.0 * square, 15.0 * square)
+  tab.finger_move(room(), 7.0 * square, 15.0 * square)
+  tab.finger_down(room(), 20.0 * square, 5.0 * square, finger: 2)
+  tab.finger_move(room(), 20.0 * square, 12.0 * square, finger: 2)
+  tab.finger_up(finger: 2)
+  expect ink(tab) == "4 used 26 left"
+  tab.cancel_touch()
+  expect ink(tab) == "0 used 30 left"
+}

@@ -1,0 +1,27 @@
+// Marks that help the player to draw.
+import ../rules/geometry { Vector, nearest_peg, position_of, segment_of }
+import ../rules/gesture { Gesture }
+import ../rules/physics { line_thickness }
+import ../wording
+import ./brush { Brush }
+import ./colors
+import ./trails { paint_tag }
+
+pub fn paint_cursor(brush: Brush, place: Vector) {
+  brush.ring(position_of(nearest_peg(place)), 0.3, colors.ink, 0.08)
+}
+
+// Shows the ramp in hand with its price, or with the reason that it can't be drawn.
+pub fn paint_gesture(brush: Brush, gesture: Gesture) {
+  ramp = gesture.ramp else return
+  segment = segment_of(ramp)
+  beside = segment.from.mix(segment.to, 0.5)
+    + (segment.from - segment.to).perpendicular().normalize_or_zero() * 1.8
+  if gesture.refusal is some(refusal) {
+    brush.dashed(0.3, 0.5, () => brush.segment(segment, colors.alarm, line_thickness))
+    paint_tag(brush, wording.tag_for(refusal), beside, colors.alarm)
+  } else {
+    brush.faded(0.18, () => brush.segment(segment, colors.ink, 0.8))
+    paint_tag(brush, "{ramp.cost()} ink", beside, colors.ink)
+  }
+}

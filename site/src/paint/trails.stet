@@ -1,0 +1,49 @@
+// Where each parcel goes, and what becomes of it.
+import math { tau }
+import ../rules/flight { Flight }
+import ../rules/geometry { Vector, vector }
+import ../rules/level { Parcel, parcel_radius }
+import ../rules/ramp { room_size }
+import ../wording
+import ./brush { Brush }
+import ./camera { middle }
+import ./colors { color_of }
+
+// The dots are evenly spaced in time, so they spread out where the parcel is fast.
+const ticks_per_dot = 8
+
+pub fn paint_trail(brush: Brush, parcel: Parcel, flight: Flight) {
+  color = color_of(parcel.owner)
+  brush.faded(0.16, () => brush.line(flight.path, color, 0.2))
+  for tick in 0..flight.path.size by ticks_per_dot { brush.disc(flight.path[tick], 0.075, color) }
+  if flight.outcome == :broken {
+    brush.faded(0.35, () => brush.polygon(starburst(flight.end()), color))
+  } else {
+    brush.dashed(0.15, 0.22, () => brush.ring(flight.end(), parcel_radius, color, 0.07))
+  }
+}
+
+fn starburst(center: Vector) -> List<Vector> {
+  List.filled_by(18, i => {
+    angle = tau * F64(i) / 18.0
+    center + vector(angle.cos(), angle.sin()) * (if i % 2 == 0 { 1.15 } else { 0.55 })
+  })
+}
+
+// Says how hard the knock was that broke the parcel.
+pub fn paint_damage_report(brush: Brush, parcel: Parcel, flight: Flight) {
+  if flight.outcome != :broken { return }
+  speed = wording.speed(flight.hardest_knock_by(flight.last_tick()))
+  place = flight.end() + (middle - flight.end()).normalize_or_zero() * 2.2
+  paint_tag(brush, "{speed} > {parcel.limit}", place, color_of(parcel.owner))
+}
+
+// A short label, which is moved as far as it must be to fit in the picture.
+pub fn paint_tag(brush: Brush, text: Str, place: Vector, color: Str) {
+  width = 0.7 + 0.34 * F64(text.char_count())
+  margin = max(width / 2.0 - 0.5, 0.0)
+  brush.upright_at(place.map(part => part.clamp(margin, F64(room_size) - margin)), () => {
+    brush.box(vector(0.0, 0.0), width, 1.0, color, rounding: 0.3)
+    brush.words(text, vector(0.0, 0.0), 0.62, colors.white)
+  })
+}

@@ -1,0 +1,1 @@
+.room { border-radius: 2%; cursor: crosshair; touch-action: none; user-select: none }

@@ -1,0 +1,19 @@
+// How the page puts the rules' facts into words.
+import ./rules/drawing { Refusal }
+
+// This rounds up, so a knock that broke a parcel never reads as being within its limit.
+pub fn speed(meters_a_second: F64) -> Text { ((meters_a_second * 10.0).ceil() / 10.0).to_fixed(1) }
+
+expect speed(12.0) == "12.0" and speed(12.001) == "12.1"
+
+pub table tag_for(refusal: Refusal) -> Str {
+  :blocks_hatch  => "Blocks a hatch"
+  :already_drawn => "Already drawn"
+  :out_of_ink    => "Not enough ink"
+}
+
+pub table advice_on(refusal: Refusal) -> Str {
+  :blocks_hatch  => "A ramp can’t cover a hatch."
+  :already_drawn => "That ramp is already there."
+  :out_of_ink    => "There isn’t enough ink. Erase a ramp to get its ink back."
+}
