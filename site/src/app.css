@@ -25,7 +25,7 @@ h1 small { color: var(--gold); font: italic 1.05rem var(--font-heading) }
 
 main {
   display: grid;
-  grid-template-columns: minmax(0, 5fr) var(--room) minmax(0, 6fr);
+  grid-template-columns: minmax(0, 7fr) var(--room) minmax(0, 10fr);
   gap: 1.25rem;
   align-items: start;
 }

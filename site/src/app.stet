@@ -4,6 +4,7 @@ import widgets/tooltips { Tooltips }
 import ./rules/levels { level_count }
 import ./state/game
 import ./views/board { Board }
+import ./views/deliveries { Deliveries }
 import ./views/inkwell { Inkwell }
 import ./views/level_picker { LevelPicker }
 
@@ -21,6 +22,7 @@ view Page() {
       <div class="easel">
         <Board/>
       </div>
+      <Deliveries/>
     </main>
     <ToastList/>
     <Tooltips/>

@@ -1,5 +1,14 @@
 // Steps and questions that the page tests share. Places are in the room's own squares.
-import test_tabs { BrowserTab, css }
+import test_tabs { BrowserTab, css, open_tab, wait }
+
+// Few frames make a replay quick to test.
+pub fn open_game() -> BrowserTab {
+  tab = open_tab("/")
+  tab.set_frame_rate(4)
+  tab
+}
+
+pub fn watch_replay() { wait(8s) }
 
 pub fn room() -> Text { css("#room") }
 
@@ -29,3 +38,4 @@ pub fn drag(tab: BrowserTab, x1: F64, y1: F64, x2: F64, y2: F64) {
 }
 
 pub fn ink(tab: BrowserTab) -> Text { tab.texts(css(".ink-count")).join("") }
+pub fn outcomes(tab: BrowserTab) -> List<Text> { tab.texts(css(".outcome")) }

@@ -1,5 +1,6 @@
 // How the page puts the rules' facts into words.
 import ./rules/drawing { Refusal }
+import ./rules/flight { Outcome }
 
 // This rounds up, so a knock that broke a parcel never reads as being within its limit.
 pub fn speed(meters_a_second: F64) -> Text { ((meters_a_second * 10.0).ceil() / 10.0).to_fixed(1) }
@@ -16,4 +17,14 @@ pub table advice_on(refusal: Refusal) -> Str {
   :blocks_hatch  => "A ramp can’t cover a hatch."
   :already_drawn => "That ramp is already there."
   :out_of_ink    => "There isn’t enough ink. Erase a ramp to get its ink back."
+}
+
+pub fn status_of(outcome: Outcome?) -> Str {
+  match outcome {
+    none => "On its way"
+    some(:delivered) => "Delivered"
+    some(:broken) => "Broken"
+    some(:stranded) => "Stranded"
+    some(:late) => "Too slow"
+  }
 }

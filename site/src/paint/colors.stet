@@ -5,6 +5,7 @@ pub const ink = "#1b2350"
 pub const pencil = "#8d8268"
 pub const wood = "#3a2a26"
 pub const brass = "#c9a254"
+pub const wrapping = "#e3b877"
 pub const alarm = "#b3122b"
 pub const white = "#fffdf6"
 

@@ -19,8 +19,15 @@ pub fn paint_trail(brush: Brush, parcel: Parcel, flight: Flight) {
   if flight.outcome == :broken {
     brush.faded(0.35, () => brush.polygon(starburst(flight.end()), color))
   } else {
-    brush.dashed(0.15, 0.22, () => brush.ring(flight.end(), parcel_radius, color, 0.07))
+    brush.dashed(0.15, 0.22, () => brush.ring(flight.end(), parcel_radius - 0.06, color, 0.07))
   }
+}
+
+// A bold line as far as the parcel has come, and a halo round it, for a picture that's small.
+pub fn paint_wake(brush: Brush, parcel: Parcel, flight: Flight, tick: Int) {
+  color = color_of(parcel.owner)
+  brush.faded(0.6, () => brush.line(flight.path[..min(tick + 1, flight.path.size)], color, 0.32))
+  brush.faded(0.3, () => brush.disc(flight.position_at(tick), 1.4, color))
 }
 
 fn starburst(center: Vector) -> List<Vector> {

@@ -1,0 +1,62 @@
+import test_tabs { css, role, wait }
+import ./paint/colors { tint_of }
+import ./playing { color_at, drag, drag_and_hold, open_game, outcomes, room, watch_replay }
+
+with test_tabs
+
+test "with no ramps, both parcels hit their own floors too hard" {
+  tab = open_game()
+  expect outcomes(tab) == ["On its way", "On its way"]
+  watch_replay()
+  expect outcomes(tab) == ["Broken", "Broken"]
+
+  // Each falls 18.18 meters, one at 10 meters a second squared and the other at 8.
+  expect tab.texts(css(".knock"))
+    == ["Hardest hit 19.1 Breaks above 15 m/s", "Hardest hit 17.1 Breaks above 14 m/s"]
+  expect tab.texts(css(".guest")) == ["Dame Plumb Falls down", "Envoy Oolu Falls up"]
+}
+
+test "every stroke replays every delivery" {
+  tab = open_game()
+  drag(tab, 8.0, 8.0, 12.0, 8.0)
+  watch_replay()
+  expect outcomes(tab) == ["Stranded", "Broken"]
+  drag(tab, 12.0, 16.0, 16.0, 16.0)
+  expect outcomes(tab) == ["On its way", "On its way"]
+  watch_replay()
+  expect outcomes(tab) == ["Stranded", "Stranded"]
+}
+
+test "a stroke's result is previewed before it's let go" {
+  tab = open_game()
+  drag_and_hold(tab, 8.0, 10.0, 16.0, 14.0)
+  expect outcomes(tab) == ["Delivered", "Delivered"]
+}
+
+test "each side view shows the same ramp, turned for its ambassador" {
+  tab = open_game()
+  tab.click("Level 8")
+  tab.resize(1280, 800, pixel_ratio: 3.0)
+  drag(tab, 2.0, 18.0, 8.0, 18.0)
+  for (name, x, y) in [
+    ("Plumb", 5.0, 18.0), ("Oolu", 19.0, 6.0), ("Krabb", 6.0, 5.0), ("Tock", 18.0, 19.0),
+  ] {
+    expect color_at(tab, role(:img, "The room as {name} sees it"), x, y) == colors.ink
+  }
+}
+
+test "the slider holds the replay at a moment, and Replay starts it again" {
+  tab = open_game()
+  oolus_view = role(:img, "The room as Oolu sees it")
+  expect color_at(tab, oolus_view, 10.5, 9.0) == tint_of(:oolu)
+  tab.type("Moment in the replay", "120")
+  wait(3s)
+  expect tab.texts(css(".clock")) == ["1.0 s"]
+
+  // In a second, one parcel has fallen 5 meters and the other 4. These are just under their labels.
+  expect color_at(tab, room(), 10.27, 10.41) == colors.wrapping
+  expect color_at(tab, room(), 14.16, 15.4) == colors.wrapping
+  expect color_at(tab, oolus_view, 10.5, 9.0) != tint_of(:oolu)
+  tab.click("Replay")
+  expect tab.texts(css(".clock")) == ["0.0 s"]
+}

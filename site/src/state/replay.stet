@@ -1,0 +1,44 @@
+// Plays back the trial. Its result is already settled, so nothing here can change it.
+import ../paint/parcels { effect_ticks }
+import ../rules/flight { Flight, Outcome }
+import ../rules/physics { ticks_per_second }
+import ./game
+
+// This is none once the replay has reached its end.
+var playhead: Int? = 0
+
+pub live length = game.trial.last_tick() + effect_ticks
+
+// A preview skips to the end, so that the player sees where a ramp will lead before letting go.
+pub live tick = if game.is_previewing { @length } else { @playhead else @length }
+
+task first_showing { play() }
+
+pub action play() {
+  restart if running
+
+  @playhead = 0
+  var seconds = 0.0, last_frame = await Window.next_frame()
+  while @playhead is not none {
+    now = await Window.next_frame()
+
+    // A hidden tab gets no frames, so a long gap counts as a short one.
+    seconds += min(now - last_frame, 250.0) / 1000.0
+    last_frame = now
+    move_playhead((seconds * F64(ticks_per_second)).to_int_clamped())
+  }
+}
+
+pub fn pause_at(chosen: Int) {
+  play.stop()
+  move_playhead(chosen)
+}
+
+fn move_playhead(to: Int) {
+  @playhead = if to < @length { to } else { none }
+}
+
+// This is none while the replay has the parcel on its way.
+pub fn outcome_so_far(flight: Flight) -> Outcome? {
+  if @tick < flight.last_tick() { none } else { flight.outcome }
+}

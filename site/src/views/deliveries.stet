@@ -1,0 +1,83 @@
+// The side views, with the controls for their replay.
+import browser
+import icons { Icon }
+import ../paint/colors { color_of, tint_of }
+import ../paint/pictures
+import ../rules/flight { Flight }
+import ../rules/level { Parcel }
+import ../rules/physics { ticks_per_second }
+import ../state/game
+import ../state/replay
+import ../wording
+import ./canvas { Canvas }
+import ./portrait { Portrait }
+
+pub view Deliveries() {
+  <section class="deliveries" aria-label="Deliveries">
+    <ReplayControls/>
+    <ul class.roomy={game.level.parcels.size < 4}>
+      for i, parcel in game.trial.level.parcels key (game.number, i) {
+        <Delivery parcel={parcel} flight={game.trial.flights[i]}/>
+      }
+    </ul>
+  </section>
+}
+
+view ReplayControls() {
+  live seconds = (F64(replay.tick) / F64(ticks_per_second)).to_fixed(1)
+
+  <div class="controls">
+    <button class="small" on.click={replay.play()}><Icon name={icons.play}/>"Replay"</button>
+    <input
+      type="range"
+      aria-label="Moment in the replay"
+      aria-valuetext="{@seconds} seconds"
+      min="0"
+      max={replay.length}
+      value={replay.tick}
+      on.input={replay.pause_at(value)}
+    />
+    <span class="clock">"{@seconds} s"</span>
+  </div>
+}
+
+view Delivery(parcel: Parcel, flight: Flight) {
+  live outcome = replay.outcome_so_far(flight)
+
+  owner = parcel.owner
+
+  <li style.--owner={color_of(owner)} style.--tint={tint_of(owner)}>
+    <Canvas
+      role="img"
+      aria-label="The room as {owner.surname} sees it"
+      subject={(game.shown_drawing, replay.tick)}
+      on.paint={pictures.paint_side_view(value, game.trial, parcel, flight, replay.tick)}
+    />
+    <div class="report">
+      <div class="guest">
+        <Portrait sitter={owner} outcome={@outcome}/>
+        <hgroup>
+          <h3>"{owner.title} {owner.surname}"</h3>
+          <p>"Falls {owner.heading.words}"</p>
+        </hgroup>
+      </div>
+      <KnockGauge speed={flight.hardest_knock_by(replay.tick)} limit={parcel.limit}/>
+      <p
+        class="outcome"
+        class.delivered={@outcome == :delivered}
+        class.broken={@outcome == :broken}
+      >
+        {wording.status_of(@outcome)}
+      </p>
+    </div>
+  </li>
+}
+
+// The bar's mark is at the limit, four fifths of the way along.
+view KnockGauge(speed: F64, limit: Int) {
+  <div class="knock">
+    <p><span>"Hardest hit"</span>" "<b>{wording.speed(speed)}</b></p>
+    <div class="bar"><div style.width="{min(speed / F64(limit) * 80.0, 100.0)}%"></div></div>
+    <p><span>"Breaks above"</span>" "<b>"{limit} m/s"</b></p>
+  </div>
+}
