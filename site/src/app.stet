@@ -7,6 +7,7 @@ import ./views/board { Board }
 import ./views/deliveries { Deliveries }
 import ./views/inkwell { Inkwell }
 import ./views/level_picker { LevelPicker }
+import ./views/toolbar { Toolbar }
 
 view Page() {
   <div class="embassy dark">
@@ -21,6 +22,7 @@ view Page() {
       </div>
       <div class="easel">
         <Board/>
+        <Toolbar/>
       </div>
       <Deliveries/>
     </main>

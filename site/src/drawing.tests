@@ -1,11 +1,11 @@
-import test_tabs { css, open_tab }
+import test_tabs { css }
 import ./paint/colors
-import ./playing { color_at, drag, drag_and_hold, ink, point_at, room }
+import ./playing { color_at, drag, drag_and_hold, ink, open_game, point_at, room }
 
 with test_tabs
 
 test "a drag draws a ramp between the nearest pegs, and pays for it" {
-  tab = open_tab("/")
+  tab = open_game()
   expect ink(tab) == "0 used 30 left"
   expect tab.texts(css(".targets li")) == ["Gold ≤ 7", "Silver ≤ 10", "Bronze ≤ 30"]
   drag(tab, 2.3, 13.6, 6.8, 15.4)
@@ -14,7 +14,7 @@ test "a drag draws a ramp between the nearest pegs, and pays for it" {
 }
 
 test "a drag is priced as it goes, and is free if it ends where it began" {
-  tab = open_tab("/")
+  tab = open_game()
   drag_and_hold(tab, 2.0, 14.0, 5.0, 18.0)
   expect ink(tab) == "5 used 25 left"
   point_at(tab, 2.0, 14.0)
@@ -23,13 +23,13 @@ test "a drag is priced as it goes, and is free if it ends where it began" {
 }
 
 test "a drag that leaves the room stops at the wall" {
-  tab = open_tab("/")
+  tab = open_game()
   drag(tab, 4.0, 14.0, -5.0, 14.0)
   expect ink(tab) == "4 used 26 left"
 }
 
 test "a ramp that's refused costs nothing, and the page says why" {
-  tab = open_tab("/")
+  tab = open_game()
   drag(tab, 8.0, 5.0, 12.0, 5.0)
   expect tab.is_visible("A ramp can’t cover a hatch.")
   drag(tab, 0.0, 24.0, 24.0, 0.0)
@@ -38,7 +38,7 @@ test "a ramp that's refused costs nothing, and the page says why" {
 }
 
 test "a second finger doesn't disturb a stroke, and an interrupted stroke is dropped" {
-  tab = open_tab("/")
+  tab = open_game()
   square = tab.bounding_box(room()).width / 26.0
   tab.finger_down(room(), 3.0 * square, 15.0 * square)
   tab.finger_move(room(), 7.0 * square, 15.0 * square)
@@ -48,4 +48,48 @@ test "a second finger doesn't disturb a stroke, and an interrupted stroke is dro
   expect ink(tab) == "4 used 26 left"
   tab.cancel_touch()
   expect ink(tab) == "0 used 30 left"
+}
+
+test "the eraser and a right-click each refund a ramp exactly" {
+  tab = open_game()
+  drag(tab, 2.0, 14.0, 7.0, 15.0)
+  drag(tab, 18.0, 4.0, 19.0, 5.0)
+  point_at(tab, 18.5, 4.5)
+  tab.right_click(room())
+  expect ink(tab) == "6 used 24 left"
+  tab.click("Erase")
+  drag(tab, 4.5, 14.5, 4.5, 14.5)
+  expect ink(tab) == "0 used 30 left"
+  expect color_at(tab, room(), 3.5, 14.3) == colors.paper
+}
+
+test "Shift, or the Adjust tool, reshapes and carries a ramp" {
+  tab = open_game()
+  drag(tab, 2.0, 14.0, 8.0, 14.0)
+  tab.key_down("shift")
+  drag(tab, 8.0, 14.0, 6.0, 14.0)
+  tab.key_up("shift")
+  expect ink(tab) == "4 used 26 left"
+  tab.click("Adjust")
+  drag(tab, 4.0, 14.0, 4.0, 20.0)
+  expect ink(tab) == "4 used 26 left"
+  expect color_at(tab, room(), 3.5, 20.0) == colors.ink
+  expect color_at(tab, room(), 3.5, 14.0) == colors.paper
+}
+
+test "Undo and Redo step through strokes and Clear, but not into another level" {
+  tab = open_game()
+  drag(tab, 5.0, 5.0, 5.0, 5.0)
+  expect tab.is_disabled("Undo") and tab.is_disabled("Clear")
+  drag(tab, 2.0, 14.0, 8.0, 14.0)
+  drag(tab, 2.0, 16.0, 5.0, 16.0)
+  tab.click("Clear")
+  expect ink(tab) == "0 used 30 left"
+  tab.click("Undo")
+  tab.click("Undo")
+  expect ink(tab) == "6 used 24 left"
+  tab.click("Redo")
+  expect ink(tab) == "9 used 21 left"
+  tab.click("Level 2")
+  expect tab.is_disabled("Undo") and tab.is_disabled("Redo")
 }

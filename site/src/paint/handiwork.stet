@@ -1,11 +1,29 @@
 // Marks that help the player to draw.
 import ../rules/geometry { Vector, nearest_peg, position_of, segment_of }
-import ../rules/gesture { Gesture }
+import ../rules/gesture { Gesture, Tool, find_ramp }
 import ../rules/physics { line_thickness }
+import ../rules/ramp { Ramp }
 import ../wording
 import ./brush { Brush }
 import ./colors
 import ./trails { paint_tag }
+
+pub fn paint_handles(brush: Brush, ramps: [Ramp]) {
+  for ramp in ramps {
+    for end in [ramp.from, ramp.to] {
+      brush.disc(position_of(end), 0.32, colors.ink)
+      brush.disc(position_of(end), 0.2, colors.white)
+    }
+  }
+}
+
+// Lights up the ramp that a press would adjust or erase.
+pub fn paint_target(brush: Brush, tool: Tool, ramps: [Ramp], place: Vector) {
+  if tool == :draw { return }
+  index = find_ramp(ramps, place) else return
+  color = if tool == :erase { colors.alarm } else { colors.ink }
+  brush.faded(0.25, () => brush.segment(segment_of(ramps[index]), color, 0.8))
+}
 
 pub fn paint_cursor(brush: Brush, place: Vector) {
   brush.ring(position_of(nearest_peg(place)), 0.3, colors.ink, 0.08)

@@ -1,27 +1,114 @@
 // A press, drag and release on the room. A gesture works on its own copy of the drawing, so one
 // that's abandoned can't cost anything.
 import ./drawing { Drawing, Refusal }
-import ./geometry { Vector, nearest_peg }
-import ./ramp { Peg, Ramp }
+import ./geometry { Vector, nearest_peg, position_of, segment_of }
+import ./ramp { Peg, Ramp, room_size }
+
+// How near a ramp the player has to press, in squares.
+const grabbing_distance = 0.9
+const end_size = 1.2
+
+pub table Tool | label: Str {
+  draw         | "Draw"
+  adjust       | "Adjust"
+  erase        | "Erase"
+}
+
+type Grip = pinned_at(Peg) | carrying(Ramp, grabbed_at: Vector) | rubbing(last: Vector)
 
 pub type Gesture {
   before: Drawing,
-  anchor: Peg,
+  grip: Grip,
+  // Which of the drawing's ramps was picked up, if any.
+  lifted: Int? = none,
   // What the drawing will be if the player lets go now.
   pub readonly after: Drawing,
   // The ramp that's in the player's hand, even if it's been refused.
   pub readonly ramp: Ramp? = none,
   pub readonly refusal: Refusal? = none,
 }
+  // A refused gesture loses neither ink nor the ramp that was picked up.
+  claim if @refusal is not none { identical(@after, @before) }
 
-pub fn Gesture.begin(drawing: Drawing, place: Vector) -> Gesture {
-  Gesture { before: drawing, anchor: nearest_peg(place), after: drawing }
+// This is none if there's nothing there to adjust.
+pub fn Gesture.begin(tool: Tool, drawing: Drawing, place: Vector) -> Gesture? {
+  var lifted: Int? = none
+  grip: Grip = match tool {
+    :draw => :pinned_at(nearest_peg(place))
+    :erase => :rubbing(place)
+    :adjust => {
+      index = try find_ramp(drawing.ramps, place)
+      lifted = index
+      grip_on(drawing.ramps[index], place)
+    }
+  }
+
+  var gesture = Gesture { before: drawing, grip, lifted, after: drawing }
+
+  // The eraser works on a click, but a ramp that's only clicked shouldn't jump to the pointer.
+  if tool == :erase { gesture.move_to(place) }
+  gesture
+}
+
+// The position of the nearest ramp that's within reach.
+pub fn find_ramp(ramps: [Ramp], place: Vector) -> Int? {
+  distances = ramps.map(ramp => segment_of(ramp).distance_to(place))
+  least = try distances.min()
+  if least <= grabbing_distance { distances.find(least) } else { none }
+}
+
+fn grip_on(ramp: Ramp, place: Vector) -> Grip {
+  segment = segment_of(ramp)
+  spot = segment.nearest_to(place)
+
+  // Even the shortest ramp keeps a middle to be carried by.
+  reach = min(end_size, (segment.to - segment.from).length() / 3.0)
+  if (spot - segment.from).length() < reach { return :pinned_at(ramp.to) }
+  if (spot - segment.to).length() < reach { return :pinned_at(ramp.from) }
+  :carrying(ramp, place)
 }
 
 pub fn Gesture.move_to(edit self, place: Vector) {
-  @ramp = Ramp.between(@anchor, nearest_peg(place))
+  match @grip {
+    :pinned_at(pin) => @hold(Ramp.between(pin, nearest_peg(place)))
+    :carrying(ramp, grabbed_at) => @hold(shifted(ramp, place - grabbed_at))
+    :rubbing(last) => @rub(last, place)
+  }
+}
+
+// A ramp that was picked up is refunded first, so that its ink can pay for its new shape.
+fn Gesture.hold(edit self, held: Ramp?) {
+  @ramp = held
   @refusal = none
   @after = @before
-  ramp = @ramp else return
-  @after.add(ramp) catch refusal { @refusal = refusal }
+  ramp = held else return
+  if @lifted is some(index) {
+    if @before.ramps[index].is_same_as(ramp) { return }
+    @after.erase(index)
+  }
+
+  @after.add(ramp) catch refusal {
+    @after = @before
+    @refusal = refusal
+  }
+}
+
+// A ramp that's pushed against a wall stops there, and keeps its shape.
+fn shifted(ramp: Ramp, offset: Vector) -> Ramp? {
+  (from, to) = (position_of(ramp.from), position_of(ramp.to))
+  space_after = from.max(to).map(far_edge => F64(room_size) - far_edge)
+  step = offset.map(part => part.round()).max(-from.min(to)).min(space_after)
+  Ramp.between(nearest_peg(from + step), nearest_peg(to + step))
+}
+
+// A quick sweep jumps from one event to the next, so this rubs out what lies between them too.
+fn Gesture.rub(edit self, from: Vector, to: Vector) {
+  @grip = :rubbing(to)
+  @refusal = none
+  steps = ((to - from).length() / grabbing_distance).ceil().to_int_clamped(1, 100)
+  for step in 1..=steps {
+    // Looking in the old drawing keeps a shaky click from going on to erase the next nearest ramp.
+    index = find_ramp(@before.ramps, from.mix(to, F64(step) / F64(steps))) else continue
+    if @after.ramps.find(@before.ramps[index]) is some(remaining) { @after.erase(remaining) }
+  }
 }

@@ -12,21 +12,28 @@ import ./canvas { Canvas }
 pub view Board() {
   <Canvas
     id="room"
-    class="room"
+    class="room tool-{game.tool.name}"
     role="img"
     aria-label="The mail room, with {game.drawing.ramps.size.with_noun("ramp")}"
-    subject={(game.number, game.drawing, game.gesture, pointer.place, replay.tick)}
+    subject={(game.number, game.drawing, game.gesture, game.tool, pointer.place, replay.tick)}
     on.paint={paint(Brush(value, Camera {}))}
     on.pointerdown={pointer.press(event)}
     on.pointermove={pointer.move(event)}
     on.pointerup={pointer.release(event)}
     on.pointercancel={pointer.cancel(event)}
+    on.contextmenu={event.prevent_default()}
     on.pointerleave={pointer.leave()}
   />
 }
 
 fn paint(brush: Brush) {
   pictures.paint_overview(brush, game.trial, replay.tick)
+  if game.tool == :adjust { handiwork.paint_handles(brush, game.shown_drawing.ramps) }
   if game.gesture is some(gesture) { handiwork.paint_gesture(brush, gesture) }
-  if pointer.place is some(place) { handiwork.paint_cursor(brush, place) }
+  place = pointer.place else return
+  if game.gesture is none {
+    handiwork.paint_target(brush, game.tool, game.drawing.ramps, place)
+  }
+
+  handiwork.paint_cursor(brush, place)
 }

@@ -1,0 +1,53 @@
+import ./geometry { vector }
+import ./ramp { line }
+
+fn after_drag(drawing: Drawing, tool: Tool, from: Vector, to: Vector) -> Drawing {
+  var gesture = Gesture.begin(tool, drawing, from) else return drawing
+  gesture.move_to(to)
+  gesture.after
+}
+
+// Two shelves, which use all of the ink.
+fn shelves() -> Drawing {
+  var drawing = Drawing(10, [])
+  drawing.add(line(2, 5, 8, 5))
+  drawing.add(line(2, 6, 6, 6))
+  drawing
+}
+
+test "an end can be moved with an empty bottle, if the ramp's own ink covers it" {
+  expect after_drag(shelves(), :adjust, vector(8.2, 5.0), vector(5.0, 1.0)).ramps
+    == [line(2, 6, 6, 6), line(2, 5, 5, 1)]
+  expect after_drag(shelves(), :adjust, vector(2.0, 4.9), vector(4.0, 5.0)).ink_left == 2
+  expect after_drag(shelves(), :adjust, vector(8.0, 5.0), vector(9.0, 5.0)) == shelves()
+}
+
+test "a ramp that's put back, or shrunk to nothing, is unchanged" {
+  expect after_drag(shelves(), :adjust, vector(8.0, 5.0), vector(each(8.2, 2.0), 5.0)) == shelves()
+}
+
+test "a carried ramp stops at the walls, and keeps its shape" {
+  expect after_drag(shelves(), :adjust, vector(5.0, 5.0), vector(90.0, -9.0))
+    .has(line(18, 0, 24, 0))
+  expect after_drag(shelves(), :adjust, vector(5.0, 5.0), vector(-9.0, 90.0))
+    .has(line(0, 24, 6, 24))
+}
+
+test "a shaky click erases just the nearest ramp, and a sweep erases all that it crosses" {
+  expect after_drag(shelves(), :erase, vector(4.0, 5.7), vector(4.1, 5.7)).ramps
+    == [line(2, 5, 8, 5)]
+  expect after_drag(shelves(), :erase, vector(4.0, 0.0), vector(4.0, 20.0)).ink_left == 10
+}
+
+test "after any gestures, erasing every ramp refills the bottle" (drags: List<(Tool, Peg, Peg)>) {
+  var drawing = Drawing(60, [])
+  for (tool, from, to) in drags {
+    drawing = after_drag(drawing, tool, position_of(from), position_of(to))
+  }
+
+  while drawing.ramps.first() is some(ramp) {
+    drawing = after_drag(drawing, :erase, position_of(ramp.from), position_of(ramp.from))
+  }
+
+  expect drawing.ink_left == 60
+}

@@ -1,0 +1,55 @@
+import icons { Icon }
+import ../rules/gesture { Tool }
+import ../state/game
+
+table icon_for(tool: Tool) -> icons.Drawing {
+  :draw   => icons.pen_tool
+  :adjust => icons.move
+  :erase  => icons.eraser
+}
+
+table tip_for(tool: Tool) -> Str {
+  :draw   => "Drag from one dot to another"
+  :adjust => "Drag a ramp by an end or its middle. Shift-drag does this too."
+  :erase  => "Click a ramp to get all its ink back. A right-click does this too."
+}
+
+pub view Toolbar() {
+  <div class="toolbar">
+    <div class="tools" role="group" aria-label="Tool">
+      for tool in Tool.all {
+        <button
+          class="ghost"
+          aria-pressed={tool == game.tool}
+          data-tip={tip_for(tool)}
+          on.click={game.choose(tool)}
+        >
+          <Icon name={icon_for(tool)}/>{tool.label}
+        </button>
+      }
+    </div>
+    <div>
+      <button
+        class="ghost icon"
+        aria-label="Undo"
+        data-tip="Undo"
+        disabled={not game.history.can_undo()}
+        on.click={game.undo()}
+      >
+        <Icon name={icons.undo_2}/>
+      </button>
+      <button
+        class="ghost icon"
+        aria-label="Redo"
+        data-tip="Redo"
+        disabled={not game.history.can_redo()}
+        on.click={game.redo()}
+      >
+        <Icon name={icons.redo_2}/>
+      </button>
+      <button class="ghost" disabled={game.drawing.ramps.is_empty()} on.click={game.clear()}>
+        <Icon name={icons.trash_2}/>"Clear"
+      </button>
+    </div>
+  </div>
+}
