@@ -31,7 +31,7 @@ main {
 }
 
 .desk, .easel { display: grid; grid-template-columns: minmax(0, 1fr); gap: 1.25rem }
-.easel { gap: 0.75rem }
+.easel { position: relative; gap: 0.75rem }
 
 .memo h2 { margin-block: 0.3rem 0.5rem; font-size: 1.75rem; line-height: 1.1 }
 .memo h2 + p { color: var(--haze) }

@@ -8,6 +8,7 @@ import ./views/deliveries { Deliveries }
 import ./views/inkwell { Inkwell }
 import ./views/level_picker { LevelPicker }
 import ./views/toolbar { Toolbar }
+import ./views/verdict { Postmark, Verdict }
 
 view Page() {
   <div class="embassy dark">
@@ -19,9 +20,11 @@ view Page() {
       <div class="desk">
         <Memo/>
         <Inkwell/>
+        <Verdict/>
       </div>
       <div class="easel">
         <Board/>
+        <Postmark/>
         <Toolbar/>
       </div>
       <Deliveries/>

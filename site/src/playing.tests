@@ -39,3 +39,4 @@ pub fn drag(tab: BrowserTab, x1: F64, y1: F64, x2: F64, y2: F64) {
 
 pub fn ink(tab: BrowserTab) -> Text { tab.texts(css(".ink-count")).join("") }
 pub fn outcomes(tab: BrowserTab) -> List<Text> { tab.texts(css(".outcome")) }
+pub fn verdict(tab: BrowserTab) -> Text { tab.texts(css(".verdict h3")).join("") }

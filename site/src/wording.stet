@@ -1,6 +1,7 @@
 // How the page puts the rules' facts into words.
 import ./rules/drawing { Refusal }
 import ./rules/flight { Outcome }
+import ./rules/level { Level }
 
 // This rounds up, so a knock that broke a parcel never reads as being within its limit.
 pub fn speed(meters_a_second: F64) -> Text { ((meters_a_second * 10.0).ceil() / 10.0).to_fixed(1) }
@@ -26,5 +27,14 @@ pub fn status_of(outcome: Outcome?) -> Str {
     some(:broken) => "Broken"
     some(:stranded) => "Stranded"
     some(:late) => "Too slow"
+  }
+}
+
+pub fn appraisal_of(ink: Int, level: Level) -> Text {
+  match level.seal_for(ink) {
+    :bronze => "Save {ink - level.silver_limit()} more ink for silver."
+    :silver => "Save {ink - level.par()} more ink for gold."
+    :gold if ink == level.par() => "That’s par. The Treasury is delighted."
+    :gold => "That’s {level.par() - ink} under par. The postmaster would like a word."
   }
 }

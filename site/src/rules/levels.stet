@@ -7,6 +7,7 @@ pub const level_count = 12
 pub type LevelNumber = Int where 1 <= it <= level_count
 
 pub fn level_at(number: LevelNumber) -> Level { levels[number - 1] }
+pub fn total_par() -> Int { levels.sum(level => level.par()) }
 
 const levels: List<Level> = [
   Level {

@@ -45,5 +45,18 @@ pub fn Trial.passes(self) -> Bool {
   @flights.all(flight => flight.outcome == :delivered)
 }
 
+// Less is better.
+pub fn Trial.score(self) -> Int? {
+  if @passes() { @drawing.ink_used() } else { none }
+}
+
+pub fn Trial.beats(self, best: Int?) -> Bool {
+  // A record never falls to a drawing that loses a parcel, or to one that saves no ink.
+  claim result == (@passes() and (if best is some(least) { @drawing.ink_used() < least }))
+
+  ink = @score() else return false
+  best.map(least => ink < least) else true
+}
+
 pub fn Trial.delivered_count(self) -> Int { @flights.count(flight => flight.outcome == :delivered) }
 pub fn Trial.last_tick(self) -> Int { @flights.map(flight => flight.last_tick()).max() else 0 }

@@ -7,10 +7,11 @@ import ../rules/gesture { Gesture, Tool }
 import ../rules/levels { LevelNumber, level_at }
 import ../rules/trial { Trial }
 import ../wording
+import ./progress
 import ./replay
 
-pub var number: LevelNumber = 1
-pub var drawing = level_at(1).blank_drawing()
+pub var number: LevelNumber = progress.last_level
+pub var drawing = draft_for(progress.last_level)
 pub var history = History<Drawing>.new()
 pub var tool = Tool.draw
 pub var gesture: Gesture? = none
@@ -23,10 +24,18 @@ pub live is_previewing = @shown_drawing != @drawing
 pub live trial = Trial(@level, @shown_drawing)
 
 pub fn open(chosen: LevelNumber) {
+  if chosen == @number { return }
   @number = chosen
-  @drawing = @level.blank_drawing()
+  @drawing = draft_for(chosen)
+  @gesture = none
+  @tool = :draw
   @history.clear()
-  start_trial()
+  progress.remember_level(chosen)
+  replay.play()
+}
+
+fn draft_for(chosen: LevelNumber) -> Drawing {
+  progress.drafts.drawing(chosen) else level_at(chosen).blank_drawing()
 }
 
 pub fn choose(chosen: Tool) { @tool = chosen }
@@ -49,6 +58,10 @@ pub fn finish_gesture() {
 
 pub fn clear() { commit(@level.blank_drawing()) }
 
+pub fn restore_best() {
+  if progress.bests.drawing(@number) is some(best) { commit(best) }
+}
+
 pub fn undo() {
   if @history.undo(edit @drawing) { start_trial() }
 }
@@ -66,5 +79,6 @@ fn commit(changed: Drawing) {
 // Every change of drawing ends here. A gesture that began on the old drawing is dropped.
 fn start_trial() {
   @gesture = none
+  progress.remember_trial(@number, @trial)
   replay.play()
 }

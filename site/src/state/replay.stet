@@ -12,6 +12,9 @@ pub live length = game.trial.last_tick() + effect_ticks
 // A preview skips to the end, so that the player sees where a ramp will lead before letting go.
 pub live tick = if game.is_previewing { @length } else { @playhead else @length }
 
+pub live has_shown_all = not game.is_previewing and @tick >= game.trial.last_tick()
+pub live has_shown_success = @has_shown_all and game.trial.passes()
+
 task first_showing { play() }
 
 pub action play() {

@@ -17,3 +17,4 @@
 
 .targets { display: flex; flex-wrap: wrap; gap: 0 0.8rem; padding: 0; font-size: 0.8rem; list-style: none }
 .targets li { margin: 0; color: var(--seal) }
+.best { margin-top: 0.4rem; color: var(--haze); font-size: 0.88rem }

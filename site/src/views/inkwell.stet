@@ -1,4 +1,5 @@
 import ../state/game
+import ../state/progress
 
 // How much ink is in the drawing, with a drop for each unit in the bottle.
 pub view Inkwell() {
@@ -20,5 +21,11 @@ pub view Inkwell() {
       <li class="seal-silver">"Silver ≤ {game.level.silver_limit()}"</li>
       <li class="seal-bronze">"Bronze ≤ {game.level.bottle}"</li>
     </ul>
+    if progress.best_ink(game.number) is some(best) {
+      <p class="best">
+        <span>"Your best is {best}."</span>" "
+        <button class="link" on.click={game.restore_best()}>"Bring it back"</button>
+      </p>
+    }
   </section>
 }

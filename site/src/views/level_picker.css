@@ -27,3 +27,4 @@ nav {
 .stamp:hover { translate: 0 -2px }
 .stamp:focus-visible span { outline: 2px solid var(--gold) }
 .stamp[aria-current="true"] { background: var(--paper); translate: 0 -3px }
+.stamp .sealed { background: var(--seal); color: var(--ink) }

@@ -1,0 +1,103 @@
+import test_tabs { BrowserTab, css }
+import ./playing { drag, drag_and_hold, ink, open_game, outcomes, point_at, verdict, watch_replay }
+import ./rules/levels { level_at, level_count }
+
+with test_tabs
+
+fn best(tab: BrowserTab) -> List<Text> { tab.texts(css(".best span")) }
+
+test "passing a level earns a seal, and leads to the next" {
+  tab = open_game()
+  drag(tab, 8.0, 10.0, 16.0, 14.0)
+  expect verdict(tab) == "The mail is on its way…"
+  watch_replay()
+  expect verdict(tab) == "All delivered: Silver seal"
+  expect tab.is_visible("Save 2 more ink for gold.") and tab.is_visible("Level 1, silver seal")
+  tab.click("Next level")
+  expect tab.is_visible("Level 2 of 12") and ink(tab) == "0 used 30 left"
+}
+
+test "deliveries from different trials don't add up to a pass" {
+  tab = open_game()
+  drag(tab, 8.0, 8.0, 12.0, 8.0)
+  drag(tab, 8.0, 10.0, 16.0, 14.0)
+  watch_replay()
+  expect outcomes(tab) == ["Stranded", "Delivered"]
+  tab.click("Clear")
+  drag(tab, 12.0, 16.0, 16.0, 16.0)
+  drag(tab, 8.0, 10.0, 16.0, 14.0)
+  watch_replay()
+  expect outcomes(tab) == ["Delivered", "Stranded"]
+  expect verdict(tab) == "1 of 2 delivered" and best(tab) == []
+  expect not tab.is_visible("Next level")
+}
+
+test "a preview doesn't pass a level" {
+  tab = open_game()
+  drag_and_hold(tab, 8.0, 10.0, 16.0, 14.0)
+  watch_replay()
+  expect verdict(tab) == "Let go to send the mail"
+  point_at(tab, 8.0, 10.0)
+  tab.pointer_up()
+  expect best(tab) == []
+}
+
+test "the best drawing outlasts worse ones and a reload, and can be brought back" {
+  tab = open_game()
+  drag(tab, 8.0, 10.0, 16.0, 14.0)
+  expect best(tab) == ["Your best is 9."]
+  tab.click("Clear")
+  drag(tab, 9.0, 10.0, 15.0, 13.0)
+  drag(tab, 2.0, 20.0, 7.0, 20.0)
+  watch_replay()
+  expect verdict(tab) == "All delivered: Bronze seal"
+    and tab.is_visible("Save 2 more ink for silver.")
+  tab.click("Level 5")
+  tab.reload()
+  expect tab.is_visible("Level 5 of 12")
+  tab.click("Level 1, gold seal")
+  expect ink(tab) == "12 used 18 left" and best(tab) == ["Your best is 7."]
+  tab.click("Bring it back")
+  expect ink(tab) == "7 used 23 left"
+}
+
+test "par can be beaten" {
+  tab = open_game()
+  tab.click("Level 4")
+  drag(tab, 9.0, 6.0, 12.0, 13.0)
+  watch_replay()
+  expect tab.is_visible("That’s 2 under par. The postmaster would like a word.")
+}
+
+test "two tabs keep the better of their drawings" {
+  (first, second) = (open_game(), open_game())
+  drag(first, 9.0, 10.0, 15.0, 13.0)
+  drag(second, 8.0, 10.0, 16.0, 14.0)
+  expect best(first) == ["Your best is 7."] and best(second) == best(first)
+}
+
+test "a saved drawing that breaks the rules, or delivers nothing, earns nothing" {
+  tab = open_game()
+  tab.store(:local, "drafts", `{"by_level":{"1":[{"from":{"x":0,"y":24},"to":{"x":24,"y":0}}]}}`)
+  tab.store(:local, "bests", `{"by_level":{"1":[{"from":{"x":1,"y":9},"to":{"x":2,"y":9}}]}}`)
+  tab.store(:local, "level", "99")
+  tab.reload()
+  expect tab.is_visible("Level 1 of 12") and ink(tab) == "0 used 30 left" and best(tab) == []
+}
+
+test "the whole game can be played to its end" {
+  set_time_limit(120s)
+  tab = open_game()
+  for number in 1..=level_count {
+    for ramp in level_at(number).plan {
+      drag(tab, F64(ramp.from.x), F64(ramp.from.y), F64(ramp.to.x), F64(ramp.to.y))
+    }
+
+    tab.press_in("Moment in the replay", "end")
+    expect verdict(tab) == "All delivered: Gold seal"
+    expect tab.is_visible("Postmaster General") == (number == level_count)
+    if number < level_count { tab.click("Next level") }
+  }
+
+  expect tab.has_text(css(".finale"), "Your best drawings take 149 ink, and par is 149.")
+}
