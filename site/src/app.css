@@ -20,7 +20,8 @@ header {
   margin-bottom: 0.9rem;
 }
 
-h1 { font-size: 1.6rem; white-space: nowrap }
+.extras { display: flex }
+h1 { margin-right: auto; font-size: 1.6rem; white-space: nowrap }
 h1 small { color: var(--gold); font: italic 1.05rem var(--font-heading) }
 
 main {

@@ -2,19 +2,22 @@
 import widgets/toasts { ToastList }
 import widgets/tooltips { Tooltips }
 import ./rules/levels { level_count }
+import ./state/commands
 import ./state/game
 import ./views/board { Board }
 import ./views/deliveries { Deliveries }
+import ./views/help { Help }
 import ./views/inkwell { Inkwell }
 import ./views/level_picker { LevelPicker }
 import ./views/toolbar { Toolbar }
 import ./views/verdict { Postmark, Verdict }
 
 view Page() {
-  <div class="embassy dark">
+  <div class="embassy dark" on.keydown={commands.hear(event)}>
     <header>
       <h1>"Mail Chutes " <small>"for the Embassy"</small></h1>
       <LevelPicker/>
+      <div class="extras"><Help/></div>
     </header>
     <main>
       <div class="desk">

@@ -15,3 +15,11 @@ test "the room shows the chosen level's trays" {
   expect color_at(tab, room(), 4.0, 1.5) == colors.paper
   expect color_at(tab, room(), 21.0, 20.0) == color_of(:krabb)
 }
+
+test "the regulations open and close" {
+  tab = open_tab("/")
+  tab.click("How to play")
+  expect tab.is_visible("Abandon a stroke")
+  tab.click("Close")
+  expect not tab.is_visible("Abandon a stroke")
+}

@@ -93,3 +93,33 @@ test "Undo and Redo step through strokes and Clear, but not into another level" 
   tab.click("Level 2")
   expect tab.is_disabled("Undo") and tab.is_disabled("Redo")
 }
+
+test "Escape abandons a stroke, and so does Undo" {
+  tab = open_game()
+  drag(tab, 2.0, 14.0, 8.0, 14.0)
+  drag_and_hold(tab, 2.0, 16.0, 5.0, 16.0)
+  tab.press("escape")
+  tab.pointer_up()
+  expect ink(tab) == "6 used 24 left"
+
+  tab.press("a")
+  drag_and_hold(tab, 8.0, 14.0, 12.0, 14.0)
+  expect ink(tab) == "10 used 20 left"
+  tab.press("ctrl+z")
+  point_at(tab, 11.0, 14.0)
+  tab.pointer_up()
+  expect ink(tab) == "0 used 30 left"
+  tab.press("ctrl+shift+z")
+  expect ink(tab) == "6 used 24 left"
+}
+
+test "the keyboard can draw and erase, and leaving the room abandons its stroke" {
+  tab = open_game()
+  tab.focus(room())
+  for key in ["enter", "left", "left", "left", "down", "space"] { tab.press(key) }
+  expect ink(tab) == "4 used 26 left" and color_at(tab, room(), 10.5, 12.5) == colors.ink
+  for key in ["enter", "up", "tab"] { tab.press(key) }
+  expect ink(tab) == "4 used 26 left"
+  for key in ["shift+tab", "e", "down", "enter", "enter"] { tab.press(key) }
+  expect ink(tab) == "0 used 30 left" and tab.is_disabled("Clear")
+}

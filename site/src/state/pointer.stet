@@ -1,6 +1,6 @@
-// Turns the mouse's and fingers' events on the room into gestures.
-import ../paint/camera { Camera }
-import ../rules/geometry { Vector }
+// Turns what a mouse, a finger or the keys do in the room into gestures.
+import ../paint/camera { Camera, middle }
+import ../rules/geometry { Vector, nearest_peg, position_of, vector }
 import ../rules/gesture { Tool }
 import ./game
 
@@ -10,18 +10,18 @@ const right_button = 2
 // Where in the room the player is pointing.
 pub var place: Vector? = none
 
-// The pointer that began the gesture. A second finger, or a resting palm, is ignored.
+// The pointer that began the gesture. It's none if the keyboard did.
 var holder: Int? = none
 
 pub fn press(event: PointerEvent) {
-  if game.gesture is not none or not [main_button, right_button].has(event.button) { return }
+  if is_bystander(event) or not [main_button, right_button].has(event.button) { return }
   @holder = event.id
   @place = place_of(event)
   game.begin_gesture(tool_for(event), place_of(event))
 }
 
 pub fn move(event: PointerEvent) {
-  if game.gesture is not none and @holder != event.id { return }
+  if is_bystander(event) { return }
   @place = place_of(event)
   game.move_gesture(place_of(event))
 }
@@ -38,6 +38,37 @@ pub fn cancel(event: PointerEvent) {
 
 pub fn leave() {
   if game.gesture is none { @place = none }
+}
+
+pub fn hear_key(event: KeyEvent) {
+  match event.key {
+    "ArrowLeft" => step(vector(-1.0, 0.0))
+    "ArrowRight" => step(vector(1.0, 0.0))
+    "ArrowUp" => step(vector(0.0, -1.0))
+    "ArrowDown" => step(vector(0.0, 1.0))
+    "Enter" | " " => if not event.repeat { press_or_release() }
+    else => return
+  }
+
+  event.prevent_default()
+}
+
+fn step(direction: Vector) {
+  next = position_of(nearest_peg((@place else middle) + direction))
+  @place = next
+  game.move_gesture(next)
+}
+
+fn press_or_release() {
+  @holder = none
+  here = @place else middle
+  @place = here
+  if game.gesture is none { game.begin_gesture(game.tool, here) } else { game.finish_gesture() }
+}
+
+// A second finger, or a resting palm, mustn't disturb a stroke.
+fn is_bystander(event: PointerEvent) -> Bool {
+  game.gesture is not none and @holder is some(id) and id != event.id
 }
 
 fn tool_for(event: PointerEvent) -> Tool {

@@ -13,7 +13,9 @@ pub view Board() {
   <Canvas
     id="room"
     class="room tool-{game.tool.name}"
-    role="img"
+    role="application"
+    tabindex="0"
+    aria-description="The arrow keys move, and Enter starts and ends a stroke."
     aria-label="The mail room, with {game.drawing.ramps.size.with_noun("ramp")}"
     subject={(game.number, game.drawing, game.gesture, game.tool, pointer.place, replay.tick)}
     on.paint={paint(Brush(value, Camera {}))}
@@ -22,6 +24,8 @@ pub view Board() {
     on.pointerup={pointer.release(event)}
     on.pointercancel={pointer.cancel(event)}
     on.contextmenu={event.prevent_default()}
+    on.keydown={pointer.hear_key(event)}
+    on.blur={game.cancel_gesture()}
     on.pointerleave={pointer.leave()}
   />
 }

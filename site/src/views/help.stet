@@ -1,0 +1,56 @@
+import icons { Icon }
+import widgets/dialog { Dialog }
+import widgets/shortcuts
+import ../rules/flight { seconds_allowed }
+import ../state/commands
+
+pub view Help() {
+  var is_open = false
+
+  <button
+    class="ghost icon"
+    aria-label="How to play"
+    data-tip="How to play"
+    on.click={@is_open = true}
+  >
+    <Icon name={icons.circle_question_mark}/>
+  </button>
+  if @is_open {
+    <Dialog class="help" aria-label="Postal regulations" on.close={@is_open = false}>
+      <header>
+        <h2>"Postal regulations"</h2>
+        <button on.click={@is_open = false}>"Close"</button>
+      </header>
+      <div class="pages">
+        <Regulations/>
+        <div>
+          <shortcuts.Sheet commands={commands.all}/>
+          <p>
+            "To draw without a mouse, tab to the room. The arrow keys move, and Enter or Space starts and ends a stroke."
+          </p>
+        </div>
+      </div>
+    </Dialog>
+  }
+}
+
+view Regulations() {
+  <ol>
+    <li>
+      <strong>"One drawing serves everyone. "</strong>
+      "A level is passed when every parcel comes to rest in its own tray, within {seconds_allowed} seconds, in the same trial."
+    </li>
+    <li>
+      <strong>"Each parcel has its own down. "</strong>
+      "Its side view is turned to match. Parcels never meet, but every ramp and tray is solid for all of them."
+    </li>
+    <li>
+      <strong>"Mind the label. "</strong>
+      "A parcel breaks if it hits anything, even its tray, faster than its number. Only the speed straight into the surface counts, so a glancing blow is gentle."
+    </li>
+    <li>
+      <strong>"Ink is dear. "</strong>
+      "A ramp costs its length in squares, rounded up, and erasing it gives all of that back. Match the postmaster’s par for a gold seal."
+    </li>
+  </ol>
+}
