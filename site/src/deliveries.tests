@@ -60,3 +60,27 @@ test "the slider holds the replay at a moment, and Replay starts it again" {
   tab.click("Replay")
   expect tab.texts(css(".clock")) == ["0.0 s"]
 }
+
+test "a ramp lands under the pointer or the arrow keys while the room is turned" {
+  tab = open_game()
+  tab.click("Level 2")
+  tab.click("Turn the room Krabb’s way up")
+  wait(1s)
+  drag(tab, 2.0, 20.0, 6.0, 20.0)
+  for key in ["enter", "up", "up", "enter"] { tab.press(key) }
+  expect color_at(tab, room(), 3.5, 20.0) == colors.ink
+    and color_at(tab, room(), 6.0, 19.0) == colors.ink
+
+  tab.click("Turn the room Krabb’s way up")
+  wait(1s)
+  expect color_at(tab, room(), 20.0, 20.5) == colors.ink
+    and color_at(tab, room(), 3.5, 20.0) == colors.paper
+}
+
+test "another level opens upright, even in the middle of a turn" {
+  tab = open_game()
+  tab.click("Turn the room Oolu’s way up")
+  tab.click("Level 2")
+  wait(1s)
+  expect color_at(tab, room(), 7.0, 21.0) == colors.color_of(:plumb)
+}

@@ -1,4 +1,5 @@
 // Fits the room and its frame into a square picture, turned by any angle.
+import math { pi }
 import ../rules/ambassador { Ambassador }
 import ../rules/geometry { Vector, vector }
 import ../rules/ramp { room_size }
@@ -22,4 +23,10 @@ pub fn Camera.span(self) -> F64 {
 // The place in the room that's shown at these fractions of the picture's width and height.
 pub fn Camera.place_at(self, across: F64, down: F64) -> Vector {
   middle + vector(across - 0.5, down - 0.5).rotate(vector(@turn.cos(), -@turn.sin())) * @span()
+}
+
+// The step along the grid that best matches a direction on the screen.
+pub fn Camera.grid_step(self, direction: Vector) -> Vector {
+  squared_up = (@turn / (pi / 2.0)).round() * pi / 2.0
+  direction.rotate(vector(squared_up.cos(), -squared_up.sin()))
 }

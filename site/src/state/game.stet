@@ -9,6 +9,7 @@ import ../rules/trial { Trial }
 import ../wording
 import ./progress
 import ./replay
+import ./viewpoint
 
 pub var number: LevelNumber = progress.last_level
 pub var drawing = draft_for(progress.last_level)
@@ -30,6 +31,7 @@ pub fn open(chosen: LevelNumber) {
   @gesture = none
   @tool = :draw
   @history.clear()
+  viewpoint.reset()
   progress.remember_level(chosen)
   replay.play()
 }

@@ -1,8 +1,9 @@
 // Turns what a mouse, a finger or the keys do in the room into gestures.
-import ../paint/camera { Camera, middle }
+import ../paint/camera { middle }
 import ../rules/geometry { Vector, nearest_peg, position_of, vector }
 import ../rules/gesture { Tool }
 import ./game
+import ./viewpoint
 
 const main_button = 0
 const right_button = 2
@@ -54,7 +55,7 @@ pub fn hear_key(event: KeyEvent) {
 }
 
 fn step(direction: Vector) {
-  next = position_of(nearest_peg((@place else middle) + direction))
+  next = position_of(nearest_peg((@place else middle) + viewpoint.camera.grid_step(direction)))
   @place = next
   game.move_gesture(next)
 }
@@ -76,5 +77,5 @@ fn tool_for(event: PointerEvent) -> Tool {
 }
 
 fn place_of(event: PointerEvent) -> Vector {
-  Camera {}.place_at(event.x / event.width, event.y / event.height)
+  viewpoint.camera.place_at(event.x / event.width, event.y / event.height)
 }

@@ -1,12 +1,12 @@
 // The large picture of the room, on which the player draws.
 import browser
 import ../paint/brush { Brush }
-import ../paint/camera { Camera }
 import ../paint/handiwork
 import ../paint/pictures
 import ../state/game
 import ../state/pointer
 import ../state/replay
+import ../state/viewpoint
 import ./canvas { Canvas }
 
 pub view Board() {
@@ -17,8 +17,18 @@ pub view Board() {
     tabindex="0"
     aria-description="The arrow keys move, and Enter starts and ends a stroke."
     aria-label="The mail room, with {game.drawing.ramps.size.with_noun("ramp")}"
-    subject={(game.number, game.drawing, game.gesture, game.tool, pointer.place, replay.tick)}
-    on.paint={paint(Brush(value, Camera {}))}
+    subject={
+      (
+        game.number,
+        game.drawing,
+        game.gesture,
+        game.tool,
+        pointer.place,
+        replay.tick,
+        viewpoint.camera,
+      )
+    }
+    on.paint={paint(Brush(value, viewpoint.camera))}
     on.pointerdown={pointer.press(event)}
     on.pointermove={pointer.move(event)}
     on.pointerup={pointer.release(event)}

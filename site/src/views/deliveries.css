@@ -18,6 +18,10 @@ li {
   box-shadow: 0 4px 14px #0005;
 }
 
+.window { display: block; width: 100%; padding: 0; background: none; cursor: pointer; transition: scale 0.15s }
+.window:hover { scale: 1.03 }
+li:has([aria-pressed="true"]) { background: var(--tint); outline: 3px solid var(--owner) }
+
 .report { display: grid; align-content: space-between; align-self: stretch; gap: 0.3rem }
 .guest { display: flex; align-items: center; gap: 0.4rem }
 .guest h3 { font-size: 1rem; line-height: 1.05 }

@@ -8,6 +8,7 @@ import ../rules/level { Parcel }
 import ../rules/physics { ticks_per_second }
 import ../state/game
 import ../state/replay
+import ../state/viewpoint
 import ../wording
 import ./canvas { Canvas }
 import ./portrait { Portrait }
@@ -47,12 +48,26 @@ view Delivery(parcel: Parcel, flight: Flight) {
   owner = parcel.owner
 
   <li style.--owner={color_of(owner)} style.--tint={tint_of(owner)}>
-    <Canvas
-      role="img"
-      aria-label="The room as {owner.surname} sees it"
-      subject={(game.shown_drawing, replay.tick)}
-      on.paint={pictures.paint_side_view(value, game.trial, parcel, flight, replay.tick)}
-    />
+    <button
+      class="plain window"
+      aria-label="Turn the room {owner.surname}’s way up"
+      aria-pressed={viewpoint.viewer == owner}
+      data-tip={
+        if viewpoint.viewer == owner {
+          "Turn the room back"
+        } else {
+          "Draw with the room this way up"
+        }
+      }
+      on.click={viewpoint.toggle(owner)}
+    >
+      <Canvas
+        role="img"
+        aria-label="The room as {owner.surname} sees it"
+        subject={(game.shown_drawing, replay.tick)}
+        on.paint={pictures.paint_side_view(value, game.trial, parcel, flight, replay.tick)}
+      />
+    </button>
     <div class="report">
       <div class="guest">
         <Portrait sitter={owner} outcome={@outcome}/>
