@@ -1,6 +1,6 @@
 import test_tabs { css, open_tab }
 import ./paint/colors { color_of }
-import ./playing { color_at, room }
+import ./playing { color_at, ink, open_game, outcomes, room, watch_replay }
 
 with test_tabs
 
@@ -22,4 +22,20 @@ test "the regulations open and close" {
   expect tab.is_visible("Abandon a stroke")
   tab.click("Close")
   expect not tab.is_visible("Abandon a stroke")
+}
+
+test "hints are penciled in one at a time, cost no ink and carry no parcels" {
+  tab = open_game()
+  tab.click("Level 3")
+  tab.click("Hint")
+
+  // These are on the rings round the ends of the plan's two ramps.
+  expect color_at(tab, room(), 7.76, 9.0) != colors.paper
+  expect color_at(tab, room(), 17.24, 18.0) == colors.paper
+  tab.click("Hint")
+  expect color_at(tab, room(), 17.24, 18.0) != colors.paper
+  watch_replay()
+  expect ink(tab) == "0 used 30 left" and outcomes(tab) == ["Broken", "Broken"]
+  tab.click("Hide")
+  expect color_at(tab, room(), 7.76, 9.0) == colors.paper
 }

@@ -1,5 +1,5 @@
 // Marks that help the player to draw.
-import ../rules/geometry { Vector, nearest_peg, position_of, segment_of }
+import ../rules/geometry { Vector, nearest_peg, position_of, segment_of, vector }
 import ../rules/gesture { Gesture, Tool, find_ramp }
 import ../rules/physics { line_thickness }
 import ../rules/ramp { Ramp }
@@ -7,6 +7,17 @@ import ../wording
 import ./brush { Brush }
 import ./colors
 import ./trails { paint_tag }
+
+pub fn paint_pencil_line(brush: Brush, ramp: Ramp) {
+  brush.dashed(0.3, 0.3, () => brush.segment(segment_of(ramp), colors.pencil, 0.1))
+  for end in [ramp.from, ramp.to] { brush.ring(position_of(end), 0.24, colors.pencil, 0.08) }
+}
+
+pub fn paint_invitation(brush: Brush, ramp: Ramp) {
+  paint_pencil_line(brush, ramp)
+  paint_tag(brush, "Drag from here", position_of(ramp.from) - vector(3.3, 0.0), colors.ink)
+  paint_tag(brush, "to here", position_of(ramp.to) + vector(2.1, 0.0), colors.ink)
+}
 
 pub fn paint_handles(brush: Brush, ramps: [Ramp]) {
   for ramp in ramps {

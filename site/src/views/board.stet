@@ -4,6 +4,7 @@ import ../paint/brush { Brush }
 import ../paint/handiwork
 import ../paint/pictures
 import ../state/game
+import ../state/hints
 import ../state/pointer
 import ../state/replay
 import ../state/viewpoint
@@ -24,6 +25,7 @@ pub view Board() {
         game.gesture,
         game.tool,
         pointer.place,
+        hints.penciled,
         replay.tick,
         viewpoint.camera,
       )
@@ -42,6 +44,11 @@ pub view Board() {
 
 fn paint(brush: Brush) {
   pictures.paint_overview(brush, game.trial, replay.tick)
+  for ramp in hints.penciled { handiwork.paint_pencil_line(brush, ramp) }
+  if hints.is_newcomer and hints.penciled.is_empty() {
+    handiwork.paint_invitation(brush, hints.first_stroke)
+  }
+
   if game.tool == :adjust { handiwork.paint_handles(brush, game.shown_drawing.ramps) }
   if game.gesture is some(gesture) { handiwork.paint_gesture(brush, gesture) }
   place = pointer.place else return

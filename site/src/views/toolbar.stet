@@ -1,6 +1,7 @@
 import icons { Icon }
 import ../rules/gesture { Tool }
 import ../state/game
+import ../state/hints
 
 table icon_for(tool: Tool) -> icons.Drawing {
   :draw   => icons.pen_tool
@@ -49,6 +50,14 @@ pub view Toolbar() {
       </button>
       <button class="ghost" disabled={game.drawing.ramps.is_empty()} on.click={game.clear()}>
         <Icon name={icons.trash_2}/>"Clear"
+      </button>
+      <button
+        class="ghost"
+        data-tip="The postmaster’s ramps are penciled in, one at a time"
+        on.click={hints.show_next_or_hide()}
+      >
+        <Icon name={icons.lightbulb}/>
+        if hints.are_all_shown { "Hide" } else { "Hint" }
       </button>
     </div>
   </div>
