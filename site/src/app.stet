@@ -1,9 +1,11 @@
 // Mail Chutes for the Embassy. README.md says how the files fit together.
+import icons { Icon }
 import widgets/toasts { ToastList }
 import widgets/tooltips { Tooltips }
 import ./rules/levels { level_count }
 import ./state/commands
 import ./state/game
+import ./state/sound
 import ./views/board { Board }
 import ./views/deliveries { Deliveries }
 import ./views/help { Help }
@@ -17,7 +19,7 @@ view Page() {
     <header>
       <h1>"Mail Chutes " <small>"for the Embassy"</small></h1>
       <LevelPicker/>
-      <div class="extras"><Help/></div>
+      <div class="extras"><SoundSwitch/><Help/></div>
     </header>
     <main>
       <div class="desk">
@@ -43,4 +45,16 @@ view Memo() {
     <h2>{game.level.title}</h2>
     <p>{game.level.memo}</p>
   </section>
+}
+
+view SoundSwitch() {
+  <button
+    class="ghost icon"
+    aria-label="Sound"
+    aria-pressed={sound.is_on}
+    data-tip="Sound"
+    on.click={sound.toggle()}
+  >
+    <Icon name={if sound.is_on { icons.volume_2 } else { icons.volume_x }}/>
+  </button>
 }

@@ -39,3 +39,11 @@ test "hints are penciled in one at a time, cost no ink and carry no parcels" {
   tab.click("Hide")
   expect color_at(tab, room(), 7.76, 9.0) == colors.paper
 }
+
+test "a replay runs to its end with the sound on" {
+  tab = open_game()
+  tab.click("Sound")
+  expect tab.attribute("Sound", "aria-pressed") == "true"
+  watch_replay()
+  expect outcomes(tab) == ["Broken", "Broken"]
+}

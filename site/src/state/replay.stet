@@ -3,6 +3,7 @@ import ../paint/parcels { effect_ticks }
 import ../rules/flight { Flight, Outcome }
 import ../rules/physics { ticks_per_second }
 import ./game
+import ./sound
 
 // This is none once the replay has reached its end.
 var playhead: Int? = 0
@@ -22,13 +23,15 @@ pub action play() {
 
   @playhead = 0
   var seconds = 0.0, last_frame = await Window.next_frame()
-  while @playhead is not none {
+  while @playhead is some(shown) {
     now = await Window.next_frame()
 
     // A hidden tab gets no frames, so a long gap counts as a short one.
     seconds += min(now - last_frame, 250.0) / 1000.0
     last_frame = now
-    move_playhead((seconds * F64(ticks_per_second)).to_int_clamped())
+    due = (seconds * F64(ticks_per_second)).to_int_clamped()
+    if not game.is_previewing { sound.play_between(game.trial, shown, due) }
+    move_playhead(due)
   }
 }
 
