@@ -16,7 +16,9 @@
 }
 
 body { background: var(--night) }
-h2, h3 { font-family: var(--font-heading) }
+h1, h2, h3 { margin: 0; font-family: var(--font-heading) }
+button.quiet { background: #ffffff1c; color: var(--paper) }
+button.quiet:hover { background: #ffffff30 }
 canvas { display: block; width: 100%; height: auto; aspect-ratio: 1 }
 
 .eyebrow {

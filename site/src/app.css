@@ -36,3 +36,18 @@ main {
 
 .memo h2 { margin-block: 0.3rem 0.5rem; font-size: 1.75rem; line-height: 1.1 }
 .memo h2 + p { color: var(--haze) }
+
+/* In one column, the room comes after the level's memo and the ink, and the side views under that. */
+@media (width <= 1000px) {
+  .embassy { --room: clamp(16rem, 100dvh - 5rem, min(100vw - 1.25rem, 40rem)); padding-inline: 0.625rem }
+  header, main { max-width: 40rem }
+  header { flex-wrap: wrap; margin-bottom: 0.4rem; column-gap: 0 }
+  header :global(nav) { order: 1; width: 100% }
+  h1 { font-size: 1.3rem }
+  h1 small { font-size: 0.95rem }
+  main { grid-template-columns: minmax(0, 1fr); gap: 0.5rem }
+  .desk { display: contents }
+  .memo h2 { margin-block: 0.1rem; font-size: 1.35rem }
+  .memo h2 + p { font-size: 0.88rem }
+  .easel :global(canvas) { max-width: var(--room); margin-inline: auto }
+}

@@ -47,3 +47,20 @@ test "a replay runs to its end with the sound on" {
   watch_replay()
   expect outcomes(tab) == ["Broken", "Broken"]
 }
+
+test "the busiest level fits a phone, a tablet and a small laptop" {
+  tab = open_game()
+  tab.click("Level 12")
+  for (width, height) in [(360, 740), (820, 1100), (1024, 700)] {
+    tab.resize(width, height)
+    expect not tab.overflows_horizontally(css("html"))
+    expect not tab.overflows_horizontally(css(".report"))
+  }
+}
+
+test "all four side views fit in a short window" {
+  tab = open_game()
+  tab.click("Level 12")
+  tab.resize(1366, 650)
+  expect tab.bounding_boxes(css(".deliveries li")).count(card => card.y + card.height <= 650.0) == 4
+}

@@ -1,13 +1,16 @@
 .deliveries, ul { display: grid; grid-template-columns: minmax(0, 1fr); gap: 0.55rem }
-ul { grid-template-columns: repeat(auto-fill, minmax(min(19rem, 100%), 1fr)); padding: 0; list-style: none }
+ul { padding: 0; list-style: none }
 
 .controls { display: flex; align-items: center; gap: 0.6rem }
 .controls input { flex: 1; min-width: 0 }
 .clock { min-width: 2.6rem; color: var(--haze); font-size: 0.85rem; font-variant-numeric: tabular-nums; text-align: end }
 
 li {
+  /* This is the most that lets every side view fit in the window at once. */
+  --picture: max(6rem, (100dvh - 7.5rem) / var(--guests) - 1.55rem);
+
   display: grid;
-  grid-template-columns: minmax(0, 9fr) minmax(0, 10fr);
+  grid-template-columns: min(47%, var(--picture)) minmax(0, 1fr);
   gap: 0.6rem;
   align-items: center;
   margin: 0;
@@ -22,7 +25,7 @@ li {
 .window:hover { scale: 1.03 }
 li:has([aria-pressed="true"]) { background: var(--tint); outline: 3px solid var(--owner) }
 
-.report { display: grid; align-content: space-between; align-self: stretch; gap: 0.3rem }
+.report { display: grid; align-content: space-between; align-self: stretch; gap: 0.2rem; line-height: 1.2 }
 .guest { display: flex; align-items: center; gap: 0.4rem }
 .guest h3 { font-size: 1rem; line-height: 1.05 }
 .guest p { margin: 0; color: #575c78; font-size: 0.75rem; line-height: 1.2 }
@@ -48,7 +51,19 @@ li:has([aria-pressed="true"]) { background: var(--tint); outline: 3px solid var(
 .outcome.delivered { border-color: transparent; background: #1d7347; color: white }
 
 /* With fewer guests, there's room for a larger picture of each. */
-@media (width > 1100px) {
-  .roomy li { --portrait: 3.4rem; grid-template-columns: minmax(0, 1fr) 7.8rem }
+@media (width > 1000px) and (height > 720px) {
+  .roomy li { --portrait: 3.4rem; grid-template-columns: min(100% - 8.4rem, var(--picture)) minmax(0, 1fr) }
   .roomy .guest { flex-direction: column; gap: 0.2rem; text-align: center }
+}
+
+/* On a phone the side views sit in a row, so that they can all be watched at once. */
+@media (width <= 1000px) {
+  ul { grid-template-columns: none; grid-auto-columns: minmax(0, 1fr); grid-auto-flow: column; gap: 0.3rem }
+  li { --portrait: 2rem; grid-template-columns: minmax(0, 1fr); grid-template-rows: auto 1fr; gap: 0.3rem; padding: 0.3rem }
+  .controls { order: 1 }
+  .report { grid-template-rows: auto 1fr auto }
+  .guest { flex-wrap: wrap; align-content: start; justify-content: center; gap: 0.1rem 0.4rem; text-align: center }
+  .guest h3 { font-size: 0.85rem }
+  .knock p { flex-wrap: wrap; font-size: 0.7rem }
+  .outcome { order: -1; font-size: 0.65rem; letter-spacing: 0 }
 }

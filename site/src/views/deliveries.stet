@@ -16,7 +16,7 @@ import ./portrait { Portrait }
 pub view Deliveries() {
   <section class="deliveries" aria-label="Deliveries">
     <ReplayControls/>
-    <ul class.roomy={game.level.parcels.size < 4}>
+    <ul class.roomy={game.level.parcels.size < 4} style.--guests={game.level.parcels.size}>
       for i, parcel in game.trial.level.parcels key (game.number, i) {
         <Delivery parcel={parcel} flight={game.trial.flights[i]}/>
       }
@@ -28,7 +28,7 @@ view ReplayControls() {
   live seconds = (F64(replay.tick) / F64(ticks_per_second)).to_fixed(1)
 
   <div class="controls">
-    <button class="small" on.click={replay.play()}><Icon name={icons.play}/>"Replay"</button>
+    <button class="small quiet" on.click={replay.play()}><Icon name={icons.play}/>"Replay"</button>
     <input
       type="range"
       aria-label="Moment in the replay"

@@ -19,7 +19,7 @@ pub view Help() {
     <Dialog class="help" aria-label="Postal regulations" on.close={@is_open = false}>
       <header>
         <h2>"Postal regulations"</h2>
-        <button on.click={@is_open = false}>"Close"</button>
+        <button class="quiet" on.click={@is_open = false}>"Close"</button>
       </header>
       <div class="pages">
         <Regulations/>

@@ -18,3 +18,14 @@
 .targets { display: flex; flex-wrap: wrap; gap: 0 0.8rem; padding: 0; font-size: 0.8rem; list-style: none }
 .targets li { margin: 0; color: var(--seal) }
 .best { margin-top: 0.4rem; color: var(--haze); font-size: 0.88rem }
+
+/* Here this sits above the room, so it keeps to one line that never changes height. */
+@media (width <= 1000px) {
+  section { display: contents }
+  .eyebrow, .drops { display: none }
+  .ledger { display: flex; align-items: baseline; justify-content: space-between }
+  .ink-count { gap: 0.6rem; margin: 0; font-size: 0.8rem }
+  .ink-count strong { font-size: 1.3rem }
+  .targets { gap: 0.4rem; margin: 0; font-size: 0.72rem }
+  .best { order: 1 }
+}

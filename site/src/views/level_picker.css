@@ -28,3 +28,8 @@ nav {
 .stamp:focus-visible span { outline: 2px solid var(--gold) }
 .stamp[aria-current="true"] { background: var(--paper); translate: 0 -3px }
 .stamp .sealed { background: var(--seal); color: var(--ink) }
+
+@media (width <= 520px) {
+  nav { justify-content: space-between; gap: 2px }
+  .stamp { width: 24px; height: 36px; padding: 3px; font-size: 0.85rem }
+}

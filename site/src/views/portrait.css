@@ -1,4 +1,4 @@
-svg { flex: none; width: var(--portrait, 2.7rem); overflow: visible }
+svg { flex: none; width: var(--portrait, 2.4rem); overflow: visible }
 g { transform-origin: center }
 
 @media (prefers-reduced-motion: no-preference) {

@@ -5,7 +5,7 @@ h3 span { display: block }
 p { margin: 0.35rem 0 0; color: var(--haze); font-size: 0.88rem }
 .finale { margin: 0; color: var(--paper) }
 .finale strong { color: var(--gold) }
-.award { display: flex; align-items: center; gap: 0.7rem; margin-bottom: 0.6rem }
+.award { display: flex; align-items: center; gap: 0.7rem; margin: 0 0 0.6rem }
 
 .wax {
   display: grid;
@@ -43,4 +43,9 @@ p { margin: 0.35rem 0 0; color: var(--haze); font-size: 0.88rem }
 @keyframes thump {
   0% { scale: 1.5 }
   8%, 75% { scale: 1; opacity: 1 }
+}
+
+@media (width <= 1000px) {
+  .verdict { order: 1 }
+  .verdict.passed { position: sticky; bottom: 0.5rem; display: flex; flex-wrap: wrap; align-items: center; justify-content: space-between; background: #1c2447 }
 }
