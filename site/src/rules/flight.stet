@@ -5,8 +5,9 @@ import ./physics { Body, Surface, softest_knock, ticks_per_second }
 
 pub const seconds_allowed = 15
 
-// A parcel has come to rest once it has stayed this near one spot for this long.
-const resting_distance = 0.02
+// A parcel has come to rest once it has stayed this near one spot for this long. Any further, and
+// one that was only turning round at the top of a gentle slope would count.
+const resting_distance = 0.001
 const resting_ticks = ticks_per_second / 3
 
 pub type Outcome = delivered | broken | stranded | late

@@ -62,6 +62,22 @@ test "a parcel slides over a joint as if it weren't there" {
   expect (whole.position_at(330) - jointed.position_at(330)).length() < 0.001
 }
 
+test "a parcel that runs out of speed on a gentle climb slides back" {
+  flight = send(letter, ramps: [line(4, 3, 8, 4), line(8, 4, 22, 3)])
+  expect flight.path.any(position => position.x > 12.0) and flight.end().x < 10.0
+}
+
+test "a parcel that lands on a tray's lip rolls off it" {
+  // This tray's lip is 0.17 meters to one side of the letter's fall.
+  tilted = Parcel { ..letter, owner: :vesper, tray: peg(9, 4) }
+  expect fly(letter, room.surfaces([tilted], [], [])).end().y > 23.0
+}
+
+test "a parcel that's wedged in a funnel has come to rest" {
+  depth = each(5..=22)
+  expect send(letter, ramps: [line(4, 3, 6, depth), line(7, 3, 6, depth)]).outcome == :stranded
+}
+
 fn crosses(a: Segment, b: Segment) -> Bool { straddles(a, b) and straddles(b, a) }
 
 fn straddles(a: Segment, b: Segment) -> Bool {

@@ -20,6 +20,10 @@ pub fn Segment.nearest_to(self, point: Vector) -> Vector {
 
 pub fn Segment.distance_to(self, point: Vector) -> F64 { (point - @nearest_to(point)).length() }
 
+pub fn Segment.ends_at(self, point: Vector) -> Bool {
+  min((point - @from).length(), (point - @to).length()) < 1e-9
+}
+
 // A place outside the room gets the nearest peg on its wall.
 pub fn nearest_peg(place: Vector) -> Peg {
   Peg {

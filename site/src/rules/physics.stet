@@ -73,8 +73,10 @@ fn Body.rebound(edit self, surface: Surface) -> Impact {
 
   speed = max(-@velocity.dot(outward), 0.0)
   if speed > 0.0 {
+    // A parcel would roll off the tip of a line, whatever that is made of.
+    grip = if surface.segment.ends_at(spot) { Material.slick.grip } else { surface.material.grip }
     slide = @velocity + outward * speed
-    slide_speed = max(slide.length() - surface.material.grip * speed, 0.0)
+    slide_speed = max(slide.length() - grip * speed, 0.0)
     bounce = if speed > softest_knock { @bounce * surface.material.spring } else { 0.0 }
     @velocity = slide.normalize_or_zero() * slide_speed + outward * (speed * bounce)
   }
