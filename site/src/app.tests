@@ -64,3 +64,8 @@ test "all four side views fit in a short window" {
   tab.resize(1366, 650)
   expect tab.bounding_boxes(css(".deliveries li")).count(card => card.y + card.height <= 650.0) == 4
 }
+
+test "random use doesn't break the page" {
+  set_time_limit(120s)
+  open_game().run_random_steps(40)
+}

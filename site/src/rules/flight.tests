@@ -69,7 +69,7 @@ test "a parcel that runs out of speed on a gentle climb slides back" {
 
 test "a parcel that lands on a tray's lip rolls off it" {
   // This tray's lip is 0.17 meters to one side of the letter's fall.
-  tilted = Parcel { ..letter, owner: :vesper, tray: peg(9, 4) }
+  tilted = Parcel { ..letter, owner: :blorp, tray: peg(3, 8) }
   expect fly(letter, room.surfaces([tilted], [], [])).end().y > 23.0
 }
 
