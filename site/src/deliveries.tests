@@ -52,6 +52,7 @@ test "the slider holds the replay at a moment, and Replay starts it again" {
   tab.type("Moment in the replay", "120")
   wait(3s)
   expect tab.texts(css(".clock")) == ["1.0 s"]
+  expect tab.texts(css(".knock b")) == ["0.0", "15 m/s", "0.0", "14 m/s"]
 
   // In a second, one parcel has fallen 5 meters and the other 4. These are just under their labels.
   expect color_at(tab, room(), 10.27, 10.41) == colors.wrapping
@@ -83,4 +84,16 @@ test "another level opens upright, even in the middle of a turn" {
   tab.click("Level 2")
   wait(1s)
   expect color_at(tab, room(), 7.0, 21.0) == colors.color_of(:plumb)
+}
+
+test "each trail is in its owner's color, and follows a stroke that's still in hand" {
+  tab = open_game()
+  tab.resize(1280, 800, pixel_ratio: 2.0)
+
+  // These are the dots for 1.2 seconds, when the parcels have fallen 7.25 and 5.8 meters.
+  expect color_at(tab, room(), 10.0, 12.25) == colors.color_of(:plumb)
+  expect color_at(tab, room(), 14.0, 13.2) == colors.color_of(:oolu)
+  drag_and_hold(tab, 8.0, 8.0, 12.0, 8.0)
+  expect color_at(tab, room(), 10.0, 12.25) != colors.color_of(:plumb)
+  expect color_at(tab, room(), 14.0, 13.2) == colors.color_of(:oolu)
 }

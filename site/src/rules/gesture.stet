@@ -32,6 +32,8 @@ pub type Gesture {
 
 // This is none if there's nothing there to adjust.
 pub fn Gesture.begin(tool: Tool, drawing: Drawing, place: Vector) -> Gesture? {
+  claim if result is some(begun) { identical(begun.before, drawing) }
+
   var lifted: Int? = none
   grip: Grip = match tool {
     :draw => :pinned_at(nearest_peg(place))
@@ -69,6 +71,8 @@ fn grip_on(ramp: Ramp, place: Vector) -> Grip {
 }
 
 pub fn Gesture.move_to(edit self, place: Vector) {
+  claim identical(@before, old @before)
+
   match @grip {
     :pinned_at(pin) => @hold(Ramp.between(pin, nearest_peg(place)))
     :carrying(ramp, grabbed_at) => @hold(shifted(ramp, place - grabbed_at))
