@@ -60,7 +60,7 @@ li:has([aria-pressed="true"]) { background: var(--tint); outline: 3px solid var(
 @media (width <= 1000px) {
   ul { grid-template-columns: none; grid-auto-columns: minmax(0, 1fr); grid-auto-flow: column; gap: 0.3rem }
   li { --portrait: 2rem; grid-template-columns: minmax(0, 1fr); grid-template-rows: auto 1fr; gap: 0.3rem; padding: 0.3rem }
-  .controls { order: 1 }
+  .deliveries, .controls { order: 1 }
   .report { grid-template-rows: auto 1fr auto }
   .guest { flex-wrap: wrap; align-content: start; justify-content: center; gap: 0.1rem 0.4rem; text-align: center }
   .guest h3 { font-size: 0.85rem }

@@ -27,5 +27,5 @@
   .ink-count { gap: 0.6rem; margin: 0; font-size: 0.8rem }
   .ink-count strong { font-size: 1.3rem }
   .targets { gap: 0.4rem; margin: 0; font-size: 0.72rem }
-  .best { order: 1 }
+  .best { order: 2 }
 }

@@ -45,7 +45,8 @@ p { margin: 0.35rem 0 0; color: var(--haze); font-size: 0.88rem }
   8%, 75% { scale: 1; opacity: 1 }
 }
 
+/* In one column, a pass moves up to sit just under the tools. */
 @media (width <= 1000px) {
-  .verdict { order: 1 }
-  .verdict.passed { position: sticky; bottom: 0.5rem; display: flex; flex-wrap: wrap; align-items: center; justify-content: space-between; background: #1c2447 }
+  .verdict { order: 2 }
+  .verdict.passed { order: 1; display: flex; flex-wrap: wrap; align-items: center; justify-content: space-between }
 }
