@@ -36,6 +36,9 @@ pub fn fly(parcel: Parcel, surfaces: [Surface]) -> Flight {
   claim if result.outcome == :delivered { parcel.is_in_tray(result.end()) }
   claim if result.outcome == :stranded { not parcel.is_in_tray(result.end()) }
 
+  // No surface is left out, at any tick.
+  claim before Body.advance(_, solids) { identical(solids, surfaces) }
+
   var body = release(parcel)
   var path: List<Vector> = [body.position], knocks = List<Knock>()
   for tick in 1..=seconds_allowed * ticks_per_second {

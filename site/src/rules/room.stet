@@ -1,5 +1,5 @@
 // Gathers all that a parcel can run into.
-import ./geometry { Segment, segment_of }
+import ./geometry { Segment, Vector, position_of, segment_of }
 import ./level { Parcel }
 import ./physics { Material, Surface }
 import ./ramp { Ramp, line, room_size }
@@ -11,9 +11,38 @@ const walls: List<Ramp> = [
   line(0, room_size, 0, 0),
 ]
 
+spec fn has_surface(solids: [Surface], from: Vector, to: Vector, material: Material) -> Bool {
+  any solid in solids {
+    identical(solid, Surface { segment: Segment { from, to }, material })
+  }
+}
+
+spec fn has_lines(solids: [Surface], lines: [Ramp], material: Material) -> Bool {
+  every each_line in lines {
+    has_surface(solids, position_of(each_line.from), position_of(each_line.to), material)
+  }
+}
+
+spec fn has_tray(solids: [Surface], parcel: Parcel) -> Bool {
+  corners = parcel.tray_corners()
+  every side in 0..3 { has_surface(solids, corners[side], corners[side + 1], :felt) }
+}
+
+// Every ramp, girder, wall and tray is there, and the count leaves no place for anything else.
+pub spec fn is_whole(solids: [Surface], parcels: [Parcel], girders: [Ramp], ramps: [Ramp]) -> Bool {
+  has_lines(solids, ramps, :slick)
+    and has_lines(solids, girders, :slick)
+    and has_lines(solids, walls, :carpet)
+    and (every parcel in parcels { has_tray(solids, parcel) })
+    and solids.size == ramps.size + girders.size + 4 + 3 * parcels.size
+}
+
 // Every tray is solid for every parcel. Trays come first, so that the felt of one that stands on a
 // wall counts in place of the wall.
 pub fn surfaces(parcels: [Parcel], girders: [Ramp], ramps: [Ramp]) -> List<Surface> {
+  claim is_whole(result, parcels, girders, ramps)
+
+  proof trays_have_three_sides(parcels)
   parcels.flat_map(tray_surfaces)
     + made_of(:carpet, walls)
     + made_of(:slick, girders)
@@ -30,4 +59,11 @@ fn tray_surfaces(parcel: Parcel) -> List<Surface> {
     segment: Segment { from: corners[i], to: corners[i + 1] },
     material: :felt,
   })
+}
+
+proof fn trays_have_three_sides(parcels: [Parcel]) {
+  require every parcel in parcels { tray_surfaces(parcel) returns _ }
+  claim parcels.flat_map(tray_surfaces).size == 3 * parcels.size
+
+  if not parcels.is_empty() { trays_have_three_sides(parcels[1..]) }
 }

@@ -23,6 +23,12 @@ spec fn is_safely_home(parcel: Parcel, flight: Flight) -> Bool {
 }
 
 fn flight_of(level: Level, index: Int, drawing: Drawing) -> Flight {
+  claim last fly returned flight and identical(result, flight)
+  claim before fly(parcel, surfaces) {
+    parcel == level.parcels[index]
+      and room.is_whole(surfaces, level.parcels, level.girders, drawing.ramps)
+  }
+
   fly(level.parcels[index], room.surfaces(level.parcels, level.girders, drawing.ramps))
 }
 

@@ -1,0 +1,19 @@
+import ./flight { Outcome }
+import ./levels { LevelNumber, level_at }
+import ./ramp { Ramp, line }
+
+pub fn trial_of(number: LevelNumber, ramps: [Ramp]) -> Trial {
+  level = level_at(number)
+  Trial(level, level.drawing_of(ramps) else panic("those ramps can't be drawn"))
+}
+
+fn outcomes(trial: Trial) -> List<Outcome> { trial.flights.map(flight => flight.outcome) }
+
+test "a ramp counts however many were drawn before it, or after it" {
+  // Nineteen of these, which no parcel goes near, take the last of the ink.
+  clutter = List.filled_by(each(0, 3, 19), i => line(0, 5 + i, 1, 5 + i))
+  (chute, shelf) = (line(9, 10, 15, 13), line(8, 8, 12, 8))
+  expect outcomes(trial_of(1, clutter + [chute])) == [:delivered, :delivered]
+  expect outcomes(trial_of(1, [chute] + clutter + [shelf])) == [:stranded, :delivered]
+  expect outcomes(trial_of(1, [shelf] + clutter + [chute])) == [:stranded, :delivered]
+}
