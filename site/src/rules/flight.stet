@@ -32,6 +32,10 @@ pub fn fly(parcel: Parcel, surfaces: [Surface]) -> Flight {
   claim (result.outcome == :broken)
     == (any knock in result.knocks { knock.speed > F64(parcel.limit) })
 
+  // The same goes for the impacts themselves, so none can get lost on its way into that list.
+  claim (result.outcome == :broken)
+    == (any Body.rebound(_, _) returned impact { impact.speed > F64(parcel.limit) })
+
   // Nobody is told that their parcel has come unless it's in their own tray.
   claim if result.outcome == :delivered { parcel.is_in_tray(result.end()) }
   claim if result.outcome == :stranded { not parcel.is_in_tray(result.end()) }

@@ -11,6 +11,9 @@ const tick_seconds = 1.0 / F64(ticks_per_second)
 // How near a parcel's middle can come to a line.
 const reach = parcel_radius + line_thickness / 2.0
 
+// The margin keeps rounding from finding a surface that the parcel has just been pushed out of.
+const contact_distance = reach - 1e-9
+
 // In a corner, being pushed out of one surface can push a parcel into the other.
 const max_contacts_per_tick = 6
 
@@ -36,6 +39,21 @@ pub data Body {
 
 // Moves on by one tick, and returns the hardest impact in it.
 pub fn Body.advance(edit self, surfaces: [Surface]) -> Impact? {
+  // No impact is hidden behind a softer one, and none is made up.
+  claim every Body.rebound(_, _) returned impact { not (impact.speed > (result?.speed else 0.0)) }
+  claim if result is some(reported) {
+    reported.speed > 0.0
+      and (any Body.rebound(_, _) returned impact { identical(impact, reported) })
+  }
+
+  // It looks at all of the surfaces, and rebounds from just those that it finds.
+  claim deepest_contact called
+  claim before deepest_contact(_, searched) { identical(searched, surfaces) }
+  claim after deepest_contact(_, _) returned some(_) { Body.rebound called }
+  claim before Body.rebound(_, surface) {
+    last deepest_contact returned some(index) and identical(surface, surfaces[index])
+  }
+
   @velocity += @gravity * tick_seconds
   @position += @velocity * tick_seconds
 
@@ -51,9 +69,29 @@ pub fn Body.advance(edit self, surfaces: [Surface]) -> Impact? {
 
 // Taking the deepest first lets a parcel slide over the joint between two ramps without tripping.
 fn deepest_contact(position: Vector, surfaces: [Surface]) -> Int? {
-  // The margin keeps rounding from finding a surface that the parcel has just been pushed out of.
-  var deepest: Int? = none, least_distance = reach - 1e-9
+  // It overlooks no surface that the parcel has run into, and finds none that it hasn't.
+  claim (result is none)
+    == not (any surface in surfaces { surface.segment.distance_to(position) < contact_distance })
+  claim if result is some(found) {
+    least = surfaces[found].segment.distance_to(position)
+    least < contact_distance
+      and not (any surface in surfaces { surface.segment.distance_to(position) < least })
+  }
+
+  var deepest: Int? = none, least_distance = contact_distance
   for index, surface in surfaces {
+    invariant if deepest is some(found) {
+      0 <= found < index
+        and least_distance < contact_distance
+        and identical(least_distance, surfaces[found].segment.distance_to(position))
+    } else {
+      least_distance == contact_distance
+    }
+
+    invariant every seen in 0..index {
+      not (surfaces[seen].segment.distance_to(position) < least_distance)
+    }
+
     distance = surface.segment.distance_to(position)
     if distance < least_distance {
       deepest = index

@@ -17,3 +17,9 @@ test "a ramp counts however many were drawn before it, or after it" {
   expect outcomes(trial_of(1, [chute] + clutter + [shelf])) == [:stranded, :delivered]
   expect outcomes(trial_of(1, [shelf] + clutter + [chute])) == [:stranded, :delivered]
 }
+
+test "the second of two knocks in one tick can break a parcel" {
+  blorps = trial_of(10, [line(9, 16, 6, 15), line(6, 12, 3, 18)]).flights[2]
+  expect blorps.outcome == :broken
+  expect blorps.hardest_knock_by(blorps.last_tick()).is_near(14.05, 0.05)
+}
