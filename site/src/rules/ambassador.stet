@@ -22,7 +22,23 @@ pub table Ambassador | title: Str | surname: Str | heading: Heading | pull: F64 
 }
 
 // The way that this ambassador calls down, one meter long.
-pub fn Ambassador.down(self) -> Vector { vector(@heading.x, @heading.y).normalize_or_zero() }
+pub fn Ambassador.down(self) -> Vector {
+  spec slant = 0.7071067811865475
+  claim result == match self {
+    :plumb => vector(0.0, 1.0)
+    :oolu => vector(0.0, -1.0)
+    :krabb => vector(1.0, 0.0)
+    :tock => vector(-1.0, 0.0)
+    :vesper => vector(slant, -slant)
+    :blorp => vector(-slant, slant)
+  }
+
+  downs[Int(self)]
+}
+
+// These are worked out at build time, which gives a proof their exact values.
+const downs: List<Vector> =
+  Ambassador.all.map(guest => vector(guest.heading.x, guest.heading.y).normalize_or_zero())
 
 // The way that this ambassador calls right.
 pub fn Ambassador.right(self) -> Vector { vector(@down().y, -@down().x) }

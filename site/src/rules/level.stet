@@ -29,7 +29,28 @@ pub fn Parcel.tray_corners(self) -> List<Vector> {
   ]
 }
 
+// A tray is 4 meters wide and 2 deep, and opens against its owner's gravity. This is written out
+// for each owner, so that it shares nothing with the code that it checks.
+spec fn is_between_tray_sides(parcel: Parcel, position: Vector, margin: F64) -> Bool {
+  (x, y) = (position.x - F64(parcel.tray.x), position.y - F64(parcel.tray.y))
+  (across, height) = match parcel.owner {
+    :plumb => (x, -y)
+    :oolu => (x, y)
+    :krabb => (y, -x)
+    :tock => (y, x)
+    :vesper => ((x + y) * 0.70711, (y - x) * 0.70711)
+    :blorp => ((x + y) * 0.70711, (x - y) * 0.70711)
+  }
+
+  across.abs() < 2.0 + margin and -margin < height < 2.0 + margin
+}
+
 pub fn Parcel.is_in_tray(self, position: Vector) -> Bool {
+  // To the millimeter, all of the tray counts, and nothing under, beside or above it does.
+  spec is_near_room = position.x.abs() <= 1000.0 and position.y.abs() <= 1000.0
+  claim if is_near_room and result { is_between_tray_sides(self, position, 0.001) }
+  claim if is_near_room and is_between_tray_sides(self, position, -0.001) { result }
+
   offset = position - position_of(@tray)
   offset.dot(@owner.right()).abs() < tray_half_width
     and 0.0 < -offset.dot(@owner.down()) < tray_depth

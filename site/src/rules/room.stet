@@ -42,18 +42,23 @@ pub spec fn is_whole(solids: [Surface], parcels: [Parcel], girders: [Ramp], ramp
 pub fn surfaces(parcels: [Parcel], girders: [Ramp], ramps: [Ramp]) -> List<Surface> {
   claim is_whole(result, parcels, girders, ramps)
 
+  trays = parcels.flat_map(tray_surfaces)
   proof trays_have_three_sides(parcels)
-  parcels.flat_map(tray_surfaces)
-    + made_of(:carpet, walls)
-    + made_of(:slick, girders)
-    + made_of(:slick, ramps)
+
+  // Without this step, the proof needs a long search.
+  prove every parcel in parcels { has_tray(trays, parcel) }
+  trays + made_of(:carpet, walls) + made_of(:slick, girders) + made_of(:slick, ramps)
 }
 
 fn made_of(material: Material, lines: [Ramp]) -> List<Surface> {
+  claim has_lines(result, lines, material)
+
   lines.map(each_line => Surface { segment: segment_of(each_line), material })
 }
 
 fn tray_surfaces(parcel: Parcel) -> List<Surface> {
+  claim has_tray(result, parcel)
+
   corners = parcel.tray_corners()
   List.filled_by(3, i => Surface {
     segment: Segment { from: corners[i], to: corners[i + 1] },

@@ -23,3 +23,11 @@ test "the second of two knocks in one tick can break a parcel" {
   expect blorps.outcome == :broken
   expect blorps.hardest_knock_by(blorps.last_tick()).is_near(14.05, 0.05)
 }
+
+test "a parcel that stops underneath its tray isn't delivered" {
+  blorps = trial_of(7, [line(21, 11, 18, 7)]).flights[1]
+  expect blorps.outcome == :stranded
+
+  // That's the corner of the room that the tray's bottom faces.
+  expect blorps.end().x.is_near(0.82, 0.01) and blorps.end().y.is_near(23.18, 0.01)
+}
