@@ -38,7 +38,9 @@ but not what it sounds like.
 The brief left some things open, and these are the choices made:
 
 - An impact's speed is the part that's straight into the surface. Landing in a tray counts too.
-- A parcel has arrived once it's at rest in its own tray, within 15 seconds.
+- A parcel has arrived once it's at rest in its own tray, within 15 seconds. It's at rest when it has
+  stayed within a millimeter for a third of a second. One that's wedged in a corner can shiver, so
+  when time is up, it's enough to have stayed within 10 centimeters for the last 2 seconds.
 - Parcels never meet each other, but every tray is solid for all of them.
 - Ramps are straight, run between the grid's dots, and keep a square clear of each hatch's middle.
 

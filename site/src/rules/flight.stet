@@ -10,6 +10,11 @@ pub const seconds_allowed = 15
 const resting_distance = 0.001
 const resting_ticks = ticks_per_second / 3
 
+// A parcel that's wedged in a corner can shiver there for ever. So when time is up, one that has
+// stayed this near one spot for this long is at rest too.
+const shivering_distance = 0.1
+const shivering_ticks = 2 * ticks_per_second
+
 pub type Outcome = delivered | broken | stranded | late
 pub data Knock { tick: Int, spot: Vector, speed: F64 }
 
@@ -39,6 +44,11 @@ pub fn fly(parcel: Parcel, surfaces: [Surface]) -> Flight {
   // Nobody is told that their parcel has come unless it's in their own tray.
   claim if result.outcome == :delivered { parcel.is_in_tray(result.end()) }
   claim if result.outcome == :stranded { not parcel.is_in_tray(result.end()) }
+
+  // A parcel is judged only where it has come to rest, and is given the whole 15 seconds for that.
+  claim if result.outcome is :delivered | :stranded { ends_at_rest(result.path) }
+  claim if result.outcome == :late { result.last_tick() == 1800 and not ends_at_rest(result.path) }
+  claim result.last_tick() <= 1800
 
   // No surface is left out, at any tick.
   claim before Body.advance(_, solids) { identical(solids, surfaces) }
@@ -72,7 +82,25 @@ fn release(parcel: Parcel) -> Body {
 }
 
 fn has_come_to_rest(path: [Vector]) -> Bool {
-  if path.size < resting_ticks { return false }
-  recent = path[path.size - resting_ticks..]
-  recent.all(position => (position - recent[0]).length() < resting_distance)
+  claim result == ends_at_rest(path)
+
+  is_time_up = path.size > seconds_allowed * ticks_per_second
+  has_stayed(path, resting_distance, resting_ticks)
+    or (is_time_up and has_stayed(path, shivering_distance, shivering_ticks))
+}
+
+fn has_stayed(path: [Vector], distance: F64, ticks: Size) -> Bool {
+  if path.size < ticks { return false }
+  recent = path[path.size - ticks..]
+  recent.all(position => (position - recent[0]).length() < distance)
+}
+
+// These are README.md's figures, at 120 ticks a second.
+pub spec fn ends_at_rest(path: [Vector]) -> Bool {
+  ends_within(path, 0.001, 40) or (path.size > 1800 and ends_within(path, 0.1, 240))
+}
+
+spec fn ends_within(path: [Vector], meters: F64, ticks: Size) -> Bool {
+  first = path.size - ticks
+  first >= 0 and (every tick in first..path.size { (path[tick] - path[first]).length() < meters })
 }

@@ -1,7 +1,7 @@
 // A trial sends all of a level's parcels through one drawing. Gravity is reset between them, so
 // they never meet each other.
 import ./drawing { Drawing }
-import ./flight { Flight, fly }
+import ./flight { Flight, ends_at_rest, fly }
 import ./level { Level, Parcel }
 import ./room
 
@@ -19,6 +19,7 @@ pub type Trial {
 
 spec fn is_safely_home(parcel: Parcel, flight: Flight) -> Bool {
   parcel.is_in_tray(flight.end())
+    and ends_at_rest(flight.path)
     and not (any knock in flight.knocks { knock.speed > F64(parcel.limit) })
 }
 

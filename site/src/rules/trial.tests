@@ -31,3 +31,15 @@ test "a parcel that stops underneath its tray isn't delivered" {
   // That's the corner of the room that the tray's bottom faces.
   expect blorps.end().x.is_near(0.82, 0.01) and blorps.end().y.is_near(23.18, 0.01)
 }
+
+test "a parcel that only shivers in a corner isn't too slow, whether or not that's in its tray" {
+  // This ramp cuts across Vesper's tray, and also keeps Plumb's parcel from hers.
+  expect outcomes(trial_of(6, level_at(6).plan + [line(16, 21, 24, 12)])) == [:stranded, :delivered]
+  expect outcomes(trial_of(9, [line(17, 6, 12, 0), line(10, 0, 13, 4)]))[1] == :stranded
+}
+
+test "a parcel that's still rocking in a dip is too slow" {
+  // Plumb's goes under half a meter in the last two seconds.
+  expect outcomes(trial_of(11, [line(8, 21, 13, 16), line(0, 24, 11, 22), line(0, 22, 7, 24)]))[0]
+    == :late
+}
