@@ -1,6 +1,11 @@
+import json
 import test_tabs { BrowserTab, css }
 import ./playing { drag, drag_and_hold, ink, open_game, outcomes, point_at, verdict, watch_replay }
+import ./rules/album { Album }
+import ./rules/drawing { Drawing }
 import ./rules/levels { level_at, level_count }
+import ./rules/ramp { Ramp, line }
+import ./rules/trial { Trial }
 
 with test_tabs
 
@@ -76,7 +81,42 @@ test "two tabs keep the better of their drawings" {
   expect best(first) == ["Your best is 7."] and best(second) == best(first)
 }
 
-test "a saved drawing that breaks the rules, or delivers nothing, earns nothing" {
+// Stores the ramps as level 1's draft and its best, in the page's own format.
+fn open_with_saved(ramps: [Ramp]) -> BrowserTab {
+  var album = Album {}
+  album.by_level[1] = ramps
+  tab = open_game()
+  for key in ["drafts", "bests"] { tab.store(:local, key, json.encode(album)) }
+  tab.reload()
+  tab
+}
+
+test "a saved drawing that passes earns its seal again" {
+  tab = open_with_saved(level_at(1).plan)
+  expect ink(tab) == "7 used 23 left" and best(tab) == ["Your best is 7."]
+  expect tab.is_visible("Level 1, gold seal")
+}
+
+test "a saved drawing that breaks the rules earns nothing, although it would deliver" {
+  // These overdraw the bottle by one unit, repeat a ramp, and cover a hatch.
+  ramps = level_at(1).plan + [each(line(0, 0, 0, 24), line(15, 13, 9, 10), line(9, 4, 18, 5))]
+  var unchecked = Drawing(99, [])
+  for ramp in ramps {
+    if not unchecked.has(ramp) { unchecked.add(ramp) }
+  }
+
+  expect Trial(level_at(1), unchecked).passes()
+
+  tab = open_with_saved(ramps)
+  expect ink(tab) == "0 used 30 left" and best(tab) == [] and tab.is_visible("Level 1")
+}
+
+test "a saved drawing that delivers nothing comes back, but earns nothing" {
+  tab = open_with_saved([line(1, 9, 2, 9)])
+  expect ink(tab) == "1 used 29 left" and best(tab) == [] and tab.is_visible("Level 1")
+}
+
+test "saves that are in another format, or name no level, give a fresh start" {
   tab = open_game()
   tab.store(:local, "drafts", `{"by_level":{"1":[{"from":{"x":0,"y":24},"to":{"x":24,"y":0}}]}}`)
   tab.store(:local, "bests", `{"by_level":{"1":[{"from":{"x":1,"y":9},"to":{"x":2,"y":9}}]}}`)

@@ -79,6 +79,8 @@ pub fn Level.blank_drawing(self) -> Drawing {
 
 // This is none if the player couldn't have drawn those ramps here.
 pub fn Level.drawing_of(self, ramps: [Ramp]) -> Drawing? {
+  claim if result is some(made) { made.ramps == ramps and made.bottle == @bottle }
+
   var drawing = @blank_drawing()
   for ramp in ramps {
     drawing.add(ramp) catch _ { return none }

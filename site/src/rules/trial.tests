@@ -1,11 +1,7 @@
 import ./flight { Outcome }
-import ./levels { LevelNumber, level_at }
+import ./levels { level_at }
 import ./ramp { Ramp, line }
-
-pub fn trial_of(number: LevelNumber, ramps: [Ramp]) -> Trial {
-  level = level_at(number)
-  Trial(level, level.drawing_of(ramps) else panic("those ramps can't be drawn"))
-}
+import ./trials { trial_of }
 
 fn outcomes(trial: Trial) -> List<Outcome> { trial.flights.map(flight => flight.outcome) }
 

@@ -1,0 +1,9 @@
+// A step that the rules' tests share.
+import ./levels { LevelNumber, level_at }
+import ./ramp { Ramp }
+import ./trial { Trial }
+
+pub fn trial_of(number: LevelNumber, ramps: [Ramp]) -> Trial {
+  level = level_at(number)
+  Trial(level, level.drawing_of(ramps) else panic("those ramps can't be drawn"))
+}
