@@ -13,6 +13,13 @@ pub type Drawing {
   // Every unit of ink is either in the bottle or in a ramp, and the bottle is never overdrawn.
   claim @ink_left + ink_in(@ramps) == @bottle
   claim @ink_left >= 0
+  // No ramp covers a hatch, and none is paid for twice.
+  claim every ramp in @ramps {
+    every hatch in @hatches { not ramp.crowds(hatch) }
+  }
+  claim every later in 0..@ramps.size {
+    every earlier in 0..later { not @ramps[earlier].is_same_as(@ramps[later]) }
+  }
 
 spec fn ink_in(ramps: [Ramp]) -> Int { ramps.sum(ramp => ramp.cost()) }
 

@@ -29,6 +29,9 @@ pub type Gesture {
 }
   // A refused gesture loses neither ink nor the ramp that was picked up.
   claim if @refusal is not none { identical(@after, @before) }
+  // No gesture can swap the bottle for a fuller one.
+  claim @after.bottle == @before.bottle
+  claim if @lifted is some(index) { 0 <= index < @before.ramps.size }
 
 // This is none if there's nothing there to adjust.
 pub fn Gesture.begin(tool: Tool, drawing: Drawing, place: Vector) -> Gesture? {
@@ -82,6 +85,18 @@ pub fn Gesture.move_to(edit self, place: Vector) {
 
 // A ramp that was picked up is refunded first, so that its ink can pay for its new shape.
 fn Gesture.hold(edit self, held: Ramp?) {
+  // Only the ramp that's in hand now is paid for, wherever the pointer has been on the way.
+  claim if held is none { identical(@after, @before) }
+  claim if held is some(ramp) and @refusal is none {
+    @after.has(ramp) and @after.ink_left == @before.ink_left + @refund() - ramp.cost()
+  }
+
+  claim if held is some(ramp) and @refusal == :out_of_ink {
+    ramp.cost() > @before.ink_left + @refund()
+  }
+
+  claim every index, other in @before.ramps { @lifted == index or @after.ramps.has(other) }
+
   @ramp = held
   @refusal = none
   @after = @before
@@ -97,6 +112,10 @@ fn Gesture.hold(edit self, held: Ramp?) {
   }
 }
 
+spec fn Gesture.refund(self) -> Int {
+  if @lifted is some(index) { @before.ramps[index].cost() } else { 0 }
+}
+
 // A ramp that's pushed against a wall stops there, and keeps its shape.
 fn shifted(ramp: Ramp, offset: Vector) -> Ramp? {
   (from, to) = (position_of(ramp.from), position_of(ramp.to))
@@ -107,6 +126,8 @@ fn shifted(ramp: Ramp, offset: Vector) -> Ramp? {
 
 // A quick sweep jumps from one event to the next, so this rubs out what lies between them too.
 fn Gesture.rub(edit self, from: Vector, to: Vector) {
+  claim @after.ink_left >= old @after.ink_left
+
   @grip = :rubbing(to)
   @refusal = none
   steps = ((to - from).length() / grabbing_distance).ceil().to_int_clamped(1, 100)

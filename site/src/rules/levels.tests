@@ -1,4 +1,4 @@
-import ./ramp { Ramp }
+import ./ramp { Ramp, line }
 import ./trial { Trial }
 
 fn passes(level: Level, ramps: [Ramp]) -> Bool {
@@ -26,4 +26,13 @@ test "gravity points a different way for each of a level's parcels" {
 test "a par of 7 gives gold up to 7 and silver up to 10" {
   expect [6, 7, 8, 10, 11].map(ink => level_at(1).seal_for(ink))
     == [:gold, :gold, :silver, :silver, :bronze]
+}
+
+test "no hatch on any level can be covered" {
+  level = level_at(each(1..=level_count))
+  for parcel in level.parcels {
+    (x, y) = (parcel.hatch.x, parcel.hatch.y)
+    expect level.drawing_of([line(x, y, x + 1, y)]) is none
+    expect level.drawing_of([line(x, y + 1, x + 1, y + 1)]) is not none
+  }
 }

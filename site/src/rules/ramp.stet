@@ -28,7 +28,9 @@ fn squared_distance(a: Peg, b: Peg) -> Int { (a.x - b.x) * (a.x - b.x) + (a.y - 
 
 // A ramp takes a unit of ink for each square of its length, rounded up.
 pub fn Ramp.cost(self) -> Int {
-  claim (result - 1) * (result - 1) < squared_distance(@from, @to) <= result * result
+  spec run = @to.x - @from.x
+  spec rise = @to.y - @from.y
+  claim (result - 1) * (result - 1) < run * run + rise * rise <= result * result
 
   // No ramp is free, however short it is.
   claim result >= 1

@@ -20,3 +20,8 @@ test "it makes no difference which end is drawn first" (ramp: Ramp, spot: Peg) {
   expect reversed.cost() == ramp.cost()
   expect reversed.crowds(spot) == ramp.crowds(spot)
 }
+
+test "ramps that share just one end aren't the same" {
+  other = each(line(2, 2, 9, 9), line(9, 9, 2, 2), line(6, 2, 9, 9), line(9, 9, 6, 2))
+  expect not line(2, 2, 6, 2).is_same_as(other)
+}
