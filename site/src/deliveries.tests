@@ -1,6 +1,6 @@
 import test_tabs { css, role, wait }
 import ./paint/colors { tint_of }
-import ./playing { color_at, drag, drag_and_hold, open_game, outcomes, room, watch_replay }
+import ./playing { color_at, drag, drag_and_hold, open_game, outcomes, room, verdict, watch_replay }
 
 with test_tabs
 
@@ -43,6 +43,30 @@ test "each side view shows the same ramp, turned for its ambassador" {
   ] {
     expect color_at(tab, role(:img, "The room as {name} sees it"), x, y) == colors.ink
   }
+}
+
+test "every picture shows every ramp, and the last one that's drawn still counts" {
+  set_time_limit(120s)
+  tab = open_game()
+  tab.resize(1280, 800, pixel_ratio: 2.0)
+  shelves = [(2.0, 16.0), (2.0, 18.0), (2.0, 20.0), (2.0, 22.0), (18.0, 4.0), (9.0, 8.0)]
+  drag(tab, 9.0, 10.0, 15.0, 13.0)
+  for (x, y) in shelves { drag(tab, x, y, x + 3.0, y) }
+  tab.press_in("Moment in the replay", "end")
+  expect outcomes(tab) == ["Stranded", "Delivered"]
+  for (x, y) in shelves {
+    expect color_at(tab, room(), x + 2.5, y) == colors.ink
+    expect color_at(tab, role(:img, "The room as Plumb sees it"), x + 2.5, y) == colors.ink
+    expect color_at(tab, role(:img, "The room as Oolu sees it"), 21.5 - x, 24.0 - y) == colors.ink
+  }
+}
+
+test "a parcel that runs out of time is shown as too slow, and isn't counted" {
+  tab = open_game()
+  drag(tab, 7.0, 0.0, 20.0, 7.0)
+  drag(tab, 0.0, 3.0, 12.0, 0.0)
+  tab.press_in("Moment in the replay", "end")
+  expect outcomes(tab) == ["Broken", "Too slow"] and verdict(tab) == "0 of 2 delivered"
 }
 
 test "the slider holds the replay at a moment, and Replay starts it again" {

@@ -47,6 +47,32 @@ test "a preview doesn't pass a level" {
   expect best(tab) == []
 }
 
+test "a winning stroke that's abandoned is never saved" {
+  tab = open_game()
+  drag(tab, 2.0, 20.0, 5.0, 20.0)
+  drag_and_hold(tab, 8.0, 10.0, 16.0, 14.0)
+  expect outcomes(tab) == ["Delivered", "Delivered"]
+  (key, left) = each(("escape", "3 used 27 left"), ("ctrl+z", "0 used 30 left"))
+  tab.press(key)
+  tab.pointer_up()
+  tab.reload()
+  expect ink(tab) == left and best(tab) == []
+}
+
+test "a pass that comes from erasing a ramp counts, and what Redo brings back is saved" {
+  tab = open_game()
+  drag(tab, 8.0, 8.0, 12.0, 8.0)
+  drag(tab, 9.0, 10.0, 15.0, 13.0)
+  expect best(tab) == []
+  tab.click("Erase")
+  drag(tab, 10.0, 8.0, 10.0, 8.0)
+  expect best(tab) == ["Your best is 7."]
+  tab.click("Undo")
+  tab.click("Redo")
+  tab.reload()
+  expect ink(tab) == "7 used 23 left"
+}
+
 test "the best drawing outlasts worse ones and a reload, and can be brought back" {
   tab = open_game()
   drag(tab, 8.0, 10.0, 16.0, 14.0)
@@ -79,6 +105,21 @@ test "two tabs keep the better of their drawings" {
   drag(first, 9.0, 10.0, 15.0, 13.0)
   drag(second, 8.0, 10.0, 16.0, 14.0)
   expect best(first) == ["Your best is 7."] and best(second) == best(first)
+}
+
+test "tabs that draw at the same time keep each other's levels, and the later draft" {
+  set_time_limit(120s)
+  (first, second, third) = (open_game(), open_game(), open_game())
+  third.click("Level 2")
+  drag_and_hold(first, 9.0, 10.0, 15.0, 13.0)
+  drag_and_hold(second, 8.0, 10.0, 16.0, 14.0)
+  drag_and_hold(third, 13.0, 16.0, 18.0, 10.0)
+  for tab in [first, third, second] { tab.pointer_up() }
+
+  first.reload()
+  expect ink(first) == "8 used 22 left" and best(first) == ["Your best is 8."]
+  first.click("Level 1, gold seal")
+  expect ink(first) == "9 used 21 left" and best(first) == ["Your best is 7."]
 }
 
 // Stores the ramps as level 1's draft and its best, in the page's own format.

@@ -8,6 +8,11 @@ pub fn speed(meters_a_second: F64) -> Text { ((meters_a_second * 10.0).ceil() / 
 
 expect speed(12.0) == "12.0" and speed(12.001) == "12.1"
 
+test "the least speed that's above a label reads as above it" {
+  limit = each(1..=99)
+  expect speed(F64(limit)) == "{limit}.0" and speed(F64(limit).nextafter(100.0)) == "{limit}.1"
+}
+
 pub table tag_for(refusal: Refusal) -> Str {
   :blocks_hatch  => "Blocks a hatch"
   :already_drawn => "Already drawn"

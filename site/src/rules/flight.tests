@@ -31,6 +31,13 @@ test "a drop of 5.18 meters lands at 10.2 meters a second, which is over 10 and 
   expect send(Parcel { ..parcel, limit: 10 }).outcome == :broken
 }
 
+test "the hardest knock so far is neither just the first nor just the latest" {
+  spot = position_of(letter.hatch)
+  knocks = [(10, 4.0), (20, 9.0), (30, 2.0)].map(((tick, speed)) => Knock { tick, spot, speed })
+  flight = Flight { path: [spot], knocks, outcome: :late }
+  expect [9, 10, 19, 20, 30].map(tick => flight.hardest_knock_by(tick)) == [0.0, 4.0, 4.0, 9.0, 9.0]
+}
+
 test "a glancing blow counts for less than a square one" {
   // It falls 8.84 meters, reaching 13.3 meters a second, and meets the ramp at 45 degrees.
   expect send(letter, ramps: [line(3, 9, 9, 15)]).knocks[0].speed.is_near(9.4, 0.1)

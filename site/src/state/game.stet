@@ -24,6 +24,10 @@ pub live shown_drawing = @gesture?.after else @drawing
 pub live is_previewing = @shown_drawing != @drawing
 pub live trial = Trial(@level, @shown_drawing)
 
+// The drawing, and any preview of it, keep to the open level's own bottle and hatches.
+tested claim @level.drawing_of(@drawing.ramps) == @drawing
+tested claim @level.drawing_of(@shown_drawing.ramps) == @shown_drawing
+
 pub fn open(chosen: LevelNumber) {
   if chosen == @number { return }
   @number = chosen
