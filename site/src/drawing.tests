@@ -50,6 +50,17 @@ test "a second finger doesn't disturb a stroke, and an interrupted stroke is dro
   expect ink(tab) == "0 used 30 left"
 }
 
+test "a stroke that's in hand doesn't follow the player to another level" {
+  tab = open_game()
+  square = tab.bounding_box(room()).width / 26.0
+  tab.finger_down(room(), 3.0 * square, 15.0 * square)
+  tab.finger_move(room(), 7.0 * square, 15.0 * square)
+  expect ink(tab) == "4 used 26 left"
+  tab.click("Level 5")
+  tab.finger_up()
+  expect ink(tab) == "0 used 45 left"
+}
+
 test "the eraser and a right-click each refund a ramp exactly" {
   tab = open_game()
   drag(tab, 2.0, 14.0, 7.0, 15.0)

@@ -51,3 +51,18 @@ test "after any gestures, erasing every ramp refills the bottle" (drags: List<(T
 
   expect drawing.ink_left == 60
 }
+
+test "in a long drawing, a tool takes just the ramp under the pointer" {
+  // Each rung of this ladder has a different price, and together they take 36 of the 40.
+  var ladder = Drawing(40, [])
+  for length in 1..=8 { ladder.add(line(2, 2 * length, 2 + length, 2 * length)) }
+  rung = ladder.ramps[each(0..8)]
+  (end, others) = (position_of(rung.to), ladder.ramps.filter(ramp => ramp != rung))
+
+  erased = after_drag(ladder, :erase, end, end)
+  expect erased.ramps == others and erased.ink_left == 4 + rung.to.x - rung.from.x
+
+  stretched = after_drag(ladder, :adjust, end, end + vector(3.0, 0.0))
+  expect stretched.ramps == others + [line(2, rung.to.y, rung.to.x + 3, rung.to.y)]
+  expect stretched.ink_left == 1
+}
