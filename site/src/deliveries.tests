@@ -61,6 +61,16 @@ test "every picture shows every ramp, and the last one that's drawn still counts
   }
 }
 
+test "a girder shows in the room and in the side views" {
+  tab = open_game()
+  tab.click("Level 4")
+  tab.resize(1280, 800, pixel_ratio: 3.0)
+
+  // This is between two rivets.
+  expect color_at(tab, room(), 12.0, 3.2) == colors.wood
+  expect color_at(tab, role(:img, "The room as Krabb sees it"), 20.8, 12.0) == colors.wood
+}
+
 test "a parcel that runs out of time is shown as too slow, and isn't counted" {
   tab = open_game()
   drag(tab, 7.0, 0.0, 20.0, 7.0)

@@ -24,6 +24,21 @@ test "each parcel falls its owner's way, into a tray that faces it" {
   expect send(Parcel { owner, hatch: peg(12, 12), tray, limit: 20 }).outcome == :delivered
 }
 
+test "a parcel leaves its hatch at rest, with its owner's gravity and bounce" (owner: Ambassador) {
+  body = release(Parcel { ..letter, owner })
+  expect body.velocity.length() == 0.0 and body.bounce == owner.bounce
+
+  // These are the words that the page has for the way it falls.
+  (x, y) = (body.gravity.x, body.gravity.y)
+  expect ["left", "right", "up", "down"].map(word => owner.heading.words.contains(word))
+    == [x < 0.0, x > 0.0, y < 0.0, y > 0.0]
+}
+
+test "a flight ends as soon as its parcel has been still for a third of a second" {
+  // It falls 0.18 meters onto felt, which takes 23 ticks, and that's the first of 40 in one spot.
+  expect send(Parcel { ..letter, hatch: peg(18, 23) }).last_tick() == 62
+}
+
 test "a drop of 5.18 meters lands at 10.2 meters a second, which is over 10 and under 11" {
   parcel = Parcel { ..letter, hatch: peg(18, 18), limit: 11 }
   expect send(parcel).knocks[0].speed.is_near(10.18, 0.09)
@@ -83,6 +98,12 @@ test "a parcel that lands on a tray's lip rolls off it" {
 test "a parcel that's wedged in a funnel has come to rest" {
   depth = each(5..=22)
   expect send(letter, ramps: [line(4, 3, 6, depth), line(7, 3, 6, depth)]).outcome == :stranded
+}
+
+test "a parcel can't be forced through a gap of one square, however long the funnel" {
+  depth = each(5..=21)
+  flight = send(letter, ramps: [line(each(4, 5), 3, 6, depth), line(7, 3, 7, depth)])
+  expect flight.path.all(position => position.y < F64(depth))
 }
 
 fn crosses(a: Segment, b: Segment) -> Bool { straddles(a, b) and straddles(b, a) }

@@ -1,5 +1,6 @@
 import ./ramp { Ramp, line }
 import ./trial { Trial }
+import ./trials { trial_of }
 
 fn passes(level: Level, ramps: [Ramp]) -> Bool {
   Trial(level, level.drawing_of(ramps) else panic("those ramps can't be drawn")).passes()
@@ -35,4 +36,26 @@ test "no hatch on any level can be covered" {
     expect level.drawing_of([line(x, y, x + 1, y)]) is none
     expect level.drawing_of([line(x, y + 1, x + 1, y + 1)]) is not none
   }
+}
+
+// These figures were recorded, not worked out. A saved drawing is flown again at each visit, so a
+// change to the physics that moves them could also take away a seal that a player has won.
+test "each plan's parcels arrive on the same tick as they always have" {
+  recorded: List<List<Int>> = [
+    [416, 453],
+    [288, 347],
+    [438, 454],
+    [478, 578],
+    [625, 607, 440],
+    [525, 806],
+    [412, 814],
+    [332, 417, 440, 417],
+    [480, 400, 313],
+    [388, 563, 522],
+    [416, 309, 298, 415],
+    [490, 636, 397, 337],
+  ]
+  number = each(1..=level_count)
+  flights = trial_of(number, level_at(number).plan).flights
+  expect flights.map(flight => flight.last_tick()) == recorded[number - 1]
 }
