@@ -25,15 +25,54 @@ the later stroke sets its draft, and the cheaper pass sets its best.
 
 ## The rules that it keeps
 
-| Rule | Proved | Only tested |
-|-|-|-|
-| All deliveries use the identical drawing. | A trial has one flight for each parcel, and each was flown from that trial's one drawing. | That the drawing's ramps become solid surfaces, that no parcel passes through one, and that the pictures show them. |
-| A level passes only when every parcel arrives in the same trial. | A trial passes exactly when all of its flights are delivered, and then each parcel ended unbroken in its own tray. A trial beats a record only if it passes with less ink. | Where a tray's inside is, when a parcel is at rest, saving records, and that the page awards seals from passed trials and never from a preview. |
-| A parcel breaks only above its labeled impact speed. | A flight ends broken exactly when one of its recorded knocks is above the label. | Finding those knocks, and measuring their speeds. |
-| Ink is counted in whole units and refunded exactly. | A ramp costs its length, rounded up. Drawing takes just that, and erasing returns just that. The ink left and the ink drawn always add up to the bottle, which is never overdrawn. A refused stroke or adjustment changes nothing. | The tools, Undo, interrupted gestures, and the figures on the page. |
+The proofs are all in site/src/rules, and are about calls that return. Nothing that the page shows,
+or keeps in the browser, is proved.
 
-Tests also pass every level at par, through the page. They check that sound doesn't stop a replay,
-but not what it sounds like.
+**All deliveries use the identical drawing.**
+
+- Proved: A trial has one flight for each parcel. Each is flown among every ramp of that trial's
+  drawing, the walls, the girders and the trays, and nothing else. Each search for a contact covers
+  all of those, and finds the nearest one that the parcel has run into.
+- Only tested: Where the walls and a tray's sides stand, the distance to a line, and the motion
+  itself, including that no parcel crosses a line. Also that the pictures show every ramp.
+
+**A level passes only when every parcel arrives in the same trial.**
+
+- Proved: A trial passes exactly when all of its flights are delivered, and then each parcel ended
+  unbroken and at rest in its own tray, within 15 seconds. A stranded parcel is at rest outside its
+  tray, and a late one had the whole 15 seconds and wasn't at rest. To the millimeter, all of a
+  tray's inside counts, and no other place in the room does.
+- Proved: A saved drawing is read back whole and within its level's bottle, or not at all. It scores
+  its ink if it passes a new trial, and nothing otherwise. A trial that's offered as a best is kept
+  exactly when it passes and any best so far took more ink. That leaves the other levels alone.
+- Only tested: That a lawful saved drawing does come back, and that every level can be passed. Also
+  that the page offers the right level's trial, and never saves or rewards a preview.
+
+**A parcel breaks only above its labeled impact speed.**
+
+- Proved: A flight ends broken exactly when one of its impacts is above the label, even if there are
+  several in one tick. Every contact that's found gives an impact, and nothing else does. A tick
+  stops looking after six contacts.
+- Only tested: Measuring an impact's speed, and the figure that the page shows for it.
+
+**Ink is counted in whole units and refunded exactly.**
+
+- Proved: A ramp costs its length, rounded up. Drawing takes just that, and erasing returns just
+  that. The ink left and the ink drawn always add up to the bottle, which is never overdrawn.
+- Proved: Adjusting a ramp refunds its old shape, charges for its new one, and keeps the other
+  ramps. A refused stroke or adjustment changes nothing.
+- Only tested: Which ramp a tool takes and where it puts it, Undo, interrupted gestures, and the
+  figures on the page.
+
+No drawing can hold a ramp that's found to repeat another, or to cover one of its hatches. That's
+proved, but the two ways of finding them, and giving a drawing its level's hatches, are only tested.
+
+Saved text is checked each time that it's read. If it has a ramp off the grid, or one with no length,
+the page starts without those saves.
+
+rules/paths.tests lays random ramps across the trails on every level, and checks each fall, and each
+knock that ends one, by a second geometry. Tests also pass every level at par, through the page. They
+check that sound doesn't stop a replay, but not what it sounds like.
 
 The brief left some things open, and these are the choices made:
 
@@ -41,6 +80,8 @@ The brief left some things open, and these are the choices made:
 - A parcel has arrived once it's at rest in its own tray, within 15 seconds. It's at rest when it has
   stayed within a millimeter for a third of a second. One that's wedged in a corner can shiver, so
   when time is up, it's enough to have stayed within 10 centimeters for the last 2 seconds.
+- A parcel needs a gap of 1.64 squares, but a long, thin funnel can squeeze it into a narrower one.
+  Tests check that a gap of one square stops it.
 - Parcels never meet each other, but every tray is solid for all of them.
 - Ramps are straight, run between the grid's dots, and keep a square clear of each hatch's middle.
 
@@ -53,7 +94,8 @@ All of it is in site/src.
 - paint/ draws on the canvases, and views/ has the markup round them.
 
 Each level in rules/levels.stet carries the plan that sets its par, so a test fails if a change to
-the physics breaks that plan.
+the physics breaks that plan. Another records when each plan's parcels arrive, since saved drawings
+are flown again at each visit, and any change to the physics could cost a player a seal.
 
 The page uses Stet's look, icons, dialog, toasts, tooltips, shortcuts and undo. It leaves
 widgets/tabs for the row of levels, since a tab opens as soon as an arrow key reaches it, and opening

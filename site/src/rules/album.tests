@@ -21,6 +21,12 @@ test "a saved drawing may use the whole bottle, and no more" {
   expect album_of([at_par, line(0, 0, 0, 24)]).drawing(1) is none
 }
 
+test "saved text is refused if a ramp is off the grid, or has no length" {
+  text = json.encode(album_of([line(1, 2, 24, 2)]))
+  expect json.try_decode<Album>(text) == album_of([line(1, 2, 24, 2)])
+  expect json.try_decode<Album>(text.replace("24", each("25", "-1", "1"))) is none
+}
+
 test "a best gives way to a cheaper pass, but not to a tie or a cheaper failure" {
   var album = album_of([at_par, line(0, 20, 2, 20)])
   album.keep_if_best(1, trial_of(1, [line(8, 10, 16, 14)]))
