@@ -39,3 +39,11 @@ test "a parcel that's still rocking in a dip is too slow" {
   expect outcomes(trial_of(11, [line(8, 21, 13, 16), line(0, 24, 11, 22), line(0, 22, 7, 24)]))[0]
     == :late
 }
+
+test "a parcel that lands at just the speed on its label is unharmed" {
+  // Plumb's label says 12, and hers falls onto this shelf for 1.2 seconds.
+  plumbs = trial_of(3, [line(9, 11, 11, 11)]).flights[0]
+  expect plumbs.knocks[0].tick == 144
+  expect plumbs.outcome == :stranded
+  expect plumbs.knocks[0].speed == 12.0
+}
