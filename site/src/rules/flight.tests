@@ -46,6 +46,22 @@ test "a drop of 5.18 meters lands at 10.2 meters a second, which is over 10 and 
   expect send(Parcel { ..parcel, limit: 10 }).outcome == :broken
 }
 
+test "a fall of any length breaks a parcel just when whole numbers say that it should" {
+  owner = Ambassador.all[each(0..Ambassador.all.size)]
+  pull = owner.pull.to_int() else panic("this test needs a pull that's a whole number")
+  for ticks in 20..=260 {
+    // The floor is met halfway through the last tick, at a speed of pull * ticks / 120.
+    drop = F64(pull * ticks * ticks) / (2.0 * 120.0 * 120.0)
+    middle = position_of(letter.hatch) + owner.down() * (drop + 0.82)
+    segment = Segment { from: middle - owner.right(), to: middle + owner.right() }
+    floor = [Surface { segment, material: :felt }]
+
+    least_safe = (pull * ticks).ceil_div(120)
+    expect fly(Parcel { ..letter, owner, limit: least_safe }, floor).outcome != :broken
+    expect fly(Parcel { ..letter, owner, limit: least_safe - 1 }, floor).outcome == :broken
+  }
+}
+
 test "the hardest knock so far is neither just the first nor just the latest" {
   spot = position_of(letter.hatch)
   knocks = [(10, 4.0), (20, 9.0), (30, 2.0)].map(((tick, speed)) => Knock { tick, spot, speed })
