@@ -119,5 +119,9 @@ fn Body.rebound(edit self, surface: Surface) -> Impact {
     @velocity = slide.normalize_or_zero() * slide_speed + outward * (speed * bounce)
   }
 
-  Impact { spot, speed }
+  Impact { spot, speed: to_nine_places(speed) }
 }
+
+// Ticks of gravity that should add up to 12 can come to 12.000000000000016, which mustn't break a
+// parcel whose label says 12.
+fn to_nine_places(speed: F64) -> F64 { (speed * 1e9).round() / 1e9 }
