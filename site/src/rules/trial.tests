@@ -47,3 +47,7 @@ test "a parcel that lands at just the speed on its label is unharmed" {
   expect plumbs.outcome == :stranded
   expect plumbs.knocks[0].speed == 12.0
 }
+
+test "a parcel that all but stops, and then creeps on into its tray, is delivered" {
+  expect outcomes(trial_of(6, [line(15, 21, 3, 11), line(18, 24, 18, 23)]))[1] == :delivered
+}
