@@ -1,5 +1,5 @@
 import ./ambassador { Ambassador }
-import ./geometry { Segment }
+import ./geometry { Segment, vector }
 import ./level { SpeedLimit }
 import ./ramp { Ramp, line, peg }
 import ./room
@@ -109,6 +109,25 @@ test "a parcel that lands on a tray's lip rolls off it" {
   // This tray's lip is 0.17 meters to one side of the letter's fall.
   tilted = Parcel { ..letter, owner: :blorp, tray: peg(3, 8) }
   expect fly(letter, room.surfaces([tilted], [], [])).end().y > 23.0
+}
+
+// A slow model, which never stops early.
+fn position_when_time_is_up(parcel: Parcel, surfaces: [Surface]) -> Vector {
+  var body = release(parcel)
+  for _ in 0..1800 { _ = body.advance(surfaces) }
+  body.position
+}
+
+test "a parcel is only judged where it would have stayed, however slowly it sets off" {
+  // It's set down just off the top of a post, or on a shelf that's nearly level.
+  lean = F64(each(0..=40)) / 1000.0
+  under = position_of(letter.hatch) + vector(0.0, 0.82)
+  perch = each(
+    Segment { from: under + vector(lean, 0.0), to: under + vector(lean, 1.0) },
+    Segment { from: under - vector(1.0, lean), to: under + vector(1.0, lean) },
+  )
+  surfaces = room.surfaces([letter], [], []) + [Surface { segment: perch, material: :slick }]
+  expect (fly(letter, surfaces).end() - position_when_time_is_up(letter, surfaces)).length() < 0.1
 }
 
 test "a parcel that's wedged in a funnel has come to rest" {
