@@ -76,10 +76,12 @@ check that sound doesn't stop a replay, but not what it sounds like.
 
 The brief left some things open, and these are the choices made:
 
-- An impact's speed is the part that's straight into the surface. Landing in a tray counts too.
+- An impact's speed is the part that's straight into the surface, to nine places. Landing in a tray
+  counts too.
 - A parcel has arrived once it's at rest in its own tray, within 15 seconds. It's at rest when it has
   stayed within a millimeter for a third of a second. One that's wedged in a corner can shiver, so
   when time is up, it's enough to have stayed within 10 centimeters for the last 2 seconds.
+- A parcel that's still creeping downhill, however slowly, isn't called stranded until time is up.
 - A parcel needs a gap of 1.64 squares, but a long, thin funnel can squeeze it into a narrower one.
   Tests check that a gap of one square stops it.
 - Parcels never meet each other, but every tray is solid for all of them.

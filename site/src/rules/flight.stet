@@ -4,6 +4,7 @@ import ./level { Parcel }
 import ./physics { Body, Surface, softest_knock, ticks_per_second }
 
 pub const seconds_allowed = 15
+const ticks_allowed = seconds_allowed * ticks_per_second
 
 // A parcel has come to rest once it has stayed this near one spot for this long. Any further, and
 // one that was only turning round at the top of a gentle slope would count.
@@ -55,7 +56,7 @@ pub fn fly(parcel: Parcel, surfaces: [Surface]) -> Flight {
 
   var body = release(parcel)
   var path: List<Vector> = [body.position], knocks = List<Knock>()
-  for tick in 1..=seconds_allowed * ticks_per_second {
+  for tick in 1..=ticks_allowed {
     impact = body.advance(surfaces)
     path.push(body.position)
     if impact is some(hit) and hit.speed > softest_knock {
@@ -64,8 +65,9 @@ pub fn fly(parcel: Parcel, surfaces: [Surface]) -> Flight {
     }
 
     if has_come_to_rest(path) {
-      outcome: Outcome = if parcel.is_in_tray(body.position) { :delivered } else { :stranded }
-      return Flight { path, knocks, outcome }
+      if parcel.is_in_tray(body.position) { return Flight { path, knocks, outcome: :delivered } }
+      may_yet_arrive = tick < ticks_allowed and is_creeping(path, parcel.owner.down())
+      if not may_yet_arrive { return Flight { path, knocks, outcome: :stranded } }
     }
   }
 
@@ -84,7 +86,7 @@ fn release(parcel: Parcel) -> Body {
 fn has_come_to_rest(path: [Vector]) -> Bool {
   claim result == ends_at_rest(path)
 
-  is_time_up = path.size > seconds_allowed * ticks_per_second
+  is_time_up = path.size > ticks_allowed
   has_stayed(path, resting_distance, resting_ticks)
     or (is_time_up and has_stayed(path, shivering_distance, shivering_ticks))
 }
@@ -93,6 +95,17 @@ fn has_stayed(path: [Vector], distance: F64, ticks: Size) -> Bool {
   if path.size < ticks { return false }
   recent = path[path.size - ticks..]
   recent.all(position => (position - recent[0]).length() < distance)
+}
+
+// A parcel that's tipping off the end of a line can start slowly enough to seem at rest. Unlike one
+// that's shivering in a corner, it gets lower at every tick.
+fn is_creeping(path: [Vector], down: Vector) -> Bool {
+  // It may have spent the first half of its rest on the last of a climb.
+  for tick in path.size - resting_ticks / 2..path.size {
+    if (path[tick] - path[tick - 1]).dot(down) <= 0.0 { return false }
+  }
+
+  true
 }
 
 // These are README.md's figures, at 120 ticks a second.

@@ -51,3 +51,8 @@ test "a parcel that lands at just the speed on its label is unharmed" {
 test "a parcel that all but stops, and then creeps on into its tray, is delivered" {
   expect outcomes(trial_of(6, [line(15, 21, 3, 11), line(18, 24, 18, 23)]))[1] == :delivered
 }
+
+test "a parcel that's stuck in a corner doesn't keep the player waiting" {
+  krabbs = trial_of(2, [line(13, 16, 18, 10), line(21, 15, 12, 3)]).flights[1]
+  expect krabbs.outcome == :stranded and krabbs.last_tick() < 4 * 120
+}
