@@ -107,6 +107,15 @@ test "two tabs keep the better of their drawings" {
   expect best(first) == ["Your best is 7."] and best(second) == best(first)
 }
 
+test "a tab that was left open doesn't wipe out what was drawn in another" {
+  (forgotten, busy) = (open_game(), open_game())
+  drag(busy, 2.0, 16.0, 9.0, 16.0)
+  busy.close()
+  drag(forgotten, 2.0, 14.0, 4.0, 14.0)
+  forgotten.reload()
+  expect ink(forgotten) == "9 used 21 left"
+}
+
 test "tabs that draw at the same time keep each other's levels, and the later draft" {
   set_time_limit(120s)
   (first, second, third) = (open_game(), open_game(), open_game())
