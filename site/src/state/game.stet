@@ -28,6 +28,9 @@ pub live trial = Trial(@level, @shown_drawing)
 tested claim @level.drawing_of(@drawing.ramps) == @drawing
 tested claim @level.drawing_of(@shown_drawing.ramps) == @shown_drawing
 
+// The player is always working on the drawing that's saved, so no save can replace unseen work.
+tested claim @drawing == draft_for(@number)
+
 pub fn open(chosen: LevelNumber) {
   if chosen == @number { return }
   @number = chosen
