@@ -21,7 +21,7 @@ It's a web page written in Stet, whose pages are experimental. It has been tried
 - It works by touch and by keyboard too. The **?** button lists the keys.
 
 The browser keeps your latest and your best drawing for each level. If two tabs have a level open,
-the later stroke sets its draft, and the cheaper pass sets its best.
+they share its drawing, and Undo in either takes back the latest change.
 
 ## The rules that it keeps
 

@@ -103,6 +103,7 @@ test "par can be beaten" {
 test "two tabs keep the better of their drawings" {
   (first, second) = (open_game(), open_game())
   drag(first, 9.0, 10.0, 15.0, 13.0)
+  second.click("Clear")
   drag(second, 8.0, 10.0, 16.0, 14.0)
   expect best(first) == ["Your best is 7."] and best(second) == best(first)
 }
@@ -116,7 +117,17 @@ test "a tab that was left open doesn't wipe out what was drawn in another" {
   expect ink(forgotten) == "9 used 21 left"
 }
 
-test "tabs that draw at the same time keep each other's levels, and the later draft" {
+test "Undo takes back another tab's stroke by itself, and Redo restores it" {
+  (first, second) = (open_game(), open_game())
+  drag(first, 2.0, 14.0, 4.0, 14.0)
+  drag(second, 2.0, 16.0, 9.0, 16.0)
+  first.click("Undo")
+  expect ink(first) == "2 used 28 left" and ink(second) == ink(first)
+  first.click("Redo")
+  expect ink(first) == "9 used 21 left" and ink(second) == ink(first)
+}
+
+test "tabs that draw at the same time keep each other's levels, and the first stroke to land" {
   set_time_limit(120s)
   (first, second, third) = (open_game(), open_game(), open_game())
   third.click("Level 2")
@@ -128,7 +139,8 @@ test "tabs that draw at the same time keep each other's levels, and the later dr
   first.reload()
   expect ink(first) == "8 used 22 left" and best(first) == ["Your best is 8."]
   first.click("Level 1, gold seal")
-  expect ink(first) == "9 used 21 left" and best(first) == ["Your best is 7."]
+  expect ink(first) == "7 used 23 left" and best(first) == ["Your best is 7."]
+  expect ink(second) == ink(first)
 }
 
 // Stores the ramps as level 1's draft and its best, in the page's own format.

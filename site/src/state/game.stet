@@ -79,13 +79,23 @@ pub fn redo() {
   if @history.redo(edit @drawing) { start_trial() }
 }
 
+// Another tab's change is a step like any other, so Undo takes back just that, and Redo restores it.
+// It isn't saved again, since the other tab may have drawn more by now.
+pub fn follow_other_tab() {
+  saved = draft_for(@number)
+  if saved == @drawing { return }
+  @history.record(replace(edit @drawing, saved))
+  @gesture = none
+  replay.play()
+}
+
 fn commit(changed: Drawing) {
   if changed == @drawing { return }
   @history.record(replace(edit @drawing, changed))
   start_trial()
 }
 
-// Every change of drawing ends here. A gesture that began on the old drawing is dropped.
+// Every change that's made in this tab ends here. A gesture that began on the old drawing is dropped.
 fn start_trial() {
   @gesture = none
   progress.remember_trial(@number, @trial)

@@ -3,8 +3,9 @@ import storage
 import ../rules/album { Album }
 import ../rules/levels { LevelNumber, level_count }
 import ../rules/trial { Trial }
+import ./game
 
-live saved_drafts = storage.slot("drafts", Album {})
+live saved_drafts = storage.slot("drafts", Album {}, on.outside_change: game.follow_other_tab())
 live saved_bests = storage.slot("bests", Album {})
 live saved_level = storage.slot("level", 1)
 
