@@ -88,6 +88,14 @@ test "Shift, or the Adjust tool, reshapes and carries a ramp" {
   expect color_at(tab, room(), 3.5, 14.0) == colors.paper
 }
 
+test "a shaky click near a ramp's end doesn't reshape it" {
+  tab = open_game()
+  drag(tab, 9.0, 10.0, 15.0, 13.0)
+  tab.click("Adjust")
+  drag(tab, 14.2, 12.6, 14.25, 12.6)
+  expect ink(tab) == "7 used 23 left"
+}
+
 test "Undo and Redo step through strokes and Clear, but not into another level" {
   tab = open_game()
   drag(tab, 5.0, 5.0, 5.0, 5.0)
