@@ -1,3 +1,4 @@
+import random
 import ./geometry { vector }
 import ./ramp { line }
 
@@ -5,6 +6,10 @@ fn after_drag(drawing: Drawing, tool: Tool, from: Vector, to: Vector) -> Drawing
   var gesture = Gesture.begin(tool, drawing, from) else return drawing
   gesture.move_to(to)
   gesture.after
+}
+
+fn wobble(edit rng: random.Rng, reach: F64) -> Vector {
+  vector(rng.float() - 0.5, rng.float() - 0.5) * (2.0 * reach)
 }
 
 // Two shelves, which use all of the ink.
@@ -24,6 +29,19 @@ test "an end can be moved with an empty bottle, if the ramp's own ink covers it"
 
 test "a ramp that's put back, or shrunk to nothing, is unchanged" {
   expect after_drag(shelves(), :adjust, vector(8.0, 5.0), vector(each(8.2, 2.0), 5.0)) == shelves()
+}
+
+test "wherever a ramp is taken, it stays as it is until the pointer has gone half a square" (
+  ramp: Ramp,
+  seed: u32,
+) {
+  var drawing = Drawing(99, []), rng = random.new(seed)
+  drawing.add(ramp)
+  for tenths in 0..=10 {
+    spot = position_of(ramp.from).mix(position_of(ramp.to), F64(tenths) / 10.0)
+    pressed = spot + wobble(edit rng, 0.9)
+    expect after_drag(drawing, :adjust, pressed, pressed + wobble(edit rng, 0.49)) == drawing
+  }
 }
 
 test "a carried ramp stops at the walls, and keeps its shape" {
