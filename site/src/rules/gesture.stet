@@ -1,7 +1,7 @@
 // A press, drag and release on the room. A gesture works on its own copy of the drawing, so one
 // that's abandoned can't cost anything.
 import ./drawing { Drawing, Refusal }
-import ./geometry { Vector, nearest_peg, position_of, segment_of }
+import ./geometry { Vector, nearest_peg, position_of, segment_of, vector }
 import ./ramp { Peg, Ramp, room_size }
 
 // How near a ramp the player has to press, in squares.
@@ -14,7 +14,11 @@ pub table Tool | label: Str {
   erase        | "Erase"
 }
 
-type Grip = pinned_at(Peg) | carrying(Ramp, grabbed_at: Vector) | rubbing(last: Vector)
+// A ramp that's pinned at one end has its other at `offset` from the pointer.
+type Grip =
+  | pinned_at(Peg, offset: Vector)
+  | carrying(Ramp, grabbed_at: Vector)
+  | rubbing(last: Vector)
 
 pub type Gesture {
   before: Drawing,
@@ -39,7 +43,7 @@ pub fn Gesture.begin(tool: Tool, drawing: Drawing, place: Vector) -> Gesture? {
 
   var lifted: Int? = none
   grip: Grip = match tool {
-    :draw => :pinned_at(nearest_peg(place))
+    :draw => :pinned_at(nearest_peg(place), vector(0.0, 0.0))
     :erase => :rubbing(place)
     :adjust => {
       index = try find_ramp(drawing.ramps, place)
@@ -50,7 +54,7 @@ pub fn Gesture.begin(tool: Tool, drawing: Drawing, place: Vector) -> Gesture? {
 
   var gesture = Gesture { before: drawing, grip, lifted, after: drawing }
 
-  // The eraser works on a click, but a ramp that's only clicked shouldn't jump to the pointer.
+  // The eraser works on a click.
   if tool == :erase { gesture.move_to(place) }
   gesture
 }
@@ -68,8 +72,8 @@ fn grip_on(ramp: Ramp, place: Vector) -> Grip {
 
   // Even the shortest ramp keeps a middle to be carried by.
   reach = min(end_size, (segment.to - segment.from).length() / 3.0)
-  if (spot - segment.from).length() < reach { return :pinned_at(ramp.to) }
-  if (spot - segment.to).length() < reach { return :pinned_at(ramp.from) }
+  if (spot - segment.from).length() < reach { return :pinned_at(ramp.to, segment.from - place) }
+  if (spot - segment.to).length() < reach { return :pinned_at(ramp.from, segment.to - place) }
   :carrying(ramp, place)
 }
 
@@ -77,7 +81,7 @@ pub fn Gesture.move_to(edit self, place: Vector) {
   claim identical(@before, old @before)
 
   match @grip {
-    :pinned_at(pin) => @hold(Ramp.between(pin, nearest_peg(place)))
+    :pinned_at(pin, offset) => @hold(Ramp.between(pin, nearest_peg(place + offset)))
     :carrying(ramp, grabbed_at) => @hold(shifted(ramp, place - grabbed_at))
     :rubbing(last) => @rub(last, place)
   }
