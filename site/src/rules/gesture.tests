@@ -57,6 +57,12 @@ test "a shaky click erases just the nearest ramp, and a sweep erases all that it
   expect after_drag(shelves(), :erase, vector(4.0, 0.0), vector(4.0, 20.0)).ink_left == 10
 }
 
+test "a quick sweep across a fan erases its middle ramp too" {
+  var fan = Drawing(30, [])
+  for y in 4..=6 { fan.add(line(2, 5, 8, y)) }
+  expect after_drag(fan, :erase, vector(4.0, 2.0), vector(4.0, 8.0)).ramps == []
+}
+
 test "after any gestures, erasing every ramp refills the bottle" (drags: List<(Tool, Peg, Peg)>) {
   var drawing = Drawing(60, [])
   for (tool, from, to) in drags {
