@@ -63,6 +63,32 @@ test "a quick sweep across a fan erases its middle ramp too" {
   expect after_drag(fan, :erase, vector(4.0, 2.0), vector(4.0, 8.0)).ramps == []
 }
 
+// This is positive if the peg is on one side of the line, negative on the other, and 0 on it.
+fn side_of(spot: Peg, edge: Ramp) -> Int {
+  (from, to) = (edge.from, edge.to)
+  (to.x - from.x) * (spot.y - from.y) - (to.y - from.y) * (spot.x - from.x)
+}
+
+test "a sweep erases every ramp that it crosses, and none that's out of its reach" (
+  ramps: List<Ramp>,
+  sweep: Ramp,
+) {
+  var drawing = Drawing(999, [])
+  for ramp in ramps {
+    drawing.add(ramp) catch _ { continue }
+  }
+
+  swept = after_drag(drawing, :erase, position_of(sweep.from), position_of(sweep.to))
+  for ramp in drawing.ramps {
+    both_ways = [(ramp, sweep), (sweep, ramp)]
+    if both_ways.all(((a, b)) => side_of(a.from, b) * side_of(a.to, b) < 0) {
+      expect not swept.has(ramp)
+    } else if both_ways.all(((a, b)) => not b.crowds(a.from) and not b.crowds(a.to)) {
+      expect swept.has(ramp)
+    }
+  }
+}
+
 test "after any gestures, erasing every ramp refills the bottle" (drags: List<(Tool, Peg, Peg)>) {
   var drawing = Drawing(60, [])
   for (tool, from, to) in drags {
