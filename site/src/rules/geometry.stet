@@ -24,6 +24,15 @@ pub fn Segment.ends_at(self, point: Vector) -> Bool {
   min((point - @from).length(), (point - @to).length()) < 1e-9
 }
 
+// Whether this starts to one side of the other, and runs into it or through it.
+pub fn Segment.runs_into(self, other: Segment) -> Bool {
+  (span, other_span, gap) = (@to - @from, other.to - other.from, other.from - @from)
+  slant = span.cross(other_span)
+  slant != 0.0
+    and 0.0 < gap.cross(other_span) / slant <= 1.0
+    and 0.0 <= gap.cross(span) / slant <= 1.0
+}
+
 // A place outside the room gets the nearest peg on its wall.
 pub fn nearest_peg(place: Vector) -> Peg {
   Peg {

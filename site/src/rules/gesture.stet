@@ -1,7 +1,7 @@
 // A press, drag and release on the room. A gesture works on its own copy of the drawing, so one
 // that's abandoned can't cost anything.
 import ./drawing { Drawing, Refusal }
-import ./geometry { Vector, nearest_peg, position_of, segment_of, vector }
+import ./geometry { Segment, Vector, nearest_peg, position_of, segment_of, vector }
 import ./ramp { Peg, Ramp, room_size }
 
 // How near a ramp the player has to press, in squares.
@@ -138,6 +138,16 @@ fn Gesture.rub(edit self, from: Vector, to: Vector) {
   for step in 1..=steps {
     // Looking in the old drawing keeps a shaky click from going on to erase the next nearest ramp.
     index = find_ramp(@before.ramps, from.mix(to, F64(step) / F64(steps))) else continue
-    if @after.ramps.find(@before.ramps[index]) is some(remaining) { @after.erase(remaining) }
+    rub_out(edit @after, @before.ramps[index])
   }
+
+  // A ramp that has close neighbors may not be the nearest at any of those steps.
+  sweep = Segment { from, to }
+  for ramp in @before.ramps {
+    if sweep.runs_into(segment_of(ramp)) { rub_out(edit @after, ramp) }
+  }
+}
+
+fn rub_out(edit drawing: Drawing, ramp: Ramp) {
+  if drawing.ramps.find(ramp) is some(index) { drawing.erase(index) }
 }
