@@ -1,6 +1,6 @@
-import test_tabs { css, open_tab }
+import test_tabs { BrowserTab, css, open_tab, wait }
 import ./paint/colors { color_of }
-import ./playing { color_at, ink, open_game, outcomes, room, watch_replay }
+import ./playing { color_at, drag, drag_and_hold, ink, open_game, outcomes, room, watch_replay }
 
 with test_tabs
 
@@ -63,6 +63,22 @@ test "all four side views fit in a short window" {
   tab.click("Level 12")
   tab.resize(1366, 650)
   expect tab.bounding_boxes(css(".deliveries li")).count(card => card.y + card.height <= 650.0) == 4
+}
+
+fn scroll_down(tab: BrowserTab, pixels: F64) {
+  tab.scroll_by(css("html"), 0.0, pixels)
+  wait(1s)
+}
+
+test "on a phone, the room stays under a finger that draws after a pass" {
+  tab = open_game()
+  tab.resize(390, 960)
+  drag(tab, 9.0, 10.0, 15.0, 13.0)
+  watch_replay()
+  scroll_down(tab, 2000.0)
+  before = tab.bounding_box(room())
+  drag_and_hold(tab, 2.0, 20.0, 6.0, 20.0)
+  expect tab.bounding_box(room()).y == before.y
 }
 
 test "random use doesn't break the page" {
