@@ -81,6 +81,24 @@ test "on a phone, the room stays under a finger that draws after a pass" {
   expect tab.bounding_box(room()).y == before.y
 }
 
+test "the room holds still during a stroke, whatever the window, the scroll and the verdict" {
+  set_time_limit(120s)
+  (width, height) = each((320, 740), (390, 660), (412, 1000), (820, 1400), (1024, 600))
+  tab = open_game()
+  tab.resize(width, height)
+
+  // These are drawn on a blank room, after a pass, and after a failure.
+  for (x1, y1, x2, y2) in [(9.0, 10.0, 15.0, 13.0), (8.0, 8.0, 12.0, 8.0), (2.0, 9.0, 6.0, 9.0)] {
+    tab.press_in("Moment in the replay", "end")
+    scroll_down(tab, tab.bounding_box(room()).y - 2.0)
+    before = tab.bounding_box(room())
+    drag_and_hold(tab, x1, y1, x2, y2)
+    wait(500ms)
+    expect tab.bounding_box(room()) == before
+    tab.pointer_up()
+  }
+}
+
 test "random use doesn't break the page" {
   set_time_limit(120s)
   open_game().run_random_steps(40)
