@@ -1,7 +1,7 @@
 .embassy {
   --room: clamp(22rem, min(100dvh - 10rem, 100vw - 39rem), 58rem);
 
-  min-height: 100dvh;
+  min-height: max(100dvh, var(--held-height));
   padding: 0.9rem 1.5rem 0.75rem;
   color: var(--paper);
   background:

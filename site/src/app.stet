@@ -15,7 +15,15 @@ import ./views/toolbar { Toolbar }
 import ./views/verdict { Postmark, Verdict }
 
 view Page() {
-  <div class="embassy dark" on.keydown={commands.hear(event)}>
+  // If the page got shorter during a stroke, the browser might scroll the room from under it.
+  var height_at_press = 0.0
+
+  <div
+    class="embassy dark"
+    style.--held-height="{if game.gesture is none { 0.0 } else { @height_at_press }}px"
+    on.pointerdown={@height_at_press = event.height}
+    on.keydown={commands.hear(event)}
+  >
     <header>
       <h1>"Mail Chutes " <small>"for the Embassy"</small></h1>
       <LevelPicker/>
