@@ -1,6 +1,8 @@
 import test_tabs { BrowserTab, css, open_tab, wait }
 import ./paint/colors { color_of }
-import ./playing { color_at, drag, drag_and_hold, ink, open_game, outcomes, room, watch_replay }
+import ./playing {
+  color_at, drag, drag_and_hold, ink, open_game, outcomes, room, verdict, watch_replay,
+}
 
 with test_tabs
 
@@ -97,6 +99,25 @@ test "the room holds still during a stroke, whatever the window, the scroll and 
     expect tab.bounding_box(room()) == before
     tab.pointer_up()
   }
+}
+
+test "the room holds still during a stroke when its top is scrolled out of sight" {
+  set_time_limit(120s)
+  (width, height) = each((390, 844), (820, 1180))
+  tab = open_game()
+  tab.resize(width, height)
+  drag(tab, 9.0, 10.0, 15.0, 13.0)
+  tab.press_in("Moment in the replay", "end")
+
+  // Moving a test's finger scrolls the whole room into view, so it's a key that moves this stroke.
+  tab.focus(room())
+  tab.finger_down(room(), 50.0, 300.0)
+  scroll_down(tab, 2000.0)
+  before = tab.bounding_box(room())
+  tab.press("right")
+  wait(500ms)
+  expect verdict(tab) == "Let go to send the mail" and before.y < 0.0
+  expect tab.bounding_box(room()) == before
 }
 
 test "random use doesn't break the page" {
