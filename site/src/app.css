@@ -2,6 +2,8 @@
   --room: clamp(22rem, min(100dvh - 10rem, 100vw - 39rem), 58rem);
 
   min-height: max(100dvh, var(--held-height));
+  /* The verdict moves during a stroke, and the browser mustn't scroll to follow it. */
+  overflow-anchor: none;
   padding: 0.9rem 1.5rem 0.75rem;
   color: var(--paper);
   background:
