@@ -117,6 +117,13 @@ test "a tab that was left open doesn't wipe out what was drawn in another" {
   expect ink(forgotten) == "9 used 21 left"
 }
 
+test "another tab's stroke is replayed here too" {
+  (first, second) = (open_game(), open_game())
+  first.press_in("Moment in the replay", "end")
+  drag(second, 2.0, 16.0, 9.0, 16.0)
+  expect outcomes(first) == ["On its way", "On its way"]
+}
+
 test "Undo takes back another tab's stroke by itself, and Redo restores it" {
   (first, second) = (open_game(), open_game())
   drag(first, 2.0, 14.0, 4.0, 14.0)

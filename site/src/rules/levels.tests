@@ -59,3 +59,14 @@ test "each plan's parcels arrive on the same tick as they always have" {
   flights = trial_of(number, level_at(number).plan).flights
   expect flights.map(flight => flight.last_tick()) == recorded[number - 1]
 }
+
+// No plan has a tight spot, so the figures above would miss a change to how those are handled.
+test "a drawing that squeezes a parcel through a gap still passes" {
+  expect trial_of(4, [line(14, 17, 5, 5)]).score() == 15
+}
+
+test "no bottle has shrunk, which would lose the saved drawings that used all of it" {
+  for i, recorded in [30, 30, 30, 30, 45, 35, 30, 40, 50, 50, 50, 55] {
+    expect level_at(i + 1).bottle >= recorded
+  }
+}
