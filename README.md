@@ -10,6 +10,23 @@ It's a web page written in Stet, whose pages are experimental. It has been tried
     stet prove          # proves the claims
     stet test           # needs Node 22.15 or later, and Chromium
 
+## Questions for the owner
+
+Saved drawings are flown again at each visit, so a yes to either of the first two could cost a player
+a seal.
+
+1. **Should a gap that's too narrow always stop a parcel?** A parcel needs 1.64 squares, but a thin
+   funnel can press it about half a square into a line, and through a narrower gap. On level 4, the
+   ramp (14,17)-(5,5) passes only for that reason. Allowing more contacts in a tick would firm it up.
+2. **Should the same picture always give the same result?** Very rarely, the order or the direction
+   in which ramps were drawn settles a tie between two contacts. On level 1, (9,10)-(15,13) and then
+   (19,10)-(13,13) deliver Oolu's parcel, and the other order strands it. The ramps could be sorted
+   before a trial.
+3. **Should Undo outlast a change of level, or a reload?** It doesn't, so a drawing that's cleared
+   just before one is gone, unless it was a best. Each level could keep a history of its own.
+4. **Should one damaged ramp cost all twelve levels' saves?** It does, as described below, although
+   the page never writes such a ramp. The levels could be read one at a time.
+
 ## How to play
 
 - **Drag** in the room to draw a ramp. Dotted trails show where each parcel will go as you drag.
@@ -26,7 +43,8 @@ they share its drawing, and Undo in either takes back the latest change.
 ## The rules that it keeps
 
 The proofs are all in site/src/rules, and are about calls that return. Nothing that the page shows,
-or keeps in the browser, is proved.
+or keeps in the browser, is proved. The figures that are lettered inside the pictures, such as a
+hatch's label and a stroke's price, aren't tested either.
 
 **All deliveries use the identical drawing.**
 
@@ -45,15 +63,16 @@ or keeps in the browser, is proved.
 - Proved: A saved drawing is read back whole and within its level's bottle, or not at all. It scores
   its ink if it passes a new trial, and nothing otherwise. A trial that's offered as a best is kept
   exactly when it passes and any best so far took more ink. That leaves the other levels alone.
-- Only tested: That a lawful saved drawing does come back, and that every level can be passed. Also
-  that the page offers the right level's trial, and never saves or rewards a preview.
+- Only tested: That a parcel which is judged at rest would have stayed there, that a lawful saved
+  drawing does come back, and that every level can be passed. Also that the page offers the right
+  level's trial, never saves or rewards a preview, and takes in what another tab has drawn.
 
 **A parcel breaks only above its labeled impact speed.**
 
 - Proved: A flight ends broken exactly when one of its impacts is above the label, even if there are
   several in one tick. Every contact that's found gives an impact, and nothing else does. A tick
   stops looking after six contacts.
-- Only tested: Measuring an impact's speed, and the figure that the page shows for it.
+- Only tested: Measuring an impact's speed, and the figure for it beside each side view.
 
 **Ink is counted in whole units and refunded exactly.**
 
@@ -68,7 +87,8 @@ No drawing can hold a ramp that's found to repeat another, or to cover one of it
 proved, but the two ways of finding them, and giving a drawing its level's hatches, are only tested.
 
 Saved text is checked each time that it's read. If it has a ramp off the grid, or one with no length,
-the page starts without those saves.
+the page starts without any of the drafts, or any of the bests, and doesn't say so. At the next save,
+the browser keeps that text under "drafts.unread" or "bests.unread".
 
 rules/paths.tests lays random ramps across the trails on every level, and checks each fall, and each
 knock that ends one, by a second geometry. Tests also pass every level at par, through the page. They
@@ -82,8 +102,7 @@ The brief left some things open, and these are the choices made:
   stayed within a millimeter for a third of a second. One that's wedged in a corner can shiver, so
   when time is up, it's enough to have stayed within 10 centimeters for the last 2 seconds.
 - A parcel that's still creeping downhill, however slowly, isn't called stranded until time is up.
-- A parcel needs a gap of 1.64 squares, but a long, thin funnel can squeeze it into a narrower one.
-  Tests check that a gap of one square stops it.
+- A funnel can squeeze a parcel, but tests check that a gap of one square stops it.
 - Parcels never meet each other, but every tray is solid for all of them.
 - Ramps are straight, run between the grid's dots, and keep a square clear of each hatch's middle.
 
