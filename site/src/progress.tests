@@ -150,6 +150,17 @@ test "tabs that draw at the same time keep each other's levels, and the first st
   expect ink(second) == ink(first)
 }
 
+test "a browser that can't save says so, and the drawing stays on the page" {
+  tab = open_game()
+  tab.set_storage_full(true)
+  drag(tab, 2.0, 14.0, 4.0, 14.0)
+  drag(tab, 2.0, 16.0, 9.0, 16.0)
+  tab.hide()
+  tab.show()
+  expect tab.is_visible("Your changes couldn't be saved on this device.")
+  expect ink(tab) == "9 used 21 left"
+}
+
 // Stores the ramps as level 1's draft and its best, in the page's own format.
 fn open_with_saved(ramps: [Ramp]) -> BrowserTab {
   var album = Album {}

@@ -79,7 +79,7 @@ pub fn redo() {
   if @history.redo(edit @drawing) { start_trial() }
 }
 
-// Another tab's change is a step like any other, so Undo takes back just that, and Redo restores it.
+// Another tab's change is a step like any other, so Undo takes back just that.
 // It isn't saved again, since the other tab may have drawn more by now.
 pub fn follow_other_tab() {
   saved = draft_for(@number)
@@ -95,7 +95,7 @@ fn commit(changed: Drawing) {
   start_trial()
 }
 
-// Every change that's made in this tab ends here. A gesture that began on the old drawing is dropped.
+// Each of this tab's own changes ends here. A gesture that began on the old drawing is dropped.
 fn start_trial() {
   @gesture = none
   progress.remember_trial(@number, @trial)
