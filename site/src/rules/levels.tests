@@ -1,6 +1,6 @@
 import ./ramp { Ramp, line }
 import ./trial { Trial }
-import ./trials { trial_of }
+import ./trials { from_other_end, trial_of }
 
 fn passes(level: Level, ramps: [Ramp]) -> Bool {
   Trial(level, level.drawing_of(ramps) else panic("those ramps can't be drawn")).passes()
@@ -11,7 +11,7 @@ expect levels.size == level_count
 test "every level can be passed at par, and needs each ramp of its plan" {
   level = level_at(each(1..=level_count))
   expect passes(level, level.plan)
-  expect passes(level, level.plan.reversed().map(ramp => Ramp { from: ramp.to, to: ramp.from }))
+  expect passes(level, level.plan.reversed().map(from_other_end))
   expect not passes(level, [])
   for left_out in level.plan {
     expect not passes(level, level.plan.filter(ramp => ramp != left_out))
@@ -62,7 +62,8 @@ test "each plan's parcels arrive on the same tick as they always have" {
 
 // No plan has a tight spot, so the figures above would miss a change to how those are handled.
 test "a drawing that squeezes a parcel through a gap still passes" {
-  expect trial_of(4, [line(14, 17, 5, 5)]).score() == 15
+  expect trial_of(4, [each(line(14, 17, 5, 5), line(5, 5, 14, 17))]).score() == 15
+  expect level_at(4).seal_for(15) == :silver
 }
 
 test "no bottle has shrunk, which would lose the saved drawings that used all of it" {

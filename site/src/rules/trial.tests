@@ -1,7 +1,7 @@
 import ./flight { Outcome }
 import ./levels { level_at }
 import ./ramp { Ramp, line }
-import ./trials { trial_of }
+import ./trials { from_other_end, trial_of }
 
 fn outcomes(trial: Trial) -> List<Outcome> { trial.flights.map(flight => flight.outcome) }
 
@@ -12,6 +12,15 @@ test "a ramp counts however many were drawn before it, or after it" {
   expect outcomes(trial_of(1, clutter + [chute])) == [:delivered, :delivered]
   expect outcomes(trial_of(1, [chute] + clutter + [shelf])) == [:stranded, :delivered]
   expect outcomes(trial_of(1, [shelf] + clutter + [chute])) == [:stranded, :delivered]
+}
+
+test "two ramps that cross give the same flights in either order, and from either end" {
+  (left, right) = (line(9, 10, 15, 13), line(19, 10, 13, 13))
+  ramps: List<Ramp> = [each(left, from_other_end(left)), each(right, from_other_end(right))]
+  (trial, first) = (trial_of(1, each(ramps, ramps.reversed())), trial_of(1, [left, right]))
+  expect trial.drawing.ink_used() == 14 and outcomes(trial)[0] == :stranded
+  expect outcomes(trial) == outcomes(first)
+  expect trial.flights == first.flights
 }
 
 test "the second of two knocks in one tick can break a parcel" {
