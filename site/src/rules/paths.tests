@@ -7,6 +7,7 @@ import ./level { Parcel }
 import ./levels { LevelNumber, level_at, level_count }
 import ./ramp { Ramp, line, peg }
 import ./trial { Trial }
+import ./trials { from_other_end, trial_of }
 
 type Line = (Vector, Vector)
 
@@ -97,6 +98,17 @@ test "a parcel falls freely until it meets a line, and is knocked as hard as it 
   set_time_limit(120s)
   trial = meddled_with(each(1..=level_count), seed)
   for i, parcel in trial.level.parcels { expect_lawful(parcel, trial.flights[i], lines_in(trial)) }
+}
+
+test "ramps that are shuffled, and begun from either end, give the same flights" (seed: u32) {
+  set_time_limit(120s)
+  number = each(1..=level_count)
+  trial = meddled_with(number, seed)
+  var rng = random.new(seed)
+  var redrawn =
+    trial.drawing.ramps.map(ramp => if rng.below(2) == 0 { ramp } else { from_other_end(ramp) })
+  rng.shuffle(edit redrawn)
+  expect trial_of(number, redrawn).flights == trial.flights
 }
 
 test "no parcel starts out touching a wall, a girder or a tray" {

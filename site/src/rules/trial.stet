@@ -40,6 +40,15 @@ pub fn Trial.new(level: Level, drawing: Drawing) -> Trial {
   Trial { level, drawing, flights }
 }
 
+// Two drawings that look alike give the very same flights, whatever the order of their ramps, and
+// whichever end each was begun from.
+pub proof fn one_picture_has_one_result(first: Trial, second: Trial) {
+  require identical(first.level, second.level)
+  require every ramp in first.drawing.ramps { second.drawing.has(ramp) }
+  require every ramp in second.drawing.ramps { first.drawing.has(ramp) }
+  claim identical(first.flights, second.flights)
+}
+
 pub fn Trial.passes(self) -> Bool {
   claim result
     == (every i in 0..@level.parcels.size { flight_of(@level, i, @drawing).outcome == :delivered })
