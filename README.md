@@ -12,19 +12,14 @@ It's a web page written in Stet, whose pages are experimental. It has been tried
 
 ## Questions for the owner
 
-Saved drawings are flown again at each visit, so a yes to either of the first two could cost a player
-a seal.
+Saved drawings are flown again at each visit, so a yes to the first could cost a player a seal.
 
 1. **Should a gap that's too narrow always stop a parcel?** A parcel needs 1.64 squares, but a thin
    funnel can press it about half a square into a line, and through a narrower gap. On level 4, the
    ramp (14,17)-(5,5) passes only for that reason. Allowing more contacts in a tick would firm it up.
-2. **Should the same picture always give the same result?** Very rarely, the order or the direction
-   in which ramps were drawn settles a tie between two contacts. On level 1, (9,10)-(15,13) and then
-   (19,10)-(13,13) deliver Oolu's parcel, and the other order strands it. The ramps could be sorted
-   before a trial.
-3. **Should Undo outlast a change of level, or a reload?** It doesn't, so a drawing that's cleared
+2. **Should Undo outlast a change of level, or a reload?** It doesn't, so a drawing that's cleared
    just before one is gone, unless it was a best. Each level could keep a history of its own.
-4. **Should one damaged ramp cost all twelve levels' saves?** It does, as described below, although
+3. **Should one damaged ramp cost all twelve levels' saves?** It does, as described below, although
    the page never writes such a ramp. The levels could be read one at a time.
 
 ## How to play
@@ -53,6 +48,12 @@ hatch's label and a stroke's price, aren't tested either.
   all of those, and finds the nearest one that the parcel has run into.
 - Only tested: Where the walls and a tray's sides stand, the distance to a line, and the motion
   itself, including that no parcel crosses a line. Also that the pictures show every ramp.
+
+**The same ramps on the same level always give the same trial, however they were drawn.**
+
+- Proved: If two drawings have the same ramps, in any order and begun from either end, their flights
+  on a level are identical, in every position, knock and outcome.
+- Only tested: That a ramp which is begun from its other end counts as the same ramp.
 
 **A level passes only when every parcel arrives in the same trial.**
 

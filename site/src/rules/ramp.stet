@@ -9,9 +9,11 @@ pub type Coordinate = Int where 0 <= it <= room_size
 // A corner of the grid, counted from the top left of the room.
 pub data Peg { x: Coordinate, y: Coordinate }
 pub Peg is Json
+pub Peg is Ordered
 
 pub data Ramp { from: Peg, to: Peg } where from != to
 pub Ramp is Json
+pub Ramp is Ordered
 
 pub fn peg(x: Coordinate, y: Coordinate) -> Peg { Peg { x, y } }
 
@@ -41,6 +43,11 @@ pub fn Ramp.cost(self) -> Int {
 // Whether the two join the same pegs, whichever way round they were drawn.
 pub fn Ramp.is_same_as(self, other: Ramp) -> Bool {
   self == other or (@from == other.to and @to == other.from)
+}
+
+// The same ramp, begun from its left end, or from its top if it's upright.
+pub fn Ramp.left_to_right(self) -> Ramp {
+  if @from < @to { self } else { Ramp { from: @to, to: @from } }
 }
 
 // Whether any part of the ramp is less than one square from the peg.

@@ -1,6 +1,6 @@
 // A trial sends all of a level's parcels through one drawing. Gravity is reset between them, so
 // they never meet each other.
-import ./drawing { Drawing }
+import ./drawing { Drawing, picture_has_no_history }
 import ./flight { Flight, ends_at_rest, fly }
 import ./level { Level, Parcel }
 import ./room
@@ -23,14 +23,16 @@ spec fn is_safely_home(parcel: Parcel, flight: Flight) -> Bool {
     and not (any knock in flight.knocks { knock.speed > F64(parcel.limit) })
 }
 
+// The order of the surfaces settles a tie between two contacts, and a line's direction affects its
+// rounding. So a parcel is flown through the picture, which is the same however it was drawn.
 fn flight_of(level: Level, index: Int, drawing: Drawing) -> Flight {
   claim last fly returned flight and identical(result, flight)
   claim before fly(parcel, surfaces) {
     parcel == level.parcels[index]
-      and room.is_whole(surfaces, level.parcels, level.girders, drawing.ramps)
+      and room.is_whole(surfaces, level.parcels, level.girders, drawing.picture())
   }
 
-  fly(level.parcels[index], room.surfaces(level.parcels, level.girders, drawing.ramps))
+  fly(level.parcels[index], room.surfaces(level.parcels, level.girders, drawing.picture()))
 }
 
 pub fn Trial.new(level: Level, drawing: Drawing) -> Trial {
@@ -42,11 +44,14 @@ pub fn Trial.new(level: Level, drawing: Drawing) -> Trial {
 
 // Two drawings that look alike give the very same flights, whatever the order of their ramps, and
 // whichever end each was begun from.
-pub proof fn one_picture_has_one_result(first: Trial, second: Trial) {
-  require identical(first.level, second.level)
-  require every ramp in first.drawing.ramps { second.drawing.has(ramp) }
-  require every ramp in second.drawing.ramps { first.drawing.has(ramp) }
-  claim identical(first.flights, second.flights)
+pub proof fn one_picture_has_one_result(level: Level, first: Drawing, second: Drawing) {
+  require every ramp in first.ramps { second.has(ramp) }
+  require every ramp in second.ramps { first.has(ramp) }
+  claim if Trial(level, first) returns one and Trial(level, second) returns other {
+    identical(one.flights, other.flights)
+  }
+
+  picture_has_no_history(first, second)
 }
 
 pub fn Trial.passes(self) -> Bool {
