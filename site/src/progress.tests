@@ -134,6 +134,43 @@ test "Undo takes back another tab's stroke by itself, and Redo restores it" {
   expect ink(first) == "9 used 21 left" and ink(second) == ink(first)
 }
 
+test "each level keeps its own Undo and Redo until a reload" {
+  tab = open_game()
+  tab.click("Level 2")
+  drag(tab, 1.0, 1.0, 4.0, 5.0)
+  tab.click("Clear")
+  tab.click("Level 3")
+  drag(tab, 20.0, 1.0, 23.0, 1.0)
+  tab.click("Level 2")
+  expect tab.is_enabled("Undo")
+  tab.click("Undo")
+  expect ink(tab) == "5 used 25 left"
+  tab.click("Undo")
+  expect ink(tab) == "0 used 30 left" and tab.is_disabled("Undo")
+  tab.click("Level 3")
+  expect ink(tab) == "3 used 27 left"
+  tab.click("Level 2")
+  tab.click("Redo")
+  expect ink(tab) == "5 used 25 left"
+  tab.reload()
+  expect ink(tab) == "5 used 25 left" and tab.is_disabled("Undo") and tab.is_disabled("Redo")
+}
+
+test "another tab's change to a level that was left is a step for Undo" {
+  (first, second) = (open_game(), open_game())
+  first.click("Level 2")
+  drag(first, 1.0, 1.0, 4.0, 5.0)
+  first.click("Level 3")
+  second.click("Level 2")
+  drag(second, 20.0, 1.0, 23.0, 1.0)
+  first.click("Level 2")
+  expect ink(first) == "8 used 22 left" and first.is_enabled("Undo")
+  first.click("Undo")
+  expect ink(first) == "5 used 25 left"
+  first.click("Undo")
+  expect ink(first) == "0 used 30 left"
+}
+
 test "tabs that draw at the same time keep each other's levels, and the first stroke to land" {
   set_time_limit(120s)
   (first, second, third) = (open_game(), open_game(), open_game())
