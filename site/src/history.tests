@@ -1,0 +1,86 @@
+// Plays at random on three levels and in two tabs, beside a plain model of Undo and Redo.
+import json
+import random
+import test_tabs { BrowserTab }
+import ./playing { drag, ink, open_game, room }
+import ./rules/album { Album }
+
+with test_tabs
+
+// The ink in each version of a level's drawing that the player has seen, and in the one that's
+// saved. There are no versions until the level is opened.
+type Timeline { versions: List<Int> = [], shown: Int = -1, saved: Int = 0 }
+
+fn Timeline.show_saved(edit self) {
+  if @versions.get(@shown) == @saved { return }
+  @shown += 1
+  @versions = @versions[..@shown] + [@saved]
+}
+
+fn Timeline.step(edit self, direction: Int) {
+  @saved = @versions.get(@shown + direction) else return
+  @shown += direction
+}
+
+// Adds a square to a line down the left wall, which passes no level. Its ink tells it from any
+// other.
+fn lengthen(tab: BrowserTab, edit timeline: Timeline) {
+  drag(tab, 0.0, F64(timeline.saved), 0.0, F64(timeline.saved + 1))
+  timeline.saved += 1
+}
+
+type Move = draw | clear | undo | redo | open | draw_in_other_tab | reload
+
+// A move that's listed more often is made more often.
+const moves: List<Move> =
+  Move.all + [:draw, :draw, :undo, :undo, :open, :open, :open, :draw_in_other_tab]
+
+test "each level's Undo and Redo follow its own list of versions" (seed: u32) {
+  set_time_limit(120s)
+  (tab, other_tab) = (open_game(), open_game())
+  var rng = random.new(seed), timelines = List.filled(3, Timeline {}), open = 0
+  timelines[open].show_saved()
+  for _ in 0..24 {
+    chosen = rng.below(timelines.size)
+    match moves[rng.below(moves.size)] {
+      :draw => lengthen(tab, edit timelines[open])
+      :clear => if timelines[open].saved > 0 {
+        tab.click("Clear")
+        timelines[open].saved = 0
+      }
+      :undo => {
+        tab.press_in(room(), "ctrl+z")
+        timelines[open].step(-1)
+      }
+      :redo => {
+        tab.press_in(room(), "ctrl+shift+z")
+        timelines[open].step(1)
+      }
+      :open => {
+        tab.click("Level {chosen + 1}")
+        open = chosen
+      }
+      :draw_in_other_tab => {
+        other_tab.click("Level {chosen + 1}")
+        lengthen(other_tab, edit timelines[chosen])
+      }
+      :reload => {
+        // The other tab may have saved its own level as the one to open.
+        tab.store(:local, "level", "{open + 1}")
+        tab.reload()
+        timelines = timelines.map(timeline => Timeline { saved: timeline.saved })
+      }
+    }
+
+    edit timeline = timelines[open]
+    timeline.show_saved()
+    expect ink(tab) == "{timeline.saved} used {30 - timeline.saved} left"
+    expect tab.is_enabled("Undo") == (timeline.shown > 0)
+    expect tab.is_enabled("Redo") == (timeline.shown < timeline.versions.size - 1)
+
+    drafts = json.decode<Album>(tab.stored(:local, "drafts") else "\{}")
+    for i, each_level in timelines {
+      expect (drafts.drawing(i + 1)?.ink_used() else 0) == each_level.saved
+    }
+  }
+}
