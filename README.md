@@ -17,9 +17,7 @@ Saved drawings are flown again at each visit, so a yes to the first could cost a
 1. **Should a gap that's too narrow always stop a parcel?** A parcel needs 1.64 squares, but a thin
    funnel can press it about half a square into a line, and through a narrower gap. On level 4, the
    ramp (14,17)-(5,5) passes only for that reason. Allowing more contacts in a tick would firm it up.
-2. **Should Undo outlast a change of level, or a reload?** It doesn't, so a drawing that's cleared
-   just before one is gone, unless it was a best. Each level could keep a history of its own.
-3. **Should one damaged ramp cost all twelve levels' saves?** It does, as described below, although
+2. **Should one damaged ramp cost all twelve levels' saves?** It does, as described below, although
    the page never writes such a ramp. The levels could be read one at a time.
 
 ## How to play
@@ -33,7 +31,9 @@ Saved drawings are flown again at each visit, so a yes to the first could cost a
 - It works by touch and by keyboard too. The **?** button lists the keys.
 
 The browser keeps your latest and your best drawing for each level. If two tabs have a level open,
-they share its drawing, and Undo in either takes back the latest change.
+they share its drawing, and Undo in either takes back the latest change. If another tab changes a
+level after you've left it, you come back to that tab's drawing, and one Undo takes back all that it
+changed.
 
 ## The rules that it keeps
 
@@ -81,8 +81,13 @@ hatch's label and a stroke's price, aren't tested either.
   that. The ink left and the ink drawn always add up to the bottle, which is never overdrawn.
 - Proved: Adjusting a ramp refunds its old shape, charges for its new one, and keeps the other
   ramps. A refused stroke or adjustment changes nothing.
-- Only tested: Which ramp a tool takes and where it puts it, Undo, interrupted gestures, and the
-  figures on the page.
+- Only tested: Which ramp a tool takes and where it puts it, interrupted gestures, and the figures
+  on the page.
+
+**Undo and Redo change only the open level, and restore its ink exactly.**
+
+- Only tested: history.tests plays at random on three levels and in two tabs, and compares each move
+  with a plain list of each level's versions.
 
 No drawing can hold a ramp that's found to repeat another, or to cover one of its hatches. That's
 proved, but the two ways of finding them, and giving a drawing its level's hatches, are only tested.
@@ -121,4 +126,4 @@ are flown again at each visit, and any change to the physics could cost a player
 
 The page uses Stet's look, icons, dialog, toasts, tooltips, shortcuts and undo. It leaves
 widgets/tabs for the row of levels, since a tab opens as soon as an arrow key reaches it, and opening
-a level clears Undo.
+a level starts its replay, and resets the tool and the room's turn.

@@ -35,10 +35,10 @@ type Move = draw | clear | undo | redo | open | draw_in_other_tab | reload
 const moves: List<Move> =
   Move.all + [:draw, :draw, :undo, :undo, :open, :open, :open, :draw_in_other_tab]
 
-test "each level's Undo and Redo follow its own list of versions" (seed: u32) {
+test "each level's Undo and Redo follow its own list of versions" {
   set_time_limit(120s)
   (tab, other_tab) = (open_game(), open_game())
-  var rng = random.new(seed), timelines = List.filled(3, Timeline {}), open = 0
+  var rng = random.new(each(0..5)), timelines = List.filled(3, Timeline {}), open = 0
   timelines[open].show_saved()
   for _ in 0..24 {
     chosen = rng.below(timelines.size)

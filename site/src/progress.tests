@@ -196,6 +196,8 @@ test "a browser that can't save says so, and the drawing stays on the page" {
   tab.show()
   expect tab.is_visible("Your changes couldn't be saved on this device.")
   expect ink(tab) == "9 used 21 left"
+  for button in ["Level 2", "Level 1", "Undo"] { tab.click(button) }
+  expect ink(tab) == "2 used 28 left"
 }
 
 // Stores the ramps as level 1's draft and its best, in the page's own format.

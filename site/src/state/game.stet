@@ -17,6 +17,9 @@ pub var history = History<Drawing>.new()
 pub var tool = Tool.draw
 pub var gesture: Gesture? = none
 
+// Each level that isn't open, as the player left it.
+var set_aside = Map<Int, (Drawing, History<Drawing>)>()
+
 pub live level = level_at(@number)
 
 // During a gesture, the page previews what letting go would do.
@@ -33,11 +36,13 @@ tested claim @drawing == draft_for(@number)
 
 pub fn open(chosen: LevelNumber) {
   if chosen == @number { return }
+  @set_aside[@number] = (@drawing, @history)
   @number = chosen
-  @drawing = draft_for(chosen)
+  (@drawing, @history) =
+    @set_aside.swap_remove(chosen) else (draft_for(chosen), History<Drawing>.new())
+  follow_other_tab()
   @gesture = none
   @tool = :draw
-  @history.clear()
   viewpoint.reset()
   progress.remember_level(chosen)
   replay.play()
