@@ -9,6 +9,8 @@ import ./trial { Trial }
 pub data Album { by_level: Map<Int, List<Ramp>> = Map() }
 pub Album is Json
 
+pub fn Album.from_saved(text: Str) -> Album? { json.try_decode<Album>(text) }
+
 pub fn Album.drawing(self, number: LevelNumber) -> Drawing? {
   // A drawing comes back whole, and paid for from its own level's bottle, or not at all.
   claim if result is some(found) {

@@ -1,3 +1,4 @@
+import ./levels { level_count }
 import ./ramp { line }
 import ./trials { trial_of }
 
@@ -23,8 +24,53 @@ test "a saved drawing may use the whole bottle, and no more" {
 
 test "saved text is refused if a ramp is off the grid, or has no length" {
   text = json.encode(album_of([line(1, 2, 24, 2)]))
-  expect json.try_decode<Album>(text) == album_of([line(1, 2, 24, 2)])
-  expect json.try_decode<Album>(text.replace("24", each("25", "-1", "1"))) is none
+  expect Album.from_saved(text) == album_of([line(1, 2, 24, 2)])
+  expect Album.from_saved(text.replace("24", each("25", "-1", "1"))) is none
+}
+
+test "whatever is saved is read back" (album: Album) {
+  expect Album.from_saved(json.encode(album)) == album
+}
+
+// Puts the text in place of one drawing in a full album, and expects to lose just that one.
+fn expect_dropped_alone(number: LevelNumber, damaged: Str) {
+  var album = Album {}
+  for each_number in 1..=level_count { album.by_level[each_number] = level_at(each_number).plan }
+  text = json.encode(album).replace(json.encode(level_at(number).plan), damaged)
+  album.by_level.retain((other, _) => other != number)
+  expect Album.from_saved(text) == album
+}
+
+test "any stray value in a drawing, or in its place, costs that whole drawing and no other" (
+  number: LevelNumber,
+  sample: json.Sample,
+) {
+  (stray, ramp) = (sample.tree().json(), json.encode(at_par))
+  expect_dropped_alone(number, "[{ramp},{stray}]")
+  expect_dropped_alone(number, "[{stray},{ramp}]")
+  expect_dropped_alone(number, "[{ramp.replace(json.encode(at_par.to), stray)}]")
+  if stray != "[]" { expect_dropped_alone(number, stray) }
+}
+
+test "any wrong figure or name in a ramp costs that whole drawing and no other" {
+  (right, wrong) = each(
+    ("24", "25"),
+    ("24", "-1"),
+    ("24", "1"),
+    ("24", "2.5"),
+    ("24", "1e999"),
+    ("24", "null"),
+    ("24", `24,"x":23`),
+    (`"to"`, `"from"`),
+    (`"to"`, `"too"`),
+  )
+  drawing: List<Ramp> = [at_par, line(1, 2, 24, 2)]
+  expect_dropped_alone(each(1..=level_count), json.encode(drawing).replace(right, wrong))
+}
+
+test "text that can't be told apart into levels isn't read" {
+  text = each("", "junk", "[]", `{"by_level":[[1,[]],[2,[`, `{"by_level":7}`, `{"by_level":[7,8]}`)
+  expect Album.from_saved(text) is none
 }
 
 test "a best gives way to a cheaper pass, but not to a tie or a cheaper failure" {

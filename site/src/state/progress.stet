@@ -5,8 +5,8 @@ import ../rules/levels { LevelNumber, level_count }
 import ../rules/trial { Trial }
 import ./game
 
-live saved_drafts = storage.slot("drafts", Album {}, on.outside_change: game.follow_other_tab())
-live saved_bests = storage.slot("bests", Album {})
+live saved_drafts = storage.slot("drafts", Album {}, from_text: Album.from_saved, on.outside_change: game.follow_other_tab())
+live saved_bests = storage.slot("bests", Album {}, from_text: Album.from_saved)
 live saved_level = storage.slot("level", 1)
 
 pub live drafts = @saved_drafts.value
