@@ -17,8 +17,6 @@ Saved drawings are flown again at each visit, so a yes to the first could cost a
 1. **Should a gap that's too narrow always stop a parcel?** A parcel needs 1.64 squares, but a thin
    funnel can press it about half a square into a line, and through a narrower gap. On level 4, the
    ramp (14,17)-(5,5) passes only for that reason. Allowing more contacts in a tick would firm it up.
-2. **Should one damaged ramp cost all twelve levels' saves?** It does, as described below, although
-   the page never writes such a ramp. The levels could be read one at a time.
 
 ## How to play
 
@@ -89,12 +87,17 @@ hatch's label and a stroke's price, aren't tested either.
 - Only tested: history.tests plays at random on three levels and in two tabs, and compares each move
   with a plain list of each level's versions.
 
+**A damaged drawing on one level never costs another level's draft or best.**
+
+- Only tested: Damaged text is read a level at a time. A drawing with a ramp that's off the grid, has
+  no length or can't be read is dropped whole, and the page doesn't say so. The other levels come
+  back, and survive the next save.
+- Only tested: If the drafts' text can't be told apart into levels, the page starts without any
+  drafts, and keeps the bests. At the next save, the browser keeps that text under "drafts.unread".
+  The bests are read in the same way.
+
 No drawing can hold a ramp that's found to repeat another, or to cover one of its hatches. That's
 proved, but the two ways of finding them, and giving a drawing its level's hatches, are only tested.
-
-Saved text is checked each time that it's read. If it has a ramp off the grid, or one with no length,
-the page starts without any of the drafts, or any of the bests, and doesn't say so. At the next save,
-the browser keeps that text under "drafts.unread" or "bests.unread".
 
 rules/paths.tests lays random ramps across the trails on every level, and checks each fall, and each
 knock that ends one, by a second geometry. Tests also pass every level at par, through the page. They

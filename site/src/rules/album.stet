@@ -9,7 +9,26 @@ import ./trial { Trial }
 pub data Album { by_level: Map<Int, List<Ramp>> = Map() }
 pub Album is Json
 
-pub fn Album.from_saved(text: Str) -> Album? { json.try_decode<Album>(text) }
+// An album's text, told apart into levels that haven't been read yet.
+data UnreadAlbum { by_level: List<json.RawJson> = [] }
+UnreadAlbum is Json
+
+pub fn Album.from_saved(text: Str) -> Album? {
+  if json.try_decode<Album>(text) is some(album) { album } else { salvage(text) }
+}
+
+// Reads each level by itself, so that a damaged drawing is dropped whole, and costs no other.
+// This is none if no level can be read.
+fn salvage(text: Str) -> Album? {
+  unread = try json.try_decode<UnreadAlbum>(text)
+  var album = Album {}
+  for entry in unread.by_level {
+    (number, ramps) = json.try_decode<(Int, List<Ramp>)>(entry.text()) else continue
+    album.by_level[number] = ramps
+  }
+
+  if album.by_level.is_empty() { none } else { album }
+}
 
 pub fn Album.drawing(self, number: LevelNumber) -> Drawing? {
   // A drawing comes back whole, and paid for from its own level's bottle, or not at all.
