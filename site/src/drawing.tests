@@ -1,6 +1,7 @@
 import test_tabs { css }
 import ./paint/colors
-import ./playing { color_at, drag, drag_and_hold, ink, open_game, point_at, room }
+import ./playing { color_at, drag, drag_and_hold, ink, open_game, point_at, room, saved_draft }
+import ./rules/ramp { line }
 
 with test_tabs
 
@@ -141,4 +142,13 @@ test "the keyboard can draw and erase, and leaving the room abandons its stroke"
   expect ink(tab) == "4 used 26 left"
   for key in ["shift+tab", "e", "down", "enter", "enter"] { tab.press(key) }
   expect ink(tab) == "0 used 30 left" and tab.is_disabled("Clear")
+}
+
+test "a mouse that moves over the room doesn't steer a keyboard stroke" {
+  tab = open_game()
+  tab.focus(room())
+  for key in ["enter", "left", "left", "left"] { tab.press(key) }
+  point_at(tab, 20.0, 14.0)
+  tab.press("enter")
+  expect ink(tab) == "3 used 27 left" and saved_draft(tab, 1) == [line(12, 12, 9, 12)]
 }

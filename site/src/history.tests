@@ -1,9 +1,7 @@
 // Plays at random on three levels and in two tabs, beside a plain model of Undo and Redo.
-import json
 import random
 import test_tabs { BrowserTab }
-import ./playing { drag, ink, open_game, room }
-import ./rules/album { Album }
+import ./playing { drag, ink, open_game, room, saved_draft }
 
 with test_tabs
 
@@ -78,9 +76,8 @@ test "each level's Undo and Redo follow its own list of versions" {
     expect tab.is_enabled("Undo") == (timeline.shown > 0)
     expect tab.is_enabled("Redo") == (timeline.shown < timeline.versions.size - 1)
 
-    drafts = json.decode<Album>(tab.stored(:local, "drafts") else "\{}")
     for i, each_level in timelines {
-      expect (drafts.drawing(i + 1)?.ink_used() else 0) == each_level.saved
+      expect saved_draft(tab, i + 1).sum(ramp => ramp.cost()) == each_level.saved
     }
   }
 }

@@ -1,5 +1,8 @@
 // Steps and questions that the page tests share. Places are in the room's own squares.
+import json
 import test_tabs { BrowserTab, css, open_tab, wait }
+import ./rules/album { Album }
+import ./rules/ramp { Ramp }
 
 // Few frames make a replay quick to test.
 pub fn open_game() -> BrowserTab {
@@ -40,3 +43,8 @@ pub fn drag(tab: BrowserTab, x1: F64, y1: F64, x2: F64, y2: F64) {
 pub fn ink(tab: BrowserTab) -> Text { tab.texts(css(".ink-count")).join("") }
 pub fn outcomes(tab: BrowserTab) -> List<Text> { tab.texts(css(".outcome")) }
 pub fn verdict(tab: BrowserTab) -> Text { tab.texts(css(".verdict h3")).join("") }
+
+pub fn saved_draft(tab: BrowserTab, number: Int) -> List<Ramp> {
+  text = tab.stored(:local, "drafts") else return []
+  json.decode<Album>(text).by_level.get(number) else []
+}

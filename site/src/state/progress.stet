@@ -5,7 +5,13 @@ import ../rules/levels { LevelNumber, level_count }
 import ../rules/trial { Trial }
 import ./game
 
-live saved_drafts = storage.slot("drafts", Album {}, from_text: Album.from_saved, on.outside_change: game.follow_other_tab())
+live saved_drafts = storage.slot(
+  "drafts",
+  Album {},
+  from_text: Album.from_saved,
+  on.outside_change: game.follow_other_tab(),
+)
+
 live saved_bests = storage.slot("bests", Album {}, from_text: Album.from_saved)
 live saved_level = storage.slot("level", 1)
 
