@@ -1,3 +1,4 @@
+import random
 import test_tabs { css }
 import ./paint/colors
 import ./playing { color_at, drag, drag_and_hold, ink, open_game, point_at, room, saved_draft }
@@ -151,4 +152,42 @@ test "a mouse that moves over the room doesn't steer a keyboard stroke" {
   point_at(tab, 20.0, 14.0)
   tab.press("enter")
   expect ink(tab) == "3 used 27 left" and saved_draft(tab, 1) == [line(12, 12, 9, 12)]
+}
+
+test "with any tool, only the keys steer their gesture, wherever the mouse wanders between them" {
+  set_time_limit(120s)
+  (upper, lower) = (line(2, 9, 8, 9), line(2, 14, 8, 14))
+  (tool, expected) = each(
+    ("d", [upper, lower, line(8, 14, 6, 15)].list()),
+    ("a", [upper, line(2, 14, 6, 15)].list()),
+    ("e", [upper].list()),
+  )
+  tab = open_game()
+  drag(tab, 2.0, 9.0, 8.0, 9.0)
+  drag(tab, 2.0, 14.0, 8.0, 14.0)
+  tab.press(tool)
+
+  var rng = random.new(0)
+  for key in ["enter", "left", "down", "left"] {
+    tab.press(key)
+    previewed = ink(tab)
+
+    // It goes over the upper ramp, out of the room, and back in at random.
+    point_at(tab, 5.0, 9.0)
+    tab.hover(css("h1"))
+    point_at(tab, 24.0 * rng.float(), 24.0 * rng.float())
+    expect ink(tab) == previewed
+  }
+
+  tab.press("enter")
+  expect saved_draft(tab, 1) == expected
+}
+
+test "the mouse still places the cursor before a keyboard stroke, and takes over with a press" {
+  tab = open_game()
+  tab.focus(room())
+  point_at(tab, 4.0, 14.0)
+  for key in ["enter", "left", "enter", "enter", "up"] { tab.press(key) }
+  drag(tab, 2.0, 16.0, 5.0, 16.0)
+  expect saved_draft(tab, 1) == [line(4, 14, 3, 14), line(2, 16, 5, 16)]
 }
