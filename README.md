@@ -26,7 +26,8 @@ Saved drawings are flown again at each visit, so a yes to the first could cost a
   down is down. Click one to draw with the room that way up. The slider winds the replay.
 - Match the postmaster's par for a **gold seal**. Some pars can be beaten. **Hint** pencils in the
   postmaster's ramps, one at a time.
-- It works by touch and by keyboard too. The **?** button lists the keys.
+- It works by touch and by keyboard too. The **?** button lists the keys. A mouse that only moves
+  leaves a keyboard stroke alone, with any tool. A press abandons that stroke, and begins its own.
 
 The browser keeps your latest and your best drawing for each level. If two tabs have a level open,
 they share its drawing, and Undo in either takes back the latest change. If another tab changes a

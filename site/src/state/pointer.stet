@@ -21,8 +21,9 @@ pub fn press(event: PointerEvent) {
   game.begin_gesture(tool_for(event), place_of(event))
 }
 
+// A pointer steers only a gesture that it began, so it leaves the keyboard's alone.
 pub fn move(event: PointerEvent) {
-  if is_bystander(event) { return }
+  if game.gesture is not none and @holder != event.id { return }
   @place = place_of(event)
   game.move_gesture(place_of(event))
 }
