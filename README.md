@@ -37,8 +37,7 @@ changed.
 ## The rules that it keeps
 
 The proofs are all in site/src/rules, and are about calls that return. Nothing that the page shows,
-or keeps in the browser, is proved. The figures that are lettered inside the pictures, such as a
-hatch's label and a stroke's price, aren't tested either.
+or keeps in the browser, is proved. Tests read back the figures that are lettered in the pictures.
 
 **All deliveries use the identical drawing.**
 

@@ -2,6 +2,7 @@
 import icons { Icon }
 import widgets/toasts { ToastList }
 import widgets/tooltips { Tooltips }
+import ./paint/brush { CanvasLettering, Lettering }
 import ./rules/levels { level_count }
 import ./state/commands
 import ./state/game
@@ -13,6 +14,8 @@ import ./views/inkwell { Inkwell }
 import ./views/level_picker { LevelPicker }
 import ./views/toolbar { Toolbar }
 import ./views/verdict { Postmark, Verdict }
+
+with Lettering = CanvasLettering {}
 
 view Page() {
   // If the page got shorter during a stroke, the browser might scroll the room from under it.

@@ -18,6 +18,14 @@ test "the room shows the chosen level's trays" {
   expect color_at(tab, room(), 21.0, 20.0) == color_of(:krabb)
 }
 
+// lettering.tests reads what the figures say, with a fake that leaves no mark.
+test "a hatch's figure reaches the canvas" {
+  tab = open_game()
+  tab.press_in("Moment in the replay", "end")
+  across = List.filled_by(11, i => color_at(tab, room(), 9.5 + F64(i) / 10.0, 5.0))
+  expect across[0] == colors.wood and across.any(color => color != colors.wood)
+}
+
 test "the regulations open and close" {
   tab = open_tab("/")
   tab.click("How to play")

@@ -7,6 +7,19 @@ import ./camera { Camera, middle }
 // Browsers letter badly at a size of under a pixel, so words are written large and scaled down.
 const lettering_size = 40.0
 
+// A canvas can't say what's written on it, so words go through a port, where a test can read them.
+pub port Lettering {
+  write(pen: CanvasRenderingContext2D, text: Str)
+}
+
+pub data CanvasLettering {}
+
+pub CanvasLettering is Lettering {
+  fn write(self, pen: CanvasRenderingContext2D, text: Str) {
+    pen.fill_text(text, 0, lettering_size * 0.35)
+  }
+}
+
 pub type Brush { pub readonly pen: CanvasRenderingContext2D, pub readonly camera: Camera }
 
 // Wipes the canvas for a new picture.
@@ -85,7 +98,7 @@ pub fn Brush.words(self, text: Str, center: Vector, size: F64, color: Str) {
     @pen.font = "bold {lettering_size}px Helvetica, Arial, sans-serif"
     @pen.text_align = :center
     @pen.fill_style = color
-    @pen.fill_text(text, 0, lettering_size * 0.35)
+    Lettering.write(@pen, text)
   })
 }
 

@@ -1,0 +1,83 @@
+// Reads back the figures that are lettered in the pictures.
+import browser
+import test_tabs { BrowserTab, css }
+import ./paint/brush { Lettering }
+import ./playing { drag, open_game, outcomes, point_at }
+import ./rules/levels { level_count }
+
+with test_tabs, Lettering = InvisibleInk {}
+
+type InvisibleInk {}
+
+InvisibleInk is Lettering {
+  fn write(self, _pen: CanvasRenderingContext2D, _text: Str) {}
+}
+
+// The room letters its hatches, its damage tags, its parcels and then any price. After it, each
+// side view letters its hatch and its parcel.
+fn figures_lettered_by(step: fn()) -> List<Text> {
+  earlier = Lettering.write.calls.size
+  step()
+  Lettering.write.calls[earlier..].map(call => call.args.text).filter(text => text[0].is_digit())
+}
+
+fn wind_to(tab: BrowserTab, key: Str) { tab.press_in("Moment in the replay", key) }
+
+test "hatches and parcels are lettered with their limits, and a broken parcel with its knock" {
+  tab = open_game()
+  expect figures_lettered_by(() => wind_to(tab, "end"))
+    == ["15", "14", "19.1 > 15", "17.1 > 14", "15", "14"]
+  expect figures_lettered_by(() => wind_to(tab, "home"))
+    == ["15", "14", "19.1 > 15", "17.1 > 14", "15", "14", "15", "15", "14", "14"]
+}
+
+test "on every level, the pictures have the same figures as the reports beside them" {
+  set_time_limit(120s)
+  tab = open_game()
+  for number in 1..=level_count {
+    tab.click("Level {number}")
+    wind_to(tab, "end")
+    knocks = tab.texts(css(".knock p:first-child b"))
+    limits = tab.texts(css(".knock p:last-child b")).map(text => text.replace(" m/s", ""))
+    var tags = List<Text>()
+    for i, outcome in outcomes(tab) {
+      if outcome == "Broken" { tags.push("{knocks[i]} > {limits[i]}") }
+    }
+
+    side_views = limits.flat_map(limit => List.filled(2, limit))
+    expect figures_lettered_by(() => wind_to(tab, "home")) == limits + tags + limits + side_views
+  }
+}
+
+test "a tag has the knock that broke the parcel, and not an earlier one" {
+  tab = open_game()
+  tab.click("Level 3")
+
+  // Plumb's parcel survives a knock of 9.9 on this ramp, and then hits the floor.
+  drag(tab, 8.0, 9.0, 10.0, 10.0)
+  expect figures_lettered_by(() => wind_to(tab, "end")).has("16.8 > 12")
+}
+
+fn prices_at(tab: BrowserTab, x: F64, y: F64) -> List<Text> {
+  figures_lettered_by(() => point_at(tab, x, y)).filter(figure => figure.ends_with(" ink"))
+}
+
+test "a stroke in hand is tagged with its price, unless it's refused" {
+  tab = open_game()
+  point_at(tab, 9.0, 10.0)
+  tab.pointer_down()
+  expect prices_at(tab, 15.0, 13.0) == ["7 ink"]
+  expect prices_at(tab, 12.0, 14.0) == ["5 ink"]
+
+  // This would cover Plumb's hatch.
+  expect prices_at(tab, 10.0, 5.0) == []
+}
+
+test "a ramp that's being adjusted is tagged with the whole price of its new shape" {
+  tab = open_game()
+  drag(tab, 2.0, 9.0, 5.0, 9.0)
+  drag(tab, 2.0, 14.0, 8.0, 14.0)
+  tab.press("a")
+  tab.pointer_down()
+  expect prices_at(tab, 12.0, 14.0) == ["10 ink"]
+}
