@@ -36,8 +36,8 @@ changed.
 
 ## The rules that it keeps
 
-The proofs are all in site/src/rules, and are about calls that return. Nothing that the page shows,
-or keeps in the browser, is proved. Tests read back the figures that are lettered in the pictures.
+The proofs are about calls that return. They're in site/src/rules, apart from those on the pictures'
+figures, in site/src/paint. Nothing else that the page shows, or keeps in the browser, is proved.
 
 **All deliveries use the identical drawing.**
 
@@ -81,6 +81,14 @@ or keeps in the browser, is proved. Tests read back the figures that are lettere
   ramps. A refused stroke or adjustment changes nothing.
 - Only tested: Which ramp a tool takes and where it puts it, interrupted gestures, and the figures
   on the page.
+
+**The figures that are lettered in the pictures are the true ones.**
+
+- Proved: Whenever a hatch or an unbroken parcel is painted, it's lettered with that parcel's limit.
+  A damage tag is lettered just for a broken flight, and ends with the parcel's limit. A ramp in hand
+  that isn't refused is tagged with its cost.
+- Only tested: The speed on a damage tag, that each picture paints the right parcels and stroke, and
+  that lettering marks the canvas. Where a tag stands, and whether it's legible, aren't tested.
 
 **Undo and Redo change only the open level, and restore its ink exactly.**
 

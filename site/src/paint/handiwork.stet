@@ -4,7 +4,7 @@ import ../rules/gesture { Gesture, Tool, find_ramp }
 import ../rules/physics { line_thickness }
 import ../rules/ramp { Ramp }
 import ../wording
-import ./brush { Brush }
+import ./brush { Brush, Lettering }
 import ./colors
 import ./trails { paint_tag }
 
@@ -42,6 +42,12 @@ pub fn paint_cursor(brush: Brush, place: Vector) {
 
 // Shows the ramp in hand with its price, or with the reason that it can't be drawn.
 pub fn paint_gesture(brush: Brush, gesture: Gesture) {
+  // A ramp in hand always has a tag. Unless it's refused, that gives its true price.
+  claim (Lettering.write called) == (gesture.ramp is not none)
+  claim before Lettering.write(_, text) {
+    if gesture.refusal is none and gesture.ramp is some(held) { text == "{held.cost()} ink" }
+  }
+
   ramp = gesture.ramp else return
   segment = segment_of(ramp)
   beside = segment.from.mix(segment.to, 0.5)

@@ -5,7 +5,7 @@ import ../rules/flight { Flight }
 import ../rules/geometry { Vector, vector }
 import ../rules/level { Parcel, parcel_radius }
 import ../rules/physics { ticks_per_second }
-import ./brush { Brush }
+import ./brush { Brush, Lettering }
 import ./colors { color_of }
 
 // How long ripples, shards and confetti take to play out.
@@ -33,6 +33,10 @@ fn eased(age: Int) -> F64 {
 }
 
 fn paint_bundle(brush: Brush, parcel: Parcel, center: Vector) {
+  // It's lettered with the speed above which it breaks, and with nothing else.
+  claim Lettering.write called
+  claim before Lettering.write(_, text) { text.to_int() == parcel.limit }
+
   color = color_of(parcel.owner)
   roll = center.dot(parcel.owner.right()) / parcel_radius
   brush.at(center, roll, () => {

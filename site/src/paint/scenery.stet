@@ -4,7 +4,7 @@ import ../rules/geometry { position_of, segment_of, vector }
 import ../rules/level { Level, Parcel }
 import ../rules/physics { line_thickness }
 import ../rules/ramp { Ramp, room_size }
-import ./brush { Brush }
+import ./brush { Brush, Lettering }
 import ./camera { Camera, frame_width, middle }
 import ./colors { color_of, tint_of }
 
@@ -82,6 +82,10 @@ pub fn paint_ramps(brush: Brush, ramps: [Ramp], width: F64 = line_thickness) {
 
 // A porthole in the back wall, with arrows for the way that its parcel will fall.
 pub fn paint_hatch(brush: Brush, parcel: Parcel) {
+  // It's lettered with the speed above which its parcel breaks, and with nothing else.
+  claim Lettering.write called
+  claim before Lettering.write(_, text) { text.to_int() == parcel.limit }
+
   (center, color) = (position_of(parcel.hatch), color_of(parcel.owner))
   brush.disc(center, 0.92, color)
   brush.disc(center, 0.72, colors.wood)

@@ -5,7 +5,7 @@ import ../rules/geometry { Vector, vector }
 import ../rules/level { Parcel, parcel_radius }
 import ../rules/ramp { room_size }
 import ../wording
-import ./brush { Brush }
+import ./brush { Brush, Lettering }
 import ./camera { middle }
 import ./colors { color_of }
 
@@ -39,6 +39,10 @@ fn starburst(center: Vector) -> List<Vector> {
 
 // Says how hard the knock was that broke the parcel.
 pub fn paint_damage_report(brush: Brush, parcel: Parcel, flight: Flight) {
+  // Just the broken parcels are tagged, and each tag quotes the true limit.
+  claim (Lettering.write called) == (flight.outcome == :broken)
+  claim before Lettering.write(_, text) { text.ends_with(" > {parcel.limit}") }
+
   if flight.outcome != :broken { return }
   speed = wording.speed(flight.hardest_knock_by(flight.last_tick()))
   place = flight.end() + (middle - flight.end()).normalize_or_zero() * 2.2
