@@ -20,8 +20,7 @@ fn Timeline.step(edit self, direction: Int) {
   @shown += direction
 }
 
-// Adds a square to a line down the left wall, which passes no level. Its ink tells it from any
-// other.
+// Adds a square to a line down the left wall, which passes no level.
 fn lengthen(tab: BrowserTab, edit timeline: Timeline) {
   drag(tab, 0.0, F64(timeline.saved), 0.0, F64(timeline.saved + 1))
   timeline.saved += 1
@@ -34,7 +33,7 @@ const moves: List<Move> =
   Move.all + [:draw, :draw, :undo, :undo, :open, :open, :open, :draw_in_other_tab]
 
 test "each level's Undo and Redo follow its own list of versions" {
-  set_time_limit(120s)
+  set_time_limit(240s)
   (tab, other_tab) = (open_game(), open_game())
   var rng = random.new(each(0..5)), timelines = List.filled(3, Timeline {}), open = 0
   timelines[open].show_saved()
@@ -79,5 +78,18 @@ test "each level's Undo and Redo follow its own list of versions" {
     for i, each_level in timelines {
       expect saved_draft(tab, i + 1).sum(ramp => ramp.cost()) == each_level.saved
     }
+  }
+
+  // A short game seldom goes far back, so this undoes all that's left on every level.
+  for i in 0..timelines.size {
+    tab.click("Level {i + 1}")
+    edit timeline = timelines[i]
+    timeline.show_saved()
+    for version in reverse timeline.versions[..timeline.shown] {
+      tab.press_in(room(), "ctrl+z")
+      expect ink(tab) == "{version} used {30 - version} left"
+    }
+
+    expect tab.is_disabled("Undo")
   }
 }
