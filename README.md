@@ -10,14 +10,6 @@ It's a web page written in Stet, whose pages are experimental. It has been tried
     stet prove          # proves the claims
     stet test           # needs Node 22.15 or later, and Chromium
 
-## Questions for the owner
-
-Saved drawings are flown again at each visit, so a yes to the first could cost a player a seal.
-
-1. **Should a gap that's too narrow always stop a parcel?** A parcel needs 1.64 squares, but a thin
-   funnel can press it about half a square into a line, and through a narrower gap. On level 4, the
-   ramp (14,17)-(5,5) passes only for that reason. Allowing more contacts in a tick would firm it up.
-
 ## How to play
 
 - **Drag** in the room to draw a ramp. Dotted trails show where each parcel will go as you drag.
@@ -117,11 +109,16 @@ The brief left some things open, and these are the choices made:
   counts too.
 - A parcel has arrived once it's at rest in its own tray, within 15 seconds. It's at rest when it has
   stayed within a millimeter for a third of a second. One that's wedged in a corner can shiver, so
-  when time is up, it's enough to have stayed within 10 centimeters for the last 2 seconds.
+  when time is up, it's enough to have stayed within 10 centimeters for the last 2 seconds. Its
+  verdict may take the whole 15 seconds.
 - A parcel that's still creeping downhill, however slowly, isn't called stranded until time is up.
-- A funnel can squeeze a parcel, but tests check that a gap of one square stops it.
+- A thin funnel may squeeze a parcel, so long as none crosses a line. A parcel needs 1.64 squares,
+  but can be pressed about half a square into a line, and so through a narrower gap. Tests check
+  that none crosses a line, and that a gap of one square stops it.
 - Parcels never meet each other, but every tray is solid for all of them.
 - Ramps are straight, run between the grid's dots, and keep a square clear of each hatch's middle.
+- Each level keeps its own Undo and Redo until the page is closed or reloaded. A reload keeps the
+  drawings, and starts with nothing to undo or redo.
 
 ## The code
 
