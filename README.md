@@ -51,12 +51,14 @@ figures, in site/src/paint. Nothing else that the page shows, or keeps in the br
   unbroken and at rest in its own tray, within 15 seconds. A stranded parcel is at rest outside its
   tray, and a late one had the whole 15 seconds and wasn't at rest. To the millimeter, all of a
   tray's inside counts, and no other place in the room does.
-- Proved: A saved drawing is read back whole and within its level's bottle, or not at all. It scores
-  its ink if it passes a new trial, and nothing otherwise. A trial that's offered as a best is kept
-  exactly when it passes and any best so far took more ink. That leaves the other levels alone.
-- Only tested: That a parcel which is judged at rest would have stayed there, that a lawful saved
-  drawing does come back, and that every level can be passed. Also that the page offers the right
-  level's trial, never saves or rewards a preview, and takes in what another tab has drawn.
+- Proved: Once a saved drawing's ramps have been read, they come back all together and within their
+  level's bottle, or not at all. It scores its ink if it passes a new trial, and nothing otherwise. A
+  trial that's offered as a best is kept exactly when it passes and any best so far took more ink.
+  That leaves the other levels alone.
+- Only tested: That a parcel which is judged at rest would have stayed there, reading the saved text,
+  that a lawful saved drawing does come back, and that every level can be passed. Also that the page
+  offers the right level's trial, never saves or rewards a preview, and takes in what another tab
+  has drawn.
 
 **A parcel breaks only above its labeled impact speed.**
 
