@@ -26,6 +26,28 @@ they share its drawing, and Undo in either takes back the latest change. If anot
 level after you've left it, you come back to that tab's drawing, and one Undo takes back all that it
 changed.
 
+## The workshop
+
+**Workshop**, beside the levels, is a shelf of up to 30 rooms that you've built or received. **New
+room** copies the open level or room, without its ramps or hints.
+
+- A room has a title of 1 to 40 characters, a bottle of 1 to 60 ink, two to four different guests
+  with labels of 1 to 30, and up to 12 different girders, which cost no ink.
+- **Move** carries a hatch or a tray, **Girder** draws a girder, and **Erase** rubs out girders as
+  well as ramps. Strokes and changes to the room are steps of one Undo and Redo.
+- Trays lie wholly in the room, and may touch a wall but not each other. A hatch's middle is at least
+  two squares from another's, and at least one from every wall, girder, ramp and tray, counting the
+  tray's inside. The bottle is never less than the ink drawn. A change that would break a rule is
+  refused, with the reason, and changes nothing.
+- **Share** copies and shows a link to the room and your present drawing, once that drawing passes
+  and the room doesn't pass without ramps. An author wins no seal.
+- A link shelves its room and opens it blank. It plays like a level, with the author's ink as par and
+  the author's ramps as hints, and can be copied but not edited. The same link returns to the same
+  room. One that can't be read, or couldn't have been shared, is refused and saves nothing.
+- The browser keeps the shelf, and a reload returns to the open room. Two tabs share a room as they
+  do a level, and if one deletes it, the other goes to level 1. A damaged saved room is dropped, and
+  costs nothing else. Rooms don't count toward Postmaster General.
+
 ## The rules that it keeps
 
 The proofs are about calls that return. They're in site/src/rules, apart from those on the pictures'
