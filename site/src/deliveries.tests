@@ -79,6 +79,18 @@ test "a parcel that runs out of time is shown as too slow, and isn't counted" {
   expect outcomes(tab) == ["Broken", "Too slow"] and verdict(tab) == "0 of 2 delivered"
 }
 
+test "a stranded parcel wears a badge once it has stopped, in the room and in its side view" {
+  tab = open_game()
+  tab.resize(1280, 800, pixel_ratio: 3.0)
+  drag(tab, 8.0, 8.0, 12.0, 8.0)
+  for (key, has_badge) in [("home", false), ("end", true)] {
+    tab.press_in("Moment in the replay", key)
+    for picture in [room(), role(:img, "The room as Plumb sees it")] {
+      expect (color_at(tab, picture, 11.0, 6.63) == colors.alarm) == has_badge
+    }
+  }
+}
+
 test "the slider holds the replay at a moment, and Replay starts it again" {
   tab = open_game()
   oolus_view = role(:img, "The room as Oolu sees it")

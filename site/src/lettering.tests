@@ -16,9 +16,13 @@ InvisibleInk is Lettering {
 // The room letters its hatches, its damage tags, its parcels and then any price. After it, each
 // side view letters its hatch and its parcel.
 fn figures_lettered_by(step: fn()) -> List<Text> {
+  lettered_by(step).filter(text => text[0].is_digit())
+}
+
+fn lettered_by(step: fn()) -> List<Text> {
   earlier = Lettering.write.calls.size
   step()
-  Lettering.write.calls[earlier..].map(call => call.args.text).filter(text => text[0].is_digit())
+  Lettering.write.calls[earlier..].map(call => call.args.text)
 }
 
 fn wind_to(tab: BrowserTab, key: Str) { tab.press_in("Moment in the replay", key) }
@@ -56,6 +60,22 @@ test "a tag has the knock that broke the parcel, and not an earlier one" {
   // Plumb's parcel survives a knock of 9.9 on this ramp, and then hits the floor.
   drag(tab, 8.0, 9.0, 10.0, 10.0)
   expect figures_lettered_by(() => wind_to(tab, "end")).has("16.8 > 12")
+}
+
+fn delays_tagged(tab: BrowserTab) -> List<Text> {
+  lettered_by(() => wind_to(tab, "end")).filter(text => text is "Stranded" | "Too slow")
+}
+
+test "a parcel that's stranded or too slow is tagged so, and no other is" {
+  tab = open_game()
+  drag(tab, 8.0, 10.0, 16.0, 14.0)
+  expect delays_tagged(tab) == []
+  drag(tab, 8.0, 8.0, 12.0, 8.0)
+  expect delays_tagged(tab) == ["Stranded"] and outcomes(tab) == ["Stranded", "Delivered"]
+  tab.click("Clear")
+  drag(tab, 7.0, 0.0, 20.0, 7.0)
+  drag(tab, 0.0, 3.0, 12.0, 0.0)
+  expect delays_tagged(tab) == ["Too slow"] and outcomes(tab) == ["Broken", "Too slow"]
 }
 
 fn prices_at(tab: BrowserTab, x: F64, y: F64) -> List<Text> {

@@ -24,6 +24,7 @@ pub fn paint_parcel(brush: Brush, parcel: Parcel, flight: Flight, tick: Int) {
 
   paint_bundle(brush, parcel, flight.position_at(tick))
   if has_ended and flight.outcome == :delivered { paint_welcome(brush, parcel, progress) }
+  if has_ended and flight.outcome is :stranded | :late { paint_regret(brush, flight, progress) }
 }
 
 // Goes from 0 to 1 over the length of an effect, quickly at first.
@@ -91,5 +92,23 @@ fn paint_welcome(brush: Brush, parcel: Parcel, progress: F64) {
     brush.disc(origin, 0.62 * progress, color)
     mark = [vector(-0.28, 0.02), vector(-0.08, 0.23), vector(0.29, -0.2)]
     brush.line(mark.map(point => point * progress), colors.white, 0.14)
+  })
+}
+
+// A badge on the parcel's shoulder: a cross if it's stranded, and a clock's hands if it's too slow.
+fn paint_regret(brush: Brush, flight: Flight, progress: F64) {
+  strokes: List<List<Vector>> = if flight.outcome == :late {
+    [[vector(0.0, -0.27), origin, vector(0.2, 0.1)]]
+  } else {
+    [[vector(-0.17, -0.17), vector(0.17, 0.17)], [vector(-0.17, 0.17), vector(0.17, -0.17)]]
+  }
+
+  shoulder = vector(0.72, -0.55)
+  brush.upright_at(flight.end(), () => {
+    brush.disc(shoulder, 0.52 * progress, colors.white)
+    brush.disc(shoulder, 0.44 * progress, colors.alarm)
+    for stroke in strokes {
+      brush.line(stroke.map(point => shoulder + point * progress), colors.white, 0.11)
+    }
   })
 }

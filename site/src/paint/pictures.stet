@@ -25,6 +25,7 @@ pub fn paint_overview(brush: Brush, trial: Trial, tick: Int) {
   scenery.paint_girders(brush, trial.level)
   scenery.paint_ramps(brush, trial.drawing.ramps)
   for i, parcel in mail { trails.paint_damage_report(brush, parcel, flights[i]) }
+  for i, parcel in mail { trails.paint_delay_report(brush, parcel, flights[i]) }
   for i, parcel in mail { paint_parcel(brush, parcel, flights[i], tick) }
 }
 

@@ -6,7 +6,7 @@ import ../rules/level { Parcel, parcel_radius }
 import ../rules/ramp { room_size }
 import ../wording
 import ./brush { Brush, Lettering }
-import ./camera { middle }
+import ./camera { Camera, middle }
 import ./colors { color_of }
 
 // The dots are evenly spaced in time, so they spread out where the parcel is fast.
@@ -47,6 +47,28 @@ pub fn paint_damage_report(brush: Brush, parcel: Parcel, flight: Flight) {
   speed = wording.speed(flight.hardest_knock_by(flight.last_tick()))
   place = flight.end() + (middle - flight.end()).normalize_or_zero() * 2.2
   paint_tag(brush, "{speed} > {parcel.limit}", place, color_of(parcel.owner))
+}
+
+// Says why a parcel that's still whole hasn't arrived.
+pub fn paint_delay_report(brush: Brush, parcel: Parcel, flight: Flight) {
+  // Just the stranded and the late parcels are tagged, and neither as the other.
+  claim (Lettering.write called) == (flight.outcome is :stranded | :late)
+  claim before Lettering.write(_, text) {
+    text == (if flight.outcome == :late { "Too slow" } else { "Stranded" })
+  }
+
+  if flight.outcome is :delivered | :broken { return }
+  place = over_or_under(brush.camera, flight.end(), -parcel.owner.down())
+  paint_tag(brush, wording.status_of(flight.outcome), place, color_of(parcel.owner))
+}
+
+// A tag is wide, so it goes over or under a parcel on the screen, whichever is nearer to `toward`
+// and stays in the room.
+fn over_or_under(camera: Camera, spot: Vector, toward: Vector) -> Vector {
+  under = vector(camera.turn.sin(), camera.turn.cos()) * 1.6
+  step = if under.dot(toward) > 0.01 { under } else { -under }
+  offset = spot + step - middle
+  if max(offset.x.abs(), offset.y.abs()) < middle.x - 1.0 { spot + step } else { spot - step }
 }
 
 // A short label, which is moved as far as it must be to fit in the picture.
