@@ -91,6 +91,19 @@ test "a stranded parcel wears a badge once it has stopped, in the room and in it
   }
 }
 
+test "a delivered parcel leaves its tray's name as it was" {
+  tab = open_game()
+  drag(tab, 9.0, 10.0, 15.0, 13.0)
+  var readings = List<List<Text>>()
+  for key in ["home", "end"] {
+    tab.press_in("Moment in the replay", key)
+    readings.push(List.filled_by(14, i => color_at(tab, room(), 20.7 + F64(i) / 5.0, 24.3)))
+  }
+
+  expect outcomes(tab) == ["Delivered", "Delivered"] and readings[1] == readings[0]
+  expect readings[1].has(colors.white) and readings[1].any(color => color != colors.white)
+}
+
 test "the slider holds the replay at a moment, and Replay starts it again" {
   tab = open_game()
   oolus_view = role(:img, "The room as Oolu sees it")

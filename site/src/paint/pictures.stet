@@ -16,8 +16,8 @@ pub fn paint_overview(brush: Brush, trial: Trial, tick: Int) {
   scenery.paint_walls(brush, colors.paper)
   scenery.paint_pegs(brush)
   for i, parcel in mail { trails.paint_trail(brush, parcel, flights[i]) }
+  for parcel in mail { scenery.paint_floor(brush, parcel, is_labeled: true) }
   for parcel in mail {
-    scenery.paint_floor(brush, parcel.owner, is_labeled: true)
     scenery.paint_tray(brush, parcel)
     scenery.paint_hatch(brush, parcel)
   }
@@ -39,7 +39,7 @@ pub fn paint_side_view(
 ) {
   brush = Brush(pen, Camera.of(parcel.owner))
   scenery.paint_walls(brush, tint_of(parcel.owner))
-  scenery.paint_floor(brush, parcel.owner, is_labeled: false)
+  scenery.paint_floor(brush, parcel, is_labeled: false)
   trails.paint_wake(brush, parcel, flight, tick)
   for other in trial.level.parcels {
     brush.faded(if other == parcel { 1.0 } else { 0.3 }, () => scenery.paint_tray(brush, other))

@@ -1,6 +1,6 @@
 // The parts of the room that hold still.
 import ../rules/ambassador { Ambassador }
-import ../rules/geometry { position_of, segment_of, vector }
+import ../rules/geometry { Vector, position_of, segment_of, vector }
 import ../rules/level { Level, Parcel }
 import ../rules/physics { line_thickness }
 import ../rules/ramp { Ramp, room_size }
@@ -49,7 +49,8 @@ fn paint_crest(brush: Brush) {
 }
 
 // Marks the wall or the corner that this ambassador calls the floor.
-pub fn paint_floor(brush: Brush, owner: Ambassador, is_labeled: Bool) {
+pub fn paint_floor(brush: Brush, parcel: Parcel, is_labeled: Bool) {
+  owner = parcel.owner
   (x, y) = (owner.heading.x, owner.heading.y)
   lowest = middle + vector(x, y) * frame_distance
   if x != 0.0 and y != 0.0 {
@@ -64,9 +65,18 @@ pub fn paint_floor(brush: Brush, owner: Ambassador, is_labeled: Bool) {
   brush.at(lowest, -Camera.of(owner).turn, () => {
     brush.line([vector(-7.0, 0.0), vector(7.0, 0.0)], color_of(owner), carpet_width)
     if is_labeled {
-      brush.words("{owner.title} {owner.surname}’s floor", vector(0.0, 0.0), 0.52, colors.white)
+      place = vector(label_shift(parcel, lowest), 0.0)
+      brush.words("{owner.title} {owner.surname}’s floor", place, 0.52, colors.white)
     }
   })
+}
+
+// A tray that stands on the carpet has its nameplate there, so the carpet's own words make way.
+fn label_shift(parcel: Parcel, carpet: Vector) -> F64 {
+  offset = position_of(parcel.tray) - carpet
+  along = offset.dot(parcel.owner.right())
+  if offset.dot(parcel.owner.down()) < -1.0 or along.abs() > 4.5 { return 0.0 }
+  if along > 0.0 { along - 4.5 } else { along + 4.5 }
 }
 
 pub fn paint_girders(brush: Brush, level: Level) {
@@ -106,7 +116,12 @@ pub fn paint_tray(brush: Brush, parcel: Parcel) {
   corners = parcel.tray_corners()
   brush.faded(0.22, () => brush.polygon(corners, color_of(parcel.owner)))
   brush.line(corners, color_of(parcel.owner), line_thickness + 0.08)
-  brush.at(parcel.tray_point(0.0, 0.9), -Camera.of(parcel.owner).turn, () => {
-    brush.words(parcel.owner.surname.upper_ascii(), vector(0.0, 0.0), 0.62, color_of(parcel.owner))
+
+  // The name is on a plate under the tray's bottom, where no parcel in the tray can cover it.
+  brush.at(parcel.tray_point(0.0, -0.36), -Camera.of(parcel.owner).turn, () => {
+    plate = vector(0.0, 0.0)
+    brush.box(plate, 3.2, 0.96, color_of(parcel.owner), rounding: 0.25)
+    brush.box(plate, 3.0, 0.76, colors.white, rounding: 0.16)
+    brush.words(parcel.owner.surname.upper_ascii(), plate, 0.62, color_of(parcel.owner))
   })
 }
