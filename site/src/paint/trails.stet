@@ -58,7 +58,11 @@ pub fn paint_delay_report(brush: Brush, parcel: Parcel, flight: Flight) {
   }
 
   if flight.outcome is :delivered | :broken { return }
-  place = over_or_under(brush.camera, flight.end(), -parcel.owner.down())
+
+  // The tag goes on the side that the parcel fell from, unless it would cover the hatch there.
+  is_near_hatch = (flight.end() - flight.path[0]).length() < 3.0
+  side = if is_near_hatch { parcel.owner.down() } else { -parcel.owner.down() }
+  place = over_or_under(brush.camera, flight.end(), side)
   paint_tag(brush, wording.status_of(flight.outcome), place, color_of(parcel.owner))
 }
 
