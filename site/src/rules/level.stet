@@ -5,8 +5,8 @@ import ./geometry { Vector, position_of }
 import ./ramp { Peg, Ramp }
 
 pub const parcel_radius = 0.7
-const tray_half_width = 2.0
-const tray_depth = 2.0
+pub const tray_half_width = 2.0
+pub const tray_depth = 2.0
 
 // In meters a second.
 pub type SpeedLimit = Int where 1 <= it <= 99
