@@ -90,11 +90,20 @@ pub fn fault_in(level: Level, ramps: [Ramp]) -> Fault? {
   if not mail.all(is_tray_in_room) { return :tray_outside }
   if any_pair(mail, do_trays_touch) { return :trays_touch }
   if mail.any(parcel => is_on_wall(parcel.hatch)) { return :hatch_near_wall }
-  if any_pair(mail, (a, b) => squared_distance(a.hatch, b.hatch) < 4) { return :hatch_near_hatch }
+  if any_pair(mail, (a, b) => are_too_near(a.hatch, b.hatch)) { return :hatch_near_hatch }
   if mail.any(parcel => is_near_a_tray(parcel.hatch, mail)) { return :hatch_near_tray }
   if mail.any(parcel => is_near_a_line(parcel.hatch, level.girders)) { return :hatch_near_girder }
   if mail.any(parcel => is_near_a_line(parcel.hatch, ramps)) { return :hatch_near_ramp }
   none
+}
+
+// Whether one more hatch could go here.
+pub fn is_free_for_hatch(spot: Peg, level: Level, ramps: [Ramp]) -> Bool {
+  not (is_on_wall(spot)
+    or level.parcels.any(parcel => are_too_near(parcel.hatch, spot))
+    or is_near_a_tray(spot, level.parcels)
+    or is_near_a_line(spot, level.girders)
+    or is_near_a_line(spot, ramps))
 }
 
 // A text field can't hold a line break, so nobody could have typed one.
@@ -104,6 +113,7 @@ fn is_title(text: Str) -> Bool {
     and not (text.has('\n') or text.has('\r'))
 }
 
+fn are_too_near(hatch: Peg, other: Peg) -> Bool { squared_distance(hatch, other) < 4 }
 fn is_on_wall(spot: Peg) -> Bool { min(spot.x, spot.y) == 0 or max(spot.x, spot.y) == room_size }
 fn is_near_a_line(spot: Peg, lines: [Ramp]) -> Bool { lines.any(line => line.crowds(spot)) }
 

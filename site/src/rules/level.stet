@@ -89,6 +89,9 @@ pub fn Level.drawing_of(self, ramps: [Ramp]) -> Drawing? {
   drawing
 }
 
+// What a new room in the workshop starts from.
+pub fn Level.bare_copy(self) -> Level { Level { ..self, memo: "", plan: [] } }
+
 pub fn Level.par(self) -> Int { @plan.sum(ramp => ramp.cost()) }
 pub fn Level.silver_limit(self) -> Int { @par() * 3 / 2 }
 
