@@ -1,4 +1,5 @@
 // The embassy's guests, and the gravity that each of them insists on.
+import json { Json }
 import ./geometry { Vector, vector }
 
 pub table Heading | words: Str      | x: F64 | y: F64 {
@@ -20,6 +21,8 @@ pub table Ambassador | title: Str | surname: Str | heading: Heading | pull: F64 
   vesper             | "Nuncio"   | "Vesper"     | :up_right        | 9.0       | 0.25
   blorp              | "Attaché"  | "Blorp"      | :down_left       | 9.0       | 0.65
 }
+
+pub Ambassador is Json
 
 // The way that this ambassador calls down, one meter long.
 pub fn Ambassador.down(self) -> Vector {

@@ -1,4 +1,5 @@
 // What a level is made of. The levels themselves are in levels.stet.
+import json { Json }
 import ./ambassador { Ambassador }
 import ./drawing { Drawing, Ink }
 import ./geometry { Vector, position_of }
@@ -13,6 +14,7 @@ pub type SpeedLimit = Int where 1 <= it <= 99
 
 // `tray` is the middle of the tray's bottom, and `limit` is the impact speed on the parcel's label.
 pub data Parcel { owner: Ambassador, hatch: Peg, tray: Peg, limit: SpeedLimit }
+pub Parcel is Json
 
 // A point near the tray, measured as its owner sees it.
 pub fn Parcel.tray_point(self, right: F64, up: F64) -> Vector {
@@ -66,6 +68,7 @@ pub data Level {
   bottle: Ink,
   plan: List<Ramp>,
 } where not parcels.is_empty()
+pub Level is Json
 
 pub table Seal | label: Str {
   bronze       | "Bronze"
@@ -93,7 +96,7 @@ pub fn Level.drawing_of(self, ramps: [Ramp]) -> Drawing? {
 pub fn Level.bare_copy(self) -> Level { Level { ..self, memo: "", plan: [] } }
 
 pub fn Level.par(self) -> Int { @plan.sum(ramp => ramp.cost()) }
-pub fn Level.silver_limit(self) -> Int { @par() * 3 / 2 }
+pub fn Level.silver_limit(self) -> Int { min(@par() * 3 / 2, @bottle) }
 
 pub fn Level.seal_for(self, ink: Int) -> Seal {
   if ink <= @par() { :gold } else if ink <= @silver_limit() { :silver } else { :bronze }

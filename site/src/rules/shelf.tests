@@ -1,0 +1,79 @@
+import ./link { as_posted }
+import ./ramp { line }
+import ./trials { room_a }
+
+const at_par = line(9, 10, 15, 13)
+
+fn trial_in(level: Level, ramps: [Ramp]) -> Trial {
+  Trial(level, level.drawing_of(ramps) else panic("those ramps can't be drawn"))
+}
+
+// Room A as its author has it, and as a friend who has passed it does.
+fn two_rooms() -> Shelf {
+  var shelf = Shelf {}
+  _ = shelf.add("mine", :built, room_a().level)
+  _ = shelf.add("gift", :received, as_posted(room_a()))
+  for (id, room) in shelf.in_order() { shelf.record(id, trial_in(room.level, [at_par])) }
+  shelf
+}
+
+fn room_of(shelf: Shelf, id: Str) -> Room { shelf.rooms.get(id) else panic("no such room") }
+
+test "a shelf takes thirty rooms, and lists them as they came" {
+  var shelf = Shelf {}
+  for i in reverse 0..30 { expect shelf.add("{i}", :built, room_a().level) }
+  expect not shelf.add("extra", :received, as_posted(room_a()))
+  expect shelf.in_order().map(entry => entry.0) == List.filled_by(30, i => "{29 - i}")
+}
+
+test "a received room keeps its cheapest pass, and a built one keeps none" {
+  var shelf = two_rooms()
+  for ramps in [[line(8, 10, 16, 14)], [line(1, 9, 2, 9)]] {
+    shelf.record("gift", trial_in(as_posted(room_a()), ramps))
+    expect room_of(shelf, "gift").draft == ramps and room_of(shelf, "gift").score() == 7
+  }
+
+  expect room_of(shelf, "mine").draft == [at_par] and room_of(shelf, "mine").score() is none
+}
+
+test "a change is kept in a built room, but not in a received or a deleted one" {
+  var shelf = two_rooms()
+  changed = room_a([:bottle(9)])
+  for id in ["mine", "gift", "gone"] { shelf.record(id, Trial(changed.level, changed.drawing)) }
+  expect room_of(shelf, "mine").setup() == changed and shelf.rooms.size == 2
+  expect room_of(shelf, "gift") == room_of(two_rooms(), "gift")
+}
+
+test "a link finds its own room, and none with another bottle or drawing" {
+  posted = as_posted(room_a())
+  expect two_rooms().find_received(posted) == "gift"
+  expect two_rooms().find_received(Level { ..posted, bottle: 9 }) is none
+  expect two_rooms().find_received(Level { ..posted, plan: [at_par] }) is none
+}
+
+test "no seal's limit is above the bottle" {
+  expect [30, 12, 9].map(ink => as_posted(room_a([:bottle(ink)])).silver_limit()) == [13, 12, 9]
+}
+
+test "a saved room comes back, unless any part of it is damaged" {
+  room = room_of(two_rooms(), each("mine", "gift"))
+  text = json.encode(room)
+  expect Room.from_saved(text) == room
+  expect Room.from_saved(text[..text.size / 2]) is none
+  for (right, wrong) in [
+    (`"x":22`, `"x":23`),
+    (`"x":15`, `"x":25`),
+    (`"oolu"`, `"plumb"`),
+    (`"girders"`, `"girdles"`),
+    (`"bottle":30`, `"bottle":6`),
+    (`"origin":"`, `"origin":"un`),
+  ] {
+    expect text.contains(right) and Room.from_saved(text.replace(right, wrong)) is none
+  }
+}
+
+test "a received room is dropped if its plan no longer passes, or if it's passed off as built" {
+  text = json.encode(room_of(two_rooms(), "gift"))
+  expect Room.from_saved(text.replace(`"limit":15`, `"limit":10`)) is none
+  expect Room.from_saved(text.replace("received", "built")) is none
+}
