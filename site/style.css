@@ -28,6 +28,7 @@ canvas { display: block; width: 100%; height: auto; aspect-ratio: 1 }
   text-transform: uppercase;
 }
 
+.seal-none { --seal: var(--haze) }
 .seal-gold { --seal: var(--gold) }
 .seal-silver { --seal: var(--silver) }
 .seal-bronze { --seal: var(--bronze) }

@@ -36,7 +36,7 @@ main {
 .desk, .easel { display: grid; grid-template-columns: minmax(0, 1fr); gap: 1.25rem }
 .easel { position: relative; gap: 0.75rem }
 
-.memo h2 { margin-block: 0.3rem 0.5rem; font-size: 1.75rem; line-height: 1.1 }
+.memo h2 { margin-block: 0.3rem 0.5rem; font-size: 1.75rem; line-height: 1.1; white-space: pre-wrap; overflow-wrap: anywhere }
 .memo h2 + p { color: var(--haze) }
 
 /* In one column, the room comes after the level's memo and the ink, and the side views under that. */
@@ -52,4 +52,10 @@ main {
   .memo h2 { margin-block: 0.1rem; font-size: 1.35rem }
   .memo h2 + p { font-size: 0.88rem }
   .easel :global(canvas) { max-width: var(--room); margin-inline: auto }
+}
+
+/* Two lines of title leave space beside it for the workshop's button. */
+@media (width <= 520px) {
+  h1 { font-size: 1.2rem; line-height: 1 }
+  h1 small { display: block; font-size: 0.85rem }
 }

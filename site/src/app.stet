@@ -1,5 +1,6 @@
 // Mail Chutes for the Embassy. README.md says how the files fit together.
 import icons { Icon }
+import widgets/dialog { ConfirmDialog }
 import widgets/toasts { ToastList }
 import widgets/tooltips { Tooltips }
 import ./paint/brush { CanvasLettering, Lettering }
@@ -12,8 +13,10 @@ import ./views/deliveries { Deliveries }
 import ./views/help { Help }
 import ./views/inkwell { Inkwell }
 import ./views/level_picker { LevelPicker }
+import ./views/shelf { Workshop }
 import ./views/toolbar { Toolbar }
 import ./views/verdict { Postmark, Verdict }
+import ./wording
 
 with Lettering = CanvasLettering {}
 
@@ -30,6 +33,7 @@ view Page() {
     <header>
       <h1>"Mail Chutes " <small>"for the Embassy"</small></h1>
       <LevelPicker/>
+      <Workshop/>
       <div class="extras"><SoundSwitch/><Help/></div>
     </header>
     <main>
@@ -45,6 +49,7 @@ view Page() {
       </div>
       <Deliveries/>
     </main>
+    <ConfirmDialog/>
     <ToastList/>
     <Tooltips/>
   </div>
@@ -52,9 +57,21 @@ view Page() {
 
 view Memo() {
   <section class="memo">
-    <p class="eyebrow">"Level {game.number} of {level_count}"</p>
+    <p class="eyebrow">
+      if game.place is :level(number) {
+        "Level {number} of {level_count}"
+      } else if game.origin is some(origin) {
+        "Workshop · {wording.name_of(origin)}"
+      }
+    </p>
     <h2>{game.level.title}</h2>
-    <p>{game.level.memo}</p>
+    match game.origin {
+      none => <p>{game.level.memo}</p>
+      some(:received) => <p>
+        "Its author delivered everything with {game.level.par()} ink. Can you?"
+      </p>
+      some(:built) => {}
+    }
   </section>
 }
 

@@ -48,3 +48,39 @@ pub fn saved_draft(tab: BrowserTab, number: Int) -> List<Ramp> {
   text = tab.stored(:local, "drafts") else return []
   json.decode<Album>(text).by_level.get(number) else []
 }
+
+pub fn heading(tab: BrowserTab) -> Text { tab.texts(css(".memo .eyebrow, .memo h2")).join(": ") }
+pub fn skip_replay(tab: BrowserTab) { tab.press_in("Moment in the replay", "end") }
+
+pub fn new_room(tab: BrowserTab) {
+  tab.click("Workshop")
+  tab.click("New room")
+}
+
+// A copy of level 1, with one ramp that passes it.
+pub fn build_room_a() -> BrowserTab {
+  tab = open_game()
+  new_room(tab)
+  drag(tab, 8.0, 10.0, 16.0, 14.0)
+  tab
+}
+
+pub fn shelved(tab: BrowserTab) -> List<Text> {
+  tab.click("Workshop")
+  listed = tab.texts(css(".shelf li"))
+  tab.click("Close")
+  listed
+}
+
+// The shelf's rooms are counted from 1.
+pub fn open_room(tab: BrowserTab, number: Int) {
+  tab.click("Workshop")
+  tab.click(css(".shelf li:nth-child({number}) .opener"))
+}
+
+pub fn delete_room(tab: BrowserTab, number: Int, answer: Str = "Delete") {
+  tab.click("Workshop")
+  tab.click(css(".shelf li:nth-child({number}) .icon"))
+  tab.click(answer)
+  tab.click("Close")
+}

@@ -2,6 +2,7 @@
 import ./rules/drawing { Refusal }
 import ./rules/flight { Outcome }
 import ./rules/level { Level }
+import ./rules/shelf { Origin, shelf_size }
 
 // This rounds up, so a knock that broke a parcel never reads as being within its limit.
 pub fn speed(meters_a_second: F64) -> Text { ((meters_a_second * 10.0).ceil() / 10.0).to_fixed(1) }
@@ -42,4 +43,12 @@ pub fn appraisal_of(ink: Int, level: Level) -> Text {
     :gold if ink == level.par() => "That’s par. The Treasury is delighted."
     :gold => "That’s {level.par() - ink} under par. The postmaster would like a word."
   }
+}
+
+pub const shelf_is_full: Text =
+  "The shelf is full, with {shelf_size} rooms. Delete one to make space for another."
+
+pub table name_of(origin: Origin) -> Str {
+  :built    => "Built by you"
+  :received => "Received"
 }

@@ -1,11 +1,12 @@
-// The two ways that a trial is pictured.
+// The ways that a trial or a room is pictured.
 import browser
 import ../rules/flight { Flight }
-import ../rules/level { Parcel }
+import ../rules/geometry { position_of }
+import ../rules/level { Level, Parcel }
 import ../rules/trial { Trial }
 import ./brush { Brush }
 import ./camera { Camera }
-import ./colors { tint_of }
+import ./colors { color_of, tint_of }
 import ./parcels { paint_parcel }
 import ./scenery
 import ./trails
@@ -49,4 +50,15 @@ pub fn paint_side_view(
   scenery.paint_girders(brush, trial.level)
   scenery.paint_ramps(brush, trial.drawing.ramps, width: 0.42)
   paint_parcel(brush, parcel, flight, tick)
+}
+
+// A room with nothing going on in it, for the shelf.
+pub fn paint_miniature(pen: CanvasRenderingContext2D, level: Level) {
+  brush = Brush(pen, Camera {})
+  scenery.paint_walls(brush, colors.paper)
+  scenery.paint_girders(brush, level)
+  for parcel in level.parcels {
+    brush.polygon(parcel.tray_corners(), color_of(parcel.owner))
+    brush.disc(position_of(parcel.hatch), 1.4, color_of(parcel.owner))
+  }
 }

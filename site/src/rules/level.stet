@@ -68,6 +68,7 @@ pub data Level {
   bottle: Ink,
   plan: List<Ramp>,
 } where not parcels.is_empty()
+
 pub Level is Json
 
 pub table Seal | label: Str {

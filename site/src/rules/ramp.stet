@@ -26,7 +26,9 @@ pub fn line(x1: Coordinate, y1: Coordinate, x2: Coordinate, y2: Coordinate) -> R
   Ramp.between(peg(x1, y1), peg(x2, y2)) else panic("a ramp needs two different ends")
 }
 
-pub fn squared_distance(a: Peg, b: Peg) -> Int { (a.x - b.x) * (a.x - b.x) + (a.y - b.y) * (a.y - b.y) }
+pub fn squared_distance(a: Peg, b: Peg) -> Int {
+  (a.x - b.x) * (a.x - b.x) + (a.y - b.y) * (a.y - b.y)
+}
 
 // A ramp takes a unit of ink for each square of its length, rounded up.
 pub fn Ramp.cost(self) -> Int {

@@ -1,26 +1,39 @@
-// The level that's open, and the player's drawing for it.
+// The level or room that's open, and the player's drawing for it.
 import extra/undo { History }
 import widgets/toasts
 import ../rules/drawing { Drawing }
 import ../rules/geometry { Vector }
 import ../rules/gesture { Gesture, Tool }
-import ../rules/levels { LevelNumber, level_at }
+import ../rules/setup { Setup }
+import ../rules/shelf { Origin }
 import ../rules/trial { Trial }
 import ../wording
-import ./progress
+import ./progress { Place }
 import ./replay
+import ./rooms
 import ./viewpoint
 
-pub var number: LevelNumber = progress.last_level
-pub var drawing = draft_for(progress.last_level)
-pub var history = History<Drawing>.new()
+pub var place = progress.last_place()
+pub var setup = progress.draft_at(@place) else panic("the last place is always one that exists")
+pub var history = History<Setup>.new()
 pub var tool = Tool.draw
 pub var gesture: Gesture? = none
 
-// Each level that isn't open, as the player left it.
-var set_aside = Map<Int, (Drawing, History<Drawing>)>()
+// Each place that isn't open, as the player left it.
+var set_aside = Map<Place, (Setup, History<Setup>)>()
 
-pub live level = level_at(@number)
+// This is none on one of the twelve levels.
+pub live origin: Origin? = if @place is :room(id) {
+  rooms.shelf.rooms.get(id)?.origin
+} else {
+  none
+}
+
+pub live is_building = @origin == :built
+
+pub live level = @setup.level
+pub live drawing = @setup.drawing
+pub live best = progress.best_at(@place)
 
 // During a gesture, the page previews what letting go would do.
 pub live shown_drawing = @gesture?.after else @drawing
@@ -32,24 +45,20 @@ tested claim @level.drawing_of(@drawing.ramps) == @drawing
 tested claim @level.drawing_of(@shown_drawing.ramps) == @shown_drawing
 
 // The player is always working on the drawing that's saved, so no save can replace unseen work.
-tested claim @drawing == draft_for(@number)
+tested claim @setup == progress.draft_at(@place)
 
-pub fn open(chosen: LevelNumber) {
-  if chosen == @number { return }
-  @set_aside[@number] = (@drawing, @history)
-  @number = chosen
-  (@drawing, @history) =
-    @set_aside.swap_remove(chosen) else (draft_for(chosen), History<Drawing>.new())
+pub fn open(chosen: Place) {
+  if chosen == @place { return }
+  saved = progress.draft_at(chosen) else return
+  @set_aside[@place] = (@setup, @history)
+  @place = chosen
+  (@setup, @history) = @set_aside.swap_remove(chosen) else (saved, History<Setup>.new())
   follow_other_tab()
   @gesture = none
   @tool = :draw
   viewpoint.reset()
-  progress.remember_level(chosen)
+  progress.remember_place(chosen)
   replay.play()
-}
-
-fn draft_for(chosen: LevelNumber) -> Drawing {
-  progress.drafts.drawing(chosen) else level_at(chosen).blank_drawing()
 }
 
 pub fn choose(chosen: Tool) { @tool = chosen }
@@ -67,42 +76,51 @@ pub fn cancel_gesture() { @gesture = none }
 pub fn finish_gesture() {
   finished = @gesture.take() else return
   if finished.refusal is some(refusal) { toasts.show(wording.advice_on(refusal)) }
-  commit(finished.after)
+  redraw(finished.after)
 }
 
-pub fn clear() { commit(@level.blank_drawing()) }
+pub fn clear() { redraw(@level.blank_drawing()) }
 
 pub fn restore_best() {
-  if progress.bests.drawing(@number) is some(best) { commit(best) }
+  if @best is some(best) { redraw(best) }
 }
 
 pub fn undo() {
-  if @history.undo(edit @drawing) { start_trial() }
+  if @history.undo(edit @setup) { start_trial() }
 }
 
 pub fn redo() {
-  if @history.redo(edit @drawing) { start_trial() }
+  if @history.redo(edit @setup) { start_trial() }
 }
 
 // Another tab's change is a step like any other, so Undo takes back just that.
 // It isn't saved again, since the other tab may have drawn more by now.
 pub fn follow_other_tab() {
-  saved = draft_for(@number)
-  if saved == @drawing { return }
-  @history.record(replace(edit @drawing, saved))
+  saved = progress.draft_at(@place) else {
+    toasts.show("That room is no longer on the shelf.")
+    return open(:level(1))
+  }
+
+  if saved == @setup { return }
+  @history.record(replace(edit @setup, saved))
   @gesture = none
   replay.play()
 }
 
-fn commit(changed: Drawing) {
-  if changed == @drawing { return }
-  @history.record(replace(edit @drawing, changed))
+fn redraw(changed: Drawing) { commit(Setup { level: @setup.level, drawing: changed }) }
+
+fn commit(changed: Setup) {
+  if changed == @setup { return }
+  @history.record(replace(edit @setup, changed))
   start_trial()
 }
 
 // Each of this tab's own changes ends here. A gesture that began on the old drawing is dropped.
 fn start_trial() {
   @gesture = none
-  progress.remember_trial(@number, @trial)
+  progress.remember_trial(@place, @trial)
+
+  // Saving may find that another tab has just deleted the room.
+  if progress.draft_at(@place) is none { follow_other_tab() }
   replay.play()
 }

@@ -1,9 +1,15 @@
 // What the browser keeps from one visit to the next.
 import storage
 import ../rules/album { Album }
-import ../rules/levels { LevelNumber, level_count }
+import ../rules/drawing { Drawing }
+import ../rules/levels { LevelNumber, level_at, level_count }
+import ../rules/setup { Setup }
 import ../rules/trial { Trial }
 import ./game
+import ./rooms
+
+// One of the twelve levels, or a room on the shelf.
+pub type Place = level(LevelNumber) | room(id: Text)
 
 live saved_drafts = storage.slot(
   "drafts",
@@ -15,9 +21,16 @@ live saved_drafts = storage.slot(
 live saved_bests = storage.slot("bests", Album {}, from_text: Album.from_saved)
 live saved_level = storage.slot("level", 1)
 
-pub live drafts = @saved_drafts.value
-pub live bests = @saved_bests.value
-pub live last_level: LevelNumber = LevelNumber.of(@saved_level.value) else 1
+// These have the open room's id, or "" for a level. A reload goes by its own tab's, and a new tab
+// by the latest of any.
+live saved_room = storage.slot("open_room", "")
+live tabs_room = storage.slot("tabs_room", "", area: :session, shows_notice: false)
+live last_room = @tabs_room.found else @saved_room.value
+
+task keep_first_room { @tabs_room.set(@last_room) }
+
+live drafts = @saved_drafts.value
+live bests = @saved_bests.value
 
 live scores = List.filled_by(level_count, i => @bests.score(i + 1))
 
@@ -25,9 +38,47 @@ pub live first_unpassed = @scores.find_where(score => score is none).map(i => i 
 pub live total_ink = @scores.filter_map(score => score).sum()
 
 pub fn best_ink(number: LevelNumber) -> Int? { @scores[number - 1] }
-pub fn remember_level(number: LevelNumber) { @saved_level.set(number) }
 
-pub fn remember_trial(number: LevelNumber, trial: Trial) {
-  @saved_drafts.change(it => it.by_level[number] = trial.drawing.ramps)
-  if trial.passes() { @saved_bests.change(it => it.keep_if_best(number, trial)) }
+pub fn last_place() -> Place {
+  if @last_room == "" { return :level(LevelNumber.of(@saved_level.value) else 1) }
+  if rooms.shelf.rooms.has(@last_room) { :room(@last_room) } else { :level(1) }
+}
+
+pub fn remember_place(place: Place) {
+  if place is :level(number) { @saved_level.set(number) }
+  id: Text = if place is :room(room_id) { room_id } else { "" }
+  if @saved_room.value != id { @saved_room.set(id) }
+  @tabs_room.set(id)
+}
+
+// This is none for a room that has gone from the shelf.
+pub fn draft_at(place: Place) -> Setup? {
+  match place {
+    :level(number) => {
+      level = level_at(number)
+      Setup { level, drawing: @drafts.drawing(number) else level.blank_drawing() }
+    }
+    :room(id) => (try rooms.shelf.rooms.get(id)).setup()
+  }
+}
+
+// This is none unless the saved best passes.
+pub fn best_at(place: Place) -> Drawing? {
+  match place {
+    :level(number) => if best_ink(number) is none { none } else { @bests.drawing(number) }
+    :room(id) => {
+      room = try rooms.shelf.rooms.get(id)
+      if room.score() is none { none } else { room.best_drawing() }
+    }
+  }
+}
+
+pub fn remember_trial(place: Place, trial: Trial) {
+  match place {
+    :level(number) => {
+      @saved_drafts.change(it => it.by_level[number] = trial.drawing.ramps)
+      if trial.passes() { @saved_bests.change(it => it.keep_if_best(number, trial)) }
+    }
+    :room(id) => rooms.remember_trial(id, trial)
+  }
 }

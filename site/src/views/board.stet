@@ -20,8 +20,8 @@ pub view Board() {
     aria-label="The mail room, with {game.drawing.ramps.size.with_noun("ramp")}"
     subject={
       (
-        game.number,
-        game.drawing,
+        game.place,
+        game.setup,
         game.gesture,
         game.tool,
         pointer.place,

@@ -17,7 +17,7 @@ pub view Deliveries() {
   <section class="deliveries" aria-label="Deliveries">
     <ReplayControls/>
     <ul class.roomy={game.level.parcels.size < 4} style.--guests={game.level.parcels.size}>
-      for i, parcel in game.trial.level.parcels key (game.number, i) {
+      for i, parcel in game.trial.level.parcels key (game.place, parcel.owner) {
         <Delivery parcel={parcel} flight={game.trial.flights[i]}/>
       }
     </ul>
@@ -64,7 +64,7 @@ view Delivery(parcel: Parcel, flight: Flight) {
       <Canvas
         role="img"
         aria-label="The room as {owner.surname} sees it"
-        subject={(game.shown_drawing, replay.tick)}
+        subject={(game.level, game.shown_drawing, replay.tick)}
         on.paint={pictures.paint_side_view(value, game.trial, parcel, flight, replay.tick)}
       />
     </button>

@@ -1,5 +1,4 @@
 import ../state/game
-import ../state/progress
 
 // How much ink is in the drawing, with a drop for each unit in the bottle.
 pub view Inkwell() {
@@ -14,19 +13,22 @@ pub view Inkwell() {
       </p>
       <div class="drops" aria-hidden="true">
         for unit in 1..=game.level.bottle {
-          <i class="drop seal-{game.level.seal_for(unit).name}" class.spent={unit <= @used}></i>
+          seal = if game.is_building { "none" } else { game.level.seal_for(unit).name }
+          <i class="drop seal-{seal}" class.spent={unit <= @used}></i>
         }
       </div>
-      <ul class="targets">
-        <li class="seal-gold">"Gold ≤ {game.level.par()}"</li>
-        <li class="seal-silver">"Silver ≤ {game.level.silver_limit()}"</li>
-        <li class="seal-bronze">"Bronze ≤ {game.level.bottle}"</li>
-      </ul>
+      if not game.is_building {
+        <ul class="targets">
+          <li class="seal-gold">"Gold ≤ {game.level.par()}"</li>
+          <li class="seal-silver">"Silver ≤ {game.level.silver_limit()}"</li>
+          <li class="seal-bronze">"Bronze ≤ {game.level.bottle}"</li>
+        </ul>
+      }
     </div>
-    if progress.best_ink(game.number) is some(best) {
+    if game.best is some(best) {
       <p class="best">
-        <span>"Your best is {best}."</span>" "
-        if progress.bests.drawing(game.number) != game.drawing {
+        <span>"Your best is {best.ink_used()}."</span>" "
+        if best != game.drawing {
           <button class="link" on.click={game.restore_best()}>"Bring it back"</button>
         }
       </p>

@@ -12,9 +12,9 @@ pub view LevelPicker() {
         aria-label={
           if seal is some(won) { "Level {number}, {won.name} seal" } else { "Level {number}" }
         }
-        aria-current={number == game.number}
+        aria-current={game.place == :level(number)}
         data-tip={level_at(number).title}
-        on.click={game.open(number)}
+        on.click={game.open(:level(number))}
       >
         if seal is some(won) {
           <span class="sealed seal-{won.name}">"{number}"</span>

@@ -51,14 +51,20 @@ pub view Toolbar() {
       <button class="ghost" disabled={game.drawing.ramps.is_empty()} on.click={game.clear()}>
         <Icon name={icons.trash_2}/>"Clear"
       </button>
-      <button
-        class="ghost"
-        data-tip="The postmaster’s ramps are penciled in, one at a time"
-        on.click={hints.show_next_or_hide()}
-      >
-        <Icon name={icons.lightbulb}/>
-        if hints.are_all_shown { "Hide" } else { "Hint" }
-      </button>
+      if not game.is_building { <HintButton/> }
     </div>
   </div>
+}
+
+view HintButton() {
+  live maker = if game.origin is none { "postmaster" } else { "author" }
+
+  <button
+    class="ghost"
+    data-tip="The {@maker}’s ramps are penciled in, one at a time"
+    on.click={hints.show_next_or_hide()}
+  >
+    <Icon name={icons.lightbulb}/>
+    if hints.are_all_shown { "Hide" } else { "Hint" }
+  </button>
 }

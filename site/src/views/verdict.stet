@@ -1,6 +1,6 @@
 // Tells the player how the trial went, and what to do next.
 import icons { Icon }
-import ../rules/levels { level_count, total_par }
+import ../rules/levels { LevelNumber, level_count, total_par }
 import ../state/game
 import ../state/progress
 import ../state/replay
@@ -9,7 +9,10 @@ import ../wording
 pub view Verdict() {
   <section class="verdict" class.passed={replay.has_shown_success}>
     <div role="status">
-      if replay.has_shown_success {
+      if replay.has_shown_success and game.is_building {
+        <h3>"All delivered"</h3>
+        <p>"This drawing would set your room’s par at {game.drawing.ink_used()}."</p>
+      } else if replay.has_shown_success {
         <Award/>
       } else if game.is_previewing {
         <h3>"Let go to send the mail"</h3>
@@ -27,7 +30,7 @@ pub view Verdict() {
         <p>"You needn’t wait to draw again."</p>
       }
     </div>
-    if replay.has_shown_success { <WayOnward/> }
+    if replay.has_shown_success and game.place is :level(number) { <WayOnward number={number}/> }
   </section>
 }
 
@@ -42,12 +45,8 @@ view Award() {
   <p>{wording.appraisal_of(@ink, game.level)}</p>
 }
 
-view WayOnward() {
-  live next: Int? = if game.number < level_count {
-    game.number + 1
-  } else {
-    progress.first_unpassed
-  }
+view WayOnward(number: LevelNumber) {
+  live next: Int? = if number < level_count { number + 1 } else { progress.first_unpassed }
 
   if progress.first_unpassed is none {
     <p class="finale">
@@ -56,7 +55,7 @@ view WayOnward() {
     </p>
   }
   if @next is some(next) {
-    <button class="primary" on.click={game.open(next)}>
+    <button class="primary" on.click={game.open(:level(next))}>
       "Next level"<Icon name={icons.arrow_right}/>
     </button>
   }

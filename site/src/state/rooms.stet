@@ -1,0 +1,87 @@
+// The shelf, as the browser keeps it. Each room has a key to itself, so neither damage to one nor
+// two tabs that save at once can cost another.
+import json
+import page
+import storage
+import widgets/toasts
+import ../rules/level { Level }
+import ../rules/shelf { Origin, Room, Shelf }
+import ../rules/trial { Trial }
+import ./game
+
+const prefix = "room/"
+
+// Each room's text as this tab last read or wrote it. Only one that differs is read again, so a
+// room that couldn't be saved stays on the page.
+var known = saved_texts()
+
+pub var shelf = shelf_from(@known)
+
+live other_tabs = storage.watch(prefix, on.outside_change: catch_up())
+
+fn saved_texts() -> Map<Text, Text> {
+  var texts = Map<Text, Text>()
+  for key in Storage.keys(:local) {
+    id = key.strip_prefix(prefix) else continue
+    texts[id] = Storage.get(:local, key) else continue
+  }
+
+  texts
+}
+
+fn shelf_from(texts: Map<Text, Text>) -> Shelf {
+  var found = Shelf {}
+  for id, text in texts { found.rooms[id] = Room.from_saved(text) else continue }
+  found
+}
+
+// Takes in what other tabs have done.
+pub fn catch_up() {
+  read_again()
+  game.follow_other_tab()
+}
+
+fn read_again() {
+  latest = saved_texts()
+  for id, text in @known {
+    if latest.get(id) != text { @shelf.rooms.swap_remove(id) }
+  }
+
+  for id, text in latest {
+    if @known.get(id) != text { @shelf.rooms[id] = Room.from_saved(text) else continue }
+  }
+
+  @known = latest
+}
+
+// Returns the new room's id, or none if the shelf is full.
+pub fn add(origin: Origin, level: Level) -> Text? {
+  id = page.uuid()
+  if not @shelf.add(id, origin, level) { return none }
+  save(id)
+  id
+}
+
+pub fn remove(id: Str) {
+  @shelf.rooms.swap_remove(id)
+  save(id)
+}
+
+// This looks first, so as not to bring back a room that another tab has just deleted, or to
+// replace the best that it has just set.
+pub fn remember_trial(id: Str, trial: Trial) {
+  read_again()
+  @shelf.record(id, trial)
+  if @shelf.rooms.has(id) { save(id) }
+}
+
+fn save(id: Str) {
+  text = @shelf.rooms.get(id).map(room => json.encode(room))
+  if not Storage.set(:local, "{prefix}{id}", text) {
+    toasts.show("This room couldn’t be saved on this device.", kind: :error)
+  } else if text is some(written) {
+    @known[id] = written
+  } else {
+    @known.swap_remove(id)
+  }
+}
