@@ -9,6 +9,7 @@ import ./state/commands
 import ./state/game
 import ./state/sound
 import ./views/board { Board }
+import ./views/builder { Builder }
 import ./views/deliveries { Deliveries }
 import ./views/help { Help }
 import ./views/inkwell { Inkwell }
@@ -41,6 +42,7 @@ view Page() {
         <Memo/>
         <Inkwell/>
         <Verdict/>
+        if game.is_building { <Builder key={game.place}/> }
       </div>
       <div class="easel">
         <Board/>

@@ -84,3 +84,15 @@ pub fn delete_room(tab: BrowserTab, number: Int, answer: Str = "Delete") {
   tab.click(answer)
   tab.click("Close")
 }
+
+pub fn enter(tab: BrowserTab, field: Str, text: Str) {
+  tab.type(field, text)
+  tab.press("enter")
+}
+
+// Reads the notices, and dismisses them so that they cover nothing.
+pub fn notices(tab: BrowserTab) -> List<Text> {
+  shown = tab.texts(css(".toast")).map(text => text.replace(" ×", ""))
+  for _ in shown { tab.click(css(".toast:last-of-type button")) }
+  shown
+}

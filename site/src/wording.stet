@@ -1,6 +1,7 @@
 // How the page puts the rules' facts into words.
 import ./rules/drawing { Refusal }
 import ./rules/flight { Outcome }
+import ./rules/laws { Fault }
 import ./rules/level { Level }
 import ./rules/shelf { Origin, shelf_size }
 
@@ -24,6 +25,27 @@ pub table advice_on(refusal: Refusal) -> Str {
   :blocks_hatch  => "A ramp can’t cover a hatch."
   :already_drawn => "That ramp is already there."
   :out_of_ink    => "There isn’t enough ink. Erase a ramp to get its ink back."
+}
+
+pub table reason_for(fault: Fault) -> Str {
+  :bad_title          => "A title has 1 to 40 characters, and can’t be blank."
+  :bad_bottle         => "A bottle holds 1 to 60 ink."
+  :bad_label          => "A label is a speed of 1 to 30."
+  :too_few_guests     => "A room needs at least two guests."
+  :too_many_guests    => "A room takes at most four guests."
+  :repeated_guest     => "That guest is already here."
+  :too_many_girders   => "A room takes at most 12 girders."
+  :repeated_girder    => "That girder is already there."
+  :repeated_ramp      => "That ramp is already there."
+  :bottle_below_ink   => "The bottle can’t hold less than the ink that’s drawn."
+  :tray_outside       => "A tray has to lie wholly in the room."
+  :trays_touch        => "Two trays can’t touch."
+  :hatch_near_wall    => "A hatch has to be at least one square from every wall."
+  :hatch_near_hatch   => "Two hatches have to be at least two squares apart."
+  :hatch_near_tray    => "A hatch has to be at least one square from every tray."
+  :hatch_near_girder  => "A hatch has to be at least one square from every girder."
+  :hatch_near_ramp    => "A hatch has to be at least one square from every ramp."
+  :no_place_for_guest => "There’s no place for another hatch and tray. Erase a girder or a ramp."
 }
 
 pub fn status_of(outcome: Outcome?) -> Str {

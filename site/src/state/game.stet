@@ -4,7 +4,8 @@ import widgets/toasts
 import ../rules/drawing { Drawing }
 import ../rules/geometry { Vector }
 import ../rules/gesture { Gesture, Tool }
-import ../rules/setup { Setup }
+import ../rules/laws { fault_in }
+import ../rules/setup { Change, Setup }
 import ../rules/shelf { Origin }
 import ../rules/trial { Trial }
 import ../wording
@@ -44,6 +45,9 @@ pub live trial = Trial(@level, @shown_drawing)
 tested claim @level.drawing_of(@drawing.ramps) == @drawing
 tested claim @level.drawing_of(@shown_drawing.ramps) == @shown_drawing
 
+// A room is lawful after every change, and after every Undo.
+tested claim if @is_building { fault_in(@setup.level, @drawing.ramps) is none }
+
 // The player is always working on the drawing that's saved, so no save can replace unseen work.
 tested claim @setup == progress.draft_at(@place)
 
@@ -77,6 +81,15 @@ pub fn finish_gesture() {
   finished = @gesture.take() else return
   if finished.refusal is some(refusal) { toasts.show(wording.advice_on(refusal)) }
   redraw(finished.after)
+}
+
+pub fn change_room(change: Change) {
+  if not @is_building { return }
+  changed = @setup.with_change(change) catch fault {
+    return toasts.show(wording.reason_for(fault))
+  }
+
+  commit(changed)
 }
 
 pub fn clear() { redraw(@level.blank_drawing()) }

@@ -26,6 +26,13 @@ pub fn reset() {
   @camera = Camera {}
 }
 
+// A guest who leaves takes away the button that would turn the room back.
+task turn_back_for_absent_viewer {
+  run while @viewer is some(guest) and not game.level.parcels.any(parcel => parcel.owner == guest)
+
+  reset()
+}
+
 fn swing_toward(goal: Camera) {
   from = @camera.turn
   shorter_way = (goal.turn - from + pi).floor_mod(tau) - pi
