@@ -1,7 +1,7 @@
 // The parts of the room that hold still.
 import ../rules/ambassador { Ambassador }
 import ../rules/geometry { Vector, position_of, segment_of, vector }
-import ../rules/level { Level, Parcel }
+import ../rules/level { Level, Parcel, hatch_radius }
 import ../rules/physics { line_thickness }
 import ../rules/ramp { Ramp, room_size }
 import ./brush { Brush, Lettering }
@@ -97,7 +97,7 @@ pub fn paint_hatch(brush: Brush, parcel: Parcel) {
   claim before Lettering.write(_, text) { text.to_int() == parcel.limit }
 
   (center, color) = (position_of(parcel.hatch), color_of(parcel.owner))
-  brush.disc(center, 0.92, color)
+  brush.disc(center, hatch_radius, color)
   brush.disc(center, 0.72, colors.wood)
   brush.at(center, -Camera.of(parcel.owner).turn, () => {
     for depth in [1.5, 2.0, 2.5] {

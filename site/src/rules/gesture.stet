@@ -5,13 +5,15 @@ import ./geometry { Segment, Vector, nearest_peg, position_of, segment_of, vecto
 import ./ramp { Peg, Ramp, room_size }
 
 // How near a ramp the player has to press, in squares.
-const grabbing_distance = 0.9
+pub const grabbing_distance = 0.9
 const end_size = 1.2
 
-pub table Tool | label: Str {
-  draw         | "Draw"
-  adjust       | "Adjust"
-  erase        | "Erase"
+pub table Tool | label: Str | is_for_authors: Bool {
+  draw         | "Draw" | false
+  adjust       | "Adjust" | false
+  erase        | "Erase" | false
+  girder | "Girder" | true
+  move | "Move" | true
 }
 
 // A ramp that's pinned at one end has its other at `offset` from the pointer.
@@ -37,7 +39,7 @@ pub type Gesture {
   claim @after.bottle == @before.bottle
   claim if @lifted is some(index) { 0 <= index < @before.ramps.size }
 
-// This is none if there's nothing there to adjust.
+// This is none if there's nothing there to adjust, or the tool isn't for ramps.
 pub fn Gesture.begin(tool: Tool, drawing: Drawing, place: Vector) -> Gesture? {
   claim if result is some(begun) { identical(begun.before, drawing) }
 
@@ -45,6 +47,7 @@ pub fn Gesture.begin(tool: Tool, drawing: Drawing, place: Vector) -> Gesture? {
   grip: Grip = match tool {
     :draw => :pinned_at(nearest_peg(place), vector(0.0, 0.0))
     :erase => :rubbing(place)
+    :girder | :move => return none
     :adjust => {
       index = try find_ramp(drawing.ramps, place)
       lifted = index

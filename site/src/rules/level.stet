@@ -6,6 +6,7 @@ import ./geometry { Vector, position_of }
 import ./ramp { Peg, Ramp }
 
 pub const parcel_radius = 0.7
+pub const hatch_radius = 0.92
 pub const tray_half_width = 2.0
 pub const tray_depth = 2.0
 

@@ -7,18 +7,22 @@ table icon_for(tool: Tool) -> icons.Drawing {
   :draw   => icons.pen_tool
   :adjust => icons.move
   :erase  => icons.eraser
+  :girder => icons.construction
+  :move => icons.hand
 }
 
 table tip_for(tool: Tool) -> Str {
   :draw   => "Drag from one dot to another"
   :adjust => "Drag a ramp by an end or its middle. Shift-drag does this too."
   :erase  => "Click a ramp to get all its ink back. A right-click does this too."
+  :girder => "Drag to draw a girder, which costs no ink. Erase takes it away."
+  :move => "Drag a hatch or a tray"
 }
 
 pub view Toolbar() {
   <div class="toolbar">
     <div class="tools" role="group" aria-label="Tool">
-      for tool in Tool.all {
+      for tool in Tool.all if not tool.is_for_authors {
         <button
           class="ghost"
           aria-pressed={tool == game.tool}
