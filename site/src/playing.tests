@@ -3,6 +3,7 @@ import json
 import test_tabs { BrowserTab, css, open_tab, wait }
 import ./rules/album { Album }
 import ./rules/ramp { Ramp }
+import ./rules/shelf { Room }
 
 // Few frames make a replay quick to test.
 pub fn open_game() -> BrowserTab {
@@ -95,4 +96,11 @@ pub fn notices(tab: BrowserTab) -> List<Text> {
   shown = tab.texts(css(".toast")).map(text => text.replace(" ×", ""))
   for _ in shown { tab.click(css(".toast:last-of-type button")) }
   shown
+}
+
+pub fn saved_rooms(tab: BrowserTab) -> List<Room> {
+  tab.stored_keys(:local)
+    .filter(key => key.starts_with("room/"))
+    .map(key => json.decode<Room>(tab.stored(:local, key) else ""))
+    .sorted_by(saved => saved.serial)
 }

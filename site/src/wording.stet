@@ -48,6 +48,20 @@ pub table reason_for(fault: Fault) -> Str {
   :no_place_for_guest => "There’s no place for another hatch and tray. Erase a girder or a ramp."
 }
 
+// A short reason, for the faults that dragging can cause.
+pub table tag_for_fault(fault: Fault) -> Str {
+  :too_many_girders  => "No girders left"
+  :repeated_girder   => "Already drawn"
+  :tray_outside      => "Outside the room"
+  :trays_touch       => "Trays would touch"
+  :hatch_near_wall   => "Too near a wall"
+  :hatch_near_hatch  => "Hatches too close"
+  :hatch_near_tray   => "Hatch too near a tray"
+  :hatch_near_girder => "Hatch too near a girder"
+  :hatch_near_ramp   => "Too near a ramp"
+  else               => "Not allowed"
+}
+
 pub fn status_of(outcome: Outcome?) -> Str {
   match outcome {
     none => "On its way"

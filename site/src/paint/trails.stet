@@ -66,10 +66,10 @@ pub fn paint_delay_report(brush: Brush, parcel: Parcel, flight: Flight) {
   paint_tag(brush, wording.status_of(flight.outcome), place, color_of(parcel.owner))
 }
 
-// A tag is wide, so it goes over or under a parcel on the screen, whichever is nearer to `toward`
+// A tag is wide, so it goes over or under a spot on the screen, whichever is nearer to `toward`
 // and stays in the room.
-fn over_or_under(camera: Camera, spot: Vector, toward: Vector) -> Vector {
-  under = vector(camera.turn.sin(), camera.turn.cos()) * 1.6
+pub fn over_or_under(camera: Camera, spot: Vector, toward: Vector, gap: F64 = 1.6) -> Vector {
+  under = vector(camera.turn.sin(), camera.turn.cos()) * gap
   step = if under.dot(toward) > 0.01 { under } else { -under }
   offset = spot + step - middle
   if max(offset.x.abs(), offset.y.abs()) < middle.x - 1.0 { spot + step } else { spot - step }

@@ -3,7 +3,8 @@ import extra/undo { History }
 import widgets/toasts
 import ../rules/drawing { Drawing }
 import ../rules/geometry { Vector }
-import ../rules/gesture { Gesture, Tool }
+import ../rules/gesture { Tool }
+import ../rules/handling { Handling }
 import ../rules/laws { fault_in }
 import ../rules/setup { Change, Setup }
 import ../rules/shelf { Origin }
@@ -18,7 +19,7 @@ pub var place = progress.last_place()
 pub var setup = progress.draft_at(@place) else panic("the last place is always one that exists")
 pub var history = History<Setup>.new()
 pub var tool = Tool.draw
-pub var gesture: Gesture? = none
+pub var gesture: Handling? = none
 
 // Each place that isn't open, as the player left it.
 var set_aside = Map<Place, (Setup, History<Setup>)>()
@@ -32,17 +33,18 @@ pub live origin: Origin? = if @place is :room(id) {
 
 pub live is_building = @origin == :built
 
-pub live level = @setup.level
 pub live drawing = @setup.drawing
 pub live best = progress.best_at(@place)
 
 // During a gesture, the page previews what letting go would do.
-pub live shown_drawing = @gesture?.after else @drawing
-pub live is_previewing = @shown_drawing != @drawing
+live shown = @gesture?.after else @setup
+pub live level = @shown.level
+pub live shown_drawing = @shown.drawing
+pub live is_previewing = @shown != @setup
 pub live trial = Trial(@level, @shown_drawing)
 
 // The drawing, and any preview of it, keep to the open level's own bottle and hatches.
-tested claim @level.drawing_of(@drawing.ramps) == @drawing
+tested claim @setup.level.drawing_of(@drawing.ramps) == @drawing
 tested claim @level.drawing_of(@shown_drawing.ramps) == @shown_drawing
 
 // A room is lawful after every change, and after every Undo.
@@ -65,10 +67,14 @@ pub fn open(chosen: Place) {
   replay.play()
 }
 
-pub fn choose(chosen: Tool) { @tool = chosen }
+pub live tools = Tool.all.filter(each_tool => @is_building or not each_tool.is_for_authors)
+
+pub fn choose(chosen: Tool) {
+  if @tools.has(chosen) { @tool = chosen }
+}
 
 pub fn begin_gesture(using: Tool, place: Vector) {
-  @gesture = Gesture.begin(using, @drawing, place)
+  @gesture = Handling.begin(using, @setup, place, @is_building)
 }
 
 pub fn move_gesture(place: Vector) {
@@ -79,8 +85,12 @@ pub fn cancel_gesture() { @gesture = none }
 
 pub fn finish_gesture() {
   finished = @gesture.take() else return
-  if finished.refusal is some(refusal) { toasts.show(wording.advice_on(refusal)) }
-  redraw(finished.after)
+  if finished.fault is some(fault) { toasts.show(wording.reason_for(fault)) }
+  if finished.grip is :inking(stroke) and stroke.refusal is some(refusal) {
+    toasts.show(wording.advice_on(refusal))
+  }
+
+  commit(finished.after)
 }
 
 pub fn change_room(change: Change) {
@@ -92,7 +102,7 @@ pub fn change_room(change: Change) {
   commit(changed)
 }
 
-pub fn clear() { redraw(@level.blank_drawing()) }
+pub fn clear() { redraw(@setup.level.blank_drawing()) }
 
 pub fn restore_best() {
   if @best is some(best) { redraw(best) }

@@ -3,6 +3,8 @@ import browser
 import ../paint/brush { Brush }
 import ../paint/handiwork
 import ../paint/pictures
+import ../rules/geometry { Vector }
+import ../rules/handling { all_lines }
 import ../state/game
 import ../state/hints
 import ../state/pointer
@@ -50,11 +52,18 @@ fn paint(brush: Brush) {
   }
 
   if game.tool == :adjust { handiwork.paint_handles(brush, game.shown_drawing.ramps) }
-  if game.gesture is some(gesture) { handiwork.paint_gesture(brush, gesture) }
+  if game.tool == :move { handiwork.paint_movables(brush, game.level.parcels) }
+  if game.gesture is some(handling) { handiwork.paint_handling(brush, handling) }
   place = pointer.place else return
-  if game.gesture is none {
-    handiwork.paint_target(brush, game.tool, game.drawing.ramps, place)
-  }
-
+  if game.gesture is none { paint_target(brush, place) }
   handiwork.paint_cursor(brush, place)
+}
+
+fn paint_target(brush: Brush, place: Vector) {
+  match game.tool {
+    :draw | :girder => {}
+    :move => handiwork.paint_fixture_target(brush, game.level.parcels, place)
+    :erase if game.is_building => handiwork.paint_target(brush, :erase, all_lines(game.setup).ramps, place)
+    :adjust | :erase => handiwork.paint_target(brush, game.tool, game.drawing.ramps, place)
+  }
 }

@@ -9,3 +9,8 @@ button[aria-pressed="true"] { background: var(--paper); color: var(--ink) }
   button:not(.icon) { padding-inline: 0.5rem; font-size: 0.85rem }
   button:not(.icon) :global(svg) { display: none }
 }
+
+/* An author has five tools. */
+@container (width < 41rem) {
+  .crowded button:not(.icon) { padding-inline: 0.5rem; font-size: 0.85rem }
+}

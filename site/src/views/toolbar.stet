@@ -20,9 +20,9 @@ table tip_for(tool: Tool) -> Str {
 }
 
 pub view Toolbar() {
-  <div class="toolbar">
+  <div class="toolbar" class.crowded={game.is_building}>
     <div class="tools" role="group" aria-label="Tool">
-      for tool in Tool.all if not tool.is_for_authors {
+      for tool in game.tools key tool {
         <button
           class="ghost"
           aria-pressed={tool == game.tool}

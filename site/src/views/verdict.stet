@@ -11,12 +11,15 @@ pub view Verdict() {
     <div role="status">
       if replay.has_shown_success and game.is_building {
         <h3>"All delivered"</h3>
-        <p>"This drawing would set your room’s par at {game.drawing.ink_used()}."</p>
+        <p>"The ink in your drawing will be a friend’s par."</p>
       } else if replay.has_shown_success {
         <Award/>
       } else if game.is_previewing {
         <h3>"Let go to send the mail"</h3>
         <p>"The dotted trails show where it will go."</p>
+      } else if game.is_building and game.drawing.ramps.is_empty() {
+        <h3>"Set up the room, then solve it"</h3>
+        <p>"Move the hatches and trays, add girders, and draw ramps that deliver every parcel."</p>
       } else if game.drawing.ramps.is_empty() {
         <h3>"Drag in the room to draw a ramp"</h3>
         <p>
