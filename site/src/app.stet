@@ -14,6 +14,7 @@ import ./views/deliveries { Deliveries }
 import ./views/help { Help }
 import ./views/inkwell { Inkwell }
 import ./views/level_picker { LevelPicker }
+import ./views/sharing { Sharing }
 import ./views/shelf { Workshop }
 import ./views/toolbar { Toolbar }
 import ./views/verdict { Postmark, Verdict }
@@ -42,7 +43,10 @@ view Page() {
         <Memo/>
         <Inkwell/>
         <Verdict/>
-        if game.is_building { <Builder key={game.place}/> }
+        if game.is_building {
+          <Sharing key={game.place}/>
+          <Builder key={game.place}/>
+        }
       </div>
       <div class="easel">
         <Board/>

@@ -104,3 +104,11 @@ pub fn saved_rooms(tab: BrowserTab) -> List<Room> {
     .map(key => json.decode<Room>(tab.stored(:local, key) else ""))
     .sorted_by(saved => saved.serial)
 }
+
+// The link that Share shows, without its site, as a tab takes it.
+pub fn share(tab: BrowserTab) -> Text {
+  tab.click("Share")
+  link = tab.value("Link")
+  tab.click("Close")
+  "/#{link.cut('#').1 else panic("that link holds no room")}"
+}

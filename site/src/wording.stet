@@ -3,6 +3,7 @@ import ./rules/drawing { Refusal }
 import ./rules/flight { Outcome }
 import ./rules/laws { Fault }
 import ./rules/level { Level }
+import ./rules/link { Obstacle }
 import ./rules/shelf { Origin, shelf_size }
 
 // This rounds up, so a knock that broke a parcel never reads as being within its limit.
@@ -87,4 +88,9 @@ pub const shelf_is_full: Text =
 pub table name_of(origin: Origin) -> Str {
   :built    => "Built by you"
   :received => "Received"
+}
+
+pub table explain(obstacle: Obstacle) -> Str {
+  :drawing_fails  => "Your drawing has to deliver every parcel first."
+  :needs_no_ramps => "This room needs no ramps, so there’s nothing to solve."
 }

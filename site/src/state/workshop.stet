@@ -1,8 +1,13 @@
-// What the player can do with the shelf.
+// What the player can do with the shelf, and with links.
+import browser
 import widgets/toasts
+import ../rules/link
 import ../wording
 import ./game
 import ./rooms
+
+// A room travels after the "#", which a browser never sends to a server.
+const link_prefix = "room="
 
 // Opens a copy of the open level or room. Returns false if the shelf is full.
 pub fn new_room() -> Bool {
@@ -19,4 +24,9 @@ pub fn new_room() -> Bool {
 pub fn delete_room(id: Str) {
   if game.place == :room(id) { game.open(:level(1)) }
   rooms.remove(id)
+}
+
+// This is none if the room can't be shared.
+pub fn link_to_open_room() -> Text? {
+  "{window.origin}/#{link_prefix}{try link.code_for(game.setup)}"
 }
