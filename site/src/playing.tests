@@ -2,12 +2,14 @@
 import json
 import test_tabs { BrowserTab, css, open_tab, wait }
 import ./rules/album { Album }
+import ./rules/link { code_for }
 import ./rules/ramp { Ramp }
+import ./rules/setup { Setup }
 import ./rules/shelf { Room }
 
 // Few frames make a replay quick to test.
-pub fn open_game() -> BrowserTab {
-  tab = open_tab("/")
+pub fn open_game(address: Str = "/", browser: Str = "tab") -> BrowserTab {
+  tab = open_tab(address, browser: browser)
   tab.set_frame_rate(4)
   tab
 }
@@ -111,4 +113,10 @@ pub fn share(tab: BrowserTab) -> Text {
   link = tab.value("Link")
   tab.click("Close")
   "/#{link.cut('#').1 else panic("that link holds no room")}"
+}
+
+pub fn link_to(setup: Setup) -> Text { "/#room={code_for(setup) else panic("it can't be shared")}" }
+
+pub fn all_saves(tab: BrowserTab) -> List<(Text, Text?)> {
+  tab.stored_keys(:local).map(key => (key, tab.stored(:local, key)))
 }

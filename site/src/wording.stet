@@ -85,6 +85,9 @@ pub fn appraisal_of(ink: Int, level: Level) -> Text {
 pub const shelf_is_full: Text =
   "The shelf is full, with {shelf_size} rooms. Delete one to make space for another."
 
+pub const link_is_bad =
+  "That link can’t be opened. It’s incomplete, or holds a room that couldn’t have been shared."
+
 pub table name_of(origin: Origin) -> Str {
   :built    => "Built by you"
   :received => "Received"

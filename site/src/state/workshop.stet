@@ -1,5 +1,6 @@
 // What the player can do with the shelf, and with links.
 import browser
+import router
 import widgets/toasts
 import ../rules/link
 import ../wording
@@ -29,4 +30,23 @@ pub fn delete_room(id: Str) {
 // This is none if the room can't be shared.
 pub fn link_to_open_room() -> Text? {
   "{window.origin}/#{link_prefix}{try link.code_for(game.setup)}"
+}
+
+// A link is taken out of the address, so that a reload doesn't shelve a deleted room again.
+task open_links {
+  restart on router.fragment()
+
+  fragment = router.fragment()
+  code = fragment.strip_prefix(link_prefix) else return
+  receive(code)
+  router.replace("/")
+}
+
+// A refusal stays until it's dismissed, since a link may be opened in a tab that's out of sight.
+fn receive(code: Str) {
+  level = link.room_in(code) else return toasts.show(wording.link_is_bad, kind: :error, duration: 0s)
+  rooms.catch_up()
+  id = rooms.shelf.find_received(level) else rooms.add(:received, level)
+    else return toasts.show(wording.shelf_is_full, kind: :error, duration: 0s)
+  game.open(:room(id))
 }
