@@ -29,7 +29,7 @@ test "a hatch's figure reaches the canvas" {
 test "the regulations open and close" {
   tab = open_tab("/")
   tab.click("How to play")
-  expect tab.is_visible("Abandon a stroke")
+  expect tab.is_visible("Abandon a stroke") and tab.is_visible("The workshop")
   tab.click("Close")
   expect not tab.is_visible("Abandon a stroke")
 }

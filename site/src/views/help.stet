@@ -30,6 +30,7 @@ pub view Help() {
           </p>
         </div>
       </div>
+      <WorkshopRules/>
     </Dialog>
   }
 }
@@ -51,6 +52,28 @@ view Regulations() {
     <li>
       <strong>"Ink is dear. "</strong>
       "A ramp costs its length in squares, rounded up, and erasing it gives all of that back. Match the postmaster’s par for a gold seal."
+    </li>
+  </ol>
+}
+
+view WorkshopRules() {
+  <h3>"The workshop"</h3>
+  <ol class="annex" start="5">
+    <li>
+      <strong>"Build a room. "</strong>
+      "In the Workshop, New room copies the open level or room. Give it a title, a bottle, and two to four guests. Move carries a hatch or a tray, and Girder draws up to 12 lines that cost no ink. Erase and Undo work on girders too."
+    </li>
+    <li>
+      <strong>"Leave space. "</strong>
+      "Trays stay inside the room, and can’t touch each other. A hatch keeps two squares from another, and one from every wall, girder, ramp and tray."
+    </li>
+    <li>
+      <strong>"Solve it, then share it. "</strong>
+      "Share gives you a link once your ramps deliver every parcel, so long as the room needs ramps at all. Your ink is your friend’s par, and your ramps are their hints."
+    </li>
+    <li>
+      <strong>"Open a friend’s link. "</strong>
+      "Its room joins your shelf, which holds 30 and is kept in this browser. It plays like a level, and you can copy it but not change it. Rooms don’t count toward Postmaster General."
     </li>
   </ol>
 }
