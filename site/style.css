@@ -19,6 +19,8 @@ body { background: var(--night) }
 h1, h2, h3 { margin: 0; font-family: var(--font-heading) }
 button.quiet { background: #ffffff1c; color: var(--paper) }
 button.quiet:hover { background: #ffffff30 }
+dialog.confirm { background: #1c2447; overflow-wrap: anywhere }
+dialog.confirm h2 { margin-bottom: 1rem }
 canvas { display: block; width: 100%; height: auto; aspect-ratio: 1 }
 
 .eyebrow {

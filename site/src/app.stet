@@ -9,7 +9,7 @@ import ./state/commands
 import ./state/game
 import ./state/sound
 import ./views/board { Board }
-import ./views/builder { Builder }
+import ./views/builder { Builder, TitleField }
 import ./views/deliveries { Deliveries }
 import ./views/help { Help }
 import ./views/inkwell { Inkwell }
@@ -41,12 +41,14 @@ view Page() {
     <main>
       <div class="desk">
         <Memo/>
+
+        // An entry takes effect as the next button is pressed, so these go above all that it can resize.
+        if game.is_building {
+          <Builder key={game.place}/>
+          <Sharing key={game.place}/>
+        }
         <Inkwell/>
         <Verdict/>
-        if game.is_building {
-          <Sharing key={game.place}/>
-          <Builder key={game.place}/>
-        }
       </div>
       <div class="easel">
         <Board/>
@@ -70,13 +72,13 @@ view Memo() {
         "Workshop · {wording.name_of(origin)}"
       }
     </p>
-    <h2>{game.level.title}</h2>
+    <h2 class.sr-only={game.is_building}>{game.level.title}</h2>
     match game.origin {
       none => <p>{game.level.memo}</p>
       some(:received) => <p>
         "Its author delivered everything with {game.level.par()} ink. Can you?"
       </p>
-      some(:built) => {}
+      some(:built) => <TitleField key={game.place}/>
     }
   </section>
 }

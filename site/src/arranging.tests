@@ -60,7 +60,7 @@ test "a girder costs no ink, keeps off a hatch, and can be erased" {
   skip_replay(tab)
   expect ink(tab) == "9 used 21 left" and outcomes(tab) == ["Stranded", "Delivered"]
   expect color_at(tab, room(), 11.02, 4.63) == colors.alarm
-  expect tab.texts(css(".girders")) == ["1 of 12 girders, which cost no ink"]
+  expect tab.texts(css(".girders")) == ["1 of 12 girders"]
   tab.click("Clear")
   expect saved_level(tab).girders == [line(9, 6, 11, 6)]
   tab.click("Erase")

@@ -1,7 +1,8 @@
 import test_tabs { BrowserTab, css, wait }
 import ./paint/colors { color_of }
 import ./playing {
-  build_room_a, color_at, enter, heading, ink, notices, open_game, outcomes, room, skip_replay,
+  build_room_a, color_at, drag_and_hold, enter, heading, ink, notices, open_game, outcomes, room,
+  skip_replay,
 }
 
 with test_tabs
@@ -76,4 +77,38 @@ test "another tab's change to the room is a step for Undo" {
   expect ink(first) == "9 used 3 left" and first.value("Bottle") == "12"
   first.click("Undo")
   expect ink(first) == "9 used 21 left" and ink(second) == ink(first)
+}
+
+test "an entry moves no button from under the press that ends it" {
+  set_time_limit(120s)
+  (width, height) = each((360, 740), (1024, 700))
+  tab = build_room_a()
+  tab.resize(width, height)
+  for (field, typed) in [("Title", "W".repeat(40)[..]), ("Bottle", "60"), ("Plumb’s label", "10")] {
+    skip_replay(tab)
+    tab.type(field, typed)
+    before = tab.bounding_boxes(css(".builder button, .sharing"))
+    tab.press("enter")
+    expect tab.bounding_boxes(css(".builder button, .sharing")).map(box => box.y)
+      == before.map(box => box.y)
+  }
+}
+
+test "the busiest room and its shelf fit a phone and a small laptop, and hold still in a move" {
+  set_time_limit(120s)
+  (width, height) = each((320, 740), (1024, 700))
+  tab = build_room_a()
+  for guest in ["Vesper", "Blorp"] { tab.click("Add {guest}") }
+  enter(tab, "Title", "W".repeat(40))
+  tab.resize(width, height)
+  expect not tab.overflows_horizontally(css("html"))
+  tab.click("Workshop")
+  expect not tab.overflows_horizontally(css(".shelf"))
+  tab.click("Close")
+
+  tab.click("Move")
+  tab.hover(room())
+  before = tab.bounding_box(room())
+  drag_and_hold(tab, 10.0, 5.0, 5.0, 5.0)
+  expect tab.bounding_box(room()) == before
 }

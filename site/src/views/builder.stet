@@ -6,28 +6,22 @@ import ../rules/level { Parcel }
 import ../state/game
 import ./portrait { Portrait }
 
+pub view TitleField() {
+  <input
+    class="title"
+    aria-label="Title"
+    autocomplete="off"
+    value={game.setup.level.title}
+    on.change={game.change_room(:title(value))}
+  />
+}
+
 pub view Builder() {
   live level = game.setup.level
   live bottle: Int = @level.bottle
   live absent = Ambassador.all.filter(guest => not @level.parcels.any(it => it.owner == guest))
 
   <section class="builder" aria-label="Your room">
-    <div class="fields">
-      <label>
-        <span class="eyebrow">"Title"</span>
-        <input autocomplete="off" value={@level.title} on.change={game.change_room(:title(value))}/>
-      </label>
-      <label>
-        <span class="eyebrow">"Bottle"</span>
-        <input
-          type="number"
-          min="1"
-          max={fullest_bottle}
-          value={@bottle}
-          on.change={game.change_room(:bottle(value))}
-        />
-      </label>
-    </div>
     <p class="heads eyebrow"><span>"Guests"</span>" "<span>"Label, m/s"</span></p>
     <ul tabindex="-1">
       for parcel in @level.parcels key parcel.owner { <Guest parcel={parcel}/> }
@@ -44,7 +38,19 @@ pub view Builder() {
         </button>
       }
     </div>
-    <p class="girders">"{@level.girders.size} of {most_girders} girders, which cost no ink"</p>
+    <div class="stores">
+      <label>
+        <span class="eyebrow">"Bottle"</span>
+        <input
+          type="number"
+          min="1"
+          max={fullest_bottle}
+          value={@bottle}
+          on.change={game.change_room(:bottle(value))}
+        />
+      </label>
+      <p class="girders">"{@level.girders.size} of {most_girders} girders"</p>
+    </div>
   </section>
 }
 

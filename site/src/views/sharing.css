@@ -17,5 +17,5 @@ textarea { width: 100%; max-height: 9rem; margin-block: 0.8rem; background: var(
 .receipt p { color: var(--gold) }
 
 @media (width <= 1000px) {
-  .sharing { order: 2 }
+  .sharing { order: 1 }
 }

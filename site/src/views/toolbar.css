@@ -14,3 +14,8 @@ button[aria-pressed="true"] { background: var(--paper); color: var(--ink) }
 @container (width < 41rem) {
   .crowded button:not(.icon) { padding-inline: 0.5rem; font-size: 0.85rem }
 }
+
+@container (width < 25rem) {
+  .crowded > div { flex: 1 0 100%; justify-content: center }
+  .crowded .tools button { flex: 1 }
+}
