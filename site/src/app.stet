@@ -42,7 +42,8 @@ view Page() {
       <div class="desk">
         <Memo/>
 
-        // An entry takes effect as the next button is pressed, so these go above all that it can resize.
+        // An entry takes effect as the next button is pressed, so these go above all that it can
+        // resize.
         if game.is_building {
           <Builder key={game.place}/>
           <Sharing key={game.place}/>

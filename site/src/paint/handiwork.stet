@@ -109,7 +109,12 @@ fn paint_fixture_in_hand(brush: Brush, fixture: Fixture, fault: Fault?) {
   })
 
   brush.dashed(0.3, 0.4, () => paint_outline(brush, fixture, colors.alarm, 0.18))
-  center = if fixture.part == :hatch { position_of(fixture.spot()) } else { fixture.parcel.tray_point(0.0, 1.0) }
+  center = if fixture.part == :hatch {
+    position_of(fixture.spot())
+  } else {
+    fixture.parcel.tray_point(0.0, 1.0)
+  }
+
   place = over_or_under(brush.camera, center, vector(0.0, 0.0), gap: 2.8)
   paint_tag(brush, wording.tag_for_fault(found), place, colors.alarm)
 }

@@ -9,11 +9,11 @@ pub const grabbing_distance = 0.9
 const end_size = 1.2
 
 pub table Tool | label: Str | is_for_authors: Bool {
-  draw         | "Draw" | false
-  adjust       | "Adjust" | false
-  erase        | "Erase" | false
-  girder | "Girder" | true
-  move | "Move" | true
+  draw         | "Draw"     | false
+  adjust       | "Adjust"   | false
+  erase        | "Erase"    | false
+  girder       | "Girder"   | true
+  move         | "Move"     | true
 }
 
 // A ramp that's pinned at one end has its other at `offset` from the pointer.

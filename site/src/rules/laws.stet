@@ -122,6 +122,10 @@ fn is_near_a_tray(spot: Peg, mail: [Parcel]) -> Bool {
 }
 
 fn any_pair<T>(items: [T], clashes: pure fn(T, T) -> Bool) -> Bool {
+  claim result == (any later in 0..items.size {
+    any earlier in 0..later { clashes(items[earlier], items[later]) }
+  })
+
   for later, item in items {
     if items[..later].any(earlier => clashes(earlier, item)) { return true }
   }

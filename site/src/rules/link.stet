@@ -27,18 +27,15 @@ pub fn obstacles_to_sharing(setup: Setup) -> List<Obstacle> {
 
 // Whether the room is lawful, and is a puzzle that its plan solves.
 pub fn could_be_shared(level: Level) -> Bool {
-  claim if result { is_fair(level) }
+  claim result
+    == (is_lawful(level, level.plan)
+      and level.drawing_of(level.plan) is some(planned)
+      and Trial(level, planned).passes()
+      and not Trial(level, level.blank_drawing()).passes())
 
   if fault_in(level, level.plan) is not none { return false }
   drawing = level.drawing_of(level.plan) else return false
   obstacles_to_sharing(Setup { level, drawing }).is_empty()
-}
-
-pub spec fn is_fair(level: Level) -> Bool {
-  is_lawful(level, level.plan)
-    and level.drawing_of(level.plan) is some(drawing)
-    and Trial(level, drawing).score() == level.par()
-    and not Trial(level, level.blank_drawing()).passes()
 }
 
 // The room as a friend gets it, with the author's drawing as its plan.
@@ -48,6 +45,11 @@ pub fn as_posted(setup: Setup) -> Level {
 
 // The contents of the room's link, or none if it can't be shared.
 pub fn code_for(setup: Setup) -> Text? {
+  claim (result is not none) == could_be_shared(as_posted(setup))
+
+  // This leaves over 1,000 of a link's 2,000 characters for the site's address.
+  claim if result is some(code) { code.size <= 956 }
+
   level = as_posted(setup)
   if could_be_shared(level) { codec.hex(pack(level)) } else { none }
 }
@@ -55,69 +57,178 @@ pub fn code_for(setup: Setup) -> Text? {
 // This is none if the code can't be read, or holds anything that couldn't have been shared.
 pub fn room_in(code: Str) -> Level? {
   // Whoever made the link, its room is lawful, can be passed at its par, and needs ramps.
-  claim if result is some(level) { is_fair(level) }
+  claim if result is some(level) {
+    is_lawful(level, level.plan)
+      and level.drawing_of(level.plan) is some(planned)
+      and Trial(level, planned).score() == level.par()
+      and not Trial(level, level.blank_drawing()).passes()
+  }
 
   level = try unpack(try codec.from_hex(code))
   if could_be_shared(level) { level } else { none }
 }
 
-// Each figure takes a byte. Everything keeps its order and direction, which can settle a tie
-// between two contacts. The header gives each part's size, so a link that's cut short is noticed.
+// A friend gets the very room that was shared, with the author's ramps as its plan.
+pub proof fn a_shared_room_arrives(setup: Setup) {
+  claim if code_for(setup) returns some(code) and room_in(code) returns arrived {
+    arrived == as_posted(setup)
+  }
+}
+
+// The layout, in which each figure takes a byte. Everything keeps its order and direction, which
+// can settle a tie between two contacts. The header has each part's size, so a link that's cut
+// short can't be read.
+spec fn holds_room(bytes: [u8], level: Level) -> Bool {
+  girders_at = 6 + 6 * level.parcels.size
+  plan_at = girders_at + 4 * level.girders.size
+  title_at = plan_at + 4 * level.plan.size
+  bytes.size == title_at + level.title.size
+    and bytes[0] == 1
+    and bytes[1] == level.bottle
+    and bytes[2] == level.parcels.size
+    and bytes[3] == level.girders.size
+    and bytes[4] == level.plan.size
+    and bytes[5] == level.title.size
+    and holds_parcels(bytes[6..girders_at], level.parcels)
+    and holds_lines(bytes[girders_at..plan_at], level.girders)
+    and holds_lines(bytes[plan_at..title_at], level.plan)
+    and bytes[title_at..] == level.title.bytes
+}
+
+spec fn holds_parcels(bytes: [u8], parcels: [Parcel]) -> Bool {
+  bytes.size == 6 * parcels.size
+    and (every i, parcel in parcels {
+      bytes[6 * i] == Int(parcel.owner)
+        and bytes[6 * i + 1] == parcel.limit
+        and holds_peg(bytes, 6 * i + 2, parcel.hatch)
+        and holds_peg(bytes, 6 * i + 4, parcel.tray)
+    })
+}
+
+spec fn holds_lines(bytes: [u8], lines: [Ramp]) -> Bool {
+  bytes.size == 4 * lines.size
+    and (every i, line in lines {
+      holds_peg(bytes, 4 * i, line.from) and holds_peg(bytes, 4 * i + 2, line.to)
+    })
+}
+
+spec fn holds_peg(bytes: [u8], at: Int, spot: Peg) -> Bool {
+  bytes[at] == spot.x and bytes[at + 1] == spot.y
+}
+
 fn pack(level: Level) -> List<u8> {
+  claim holds_room(result, level)
+
   (mail, girders, plan, title) = (level.parcels, level.girders, level.plan, level.title)
-  header: List<Int> = [edition, level.bottle, mail.size, girders.size, plan.size, title.size]
-  header.map(figure => u8(figure))
-    + mail.flat_map(pack_parcel)
-    + girders.flat_map(pack_line)
-    + plan.flat_map(pack_line)
-    + title.bytes
+  header: List<u8> = [
+    edition,
+    u8(level.bottle),
+    u8(mail.size),
+    u8(girders.size),
+    u8(plan.size),
+    u8(title.size),
+  ]
+  header + pack_parcels(mail) + pack_lines(girders) + pack_lines(plan) + title.bytes
 }
 
-fn pack_parcel(parcel: Parcel) -> List<u8> {
-  (hatch, tray) = (parcel.hatch, parcel.tray)
-  [u8(Int(parcel.owner)), u8(parcel.limit), u8(hatch.x), u8(hatch.y), u8(tray.x), u8(tray.y)]
+fn pack_parcels(parcels: [Parcel]) -> List<u8> {
+  claim holds_parcels(result, parcels)
+
+  var bytes = List<u8>()
+  for i, parcel in parcels {
+    invariant holds_parcels(bytes, parcels[..i])
+
+    (hatch, tray) = (parcel.hatch, parcel.tray)
+    bytes.extend([
+      u8(Int(parcel.owner)),
+      u8(parcel.limit),
+      u8(hatch.x),
+      u8(hatch.y),
+      u8(tray.x),
+      u8(tray.y),
+    ])
+  }
+
+  bytes
 }
 
-fn pack_line(line: Ramp) -> List<u8> {
-  [u8(line.from.x), u8(line.from.y), u8(line.to.x), u8(line.to.y)]
+fn pack_lines(lines: [Ramp]) -> List<u8> {
+  claim holds_lines(result, lines)
+
+  var bytes = List<u8>()
+  for i, line in lines {
+    invariant holds_lines(bytes, lines[..i])
+
+    bytes.extend([u8(line.from.x), u8(line.from.y), u8(line.to.x), u8(line.to.y)])
+  }
+
+  bytes
 }
 
 fn unpack(bytes: [u8]) -> Level? {
+  claim every level: Level {
+    if holds_room(bytes, level) and level.memo == "" { result == level }
+  }
+
   if bytes.size < header_size or bytes[0] != edition { return none }
   girders_at = header_size + parcel_size * Int(bytes[2])
   plan_at = girders_at + line_size * Int(bytes[3])
   title_at = plan_at + line_size * Int(bytes[4])
   if bytes.size != title_at + Int(bytes[5]) { return none }
 
-  parcels = try unpack_each(bytes[header_size..girders_at], parcel_size, unpack_parcel)
+  parcels = try unpack_parcels(bytes[header_size..girders_at])
   if parcels.is_empty() { return none }
   Level {
     title: try bytes[title_at..].utf8(),
     memo: "",
     parcels,
-    girders: try unpack_each(bytes[girders_at..plan_at], line_size, unpack_line),
+    girders: try unpack_lines(bytes[girders_at..plan_at]),
     bottle: try Ink.of(bytes[1]),
-    plan: try unpack_each(bytes[plan_at..title_at], line_size, unpack_line),
+    plan: try unpack_lines(bytes[plan_at..title_at]),
   }
 }
 
-fn unpack_each<T>(bytes: [u8], size: Int, unpack_one: pure fn([u8]) -> T?) -> List<T>? {
-  var items = List<T>()
-  for chunk in bytes.chunks(size) { items.push(try unpack_one(chunk)) }
-  items
-}
-
-fn unpack_parcel(bytes: [u8]) -> Parcel? {
-  Parcel {
-    owner: try Ambassador.all.get(bytes[0]),
-    limit: try SpeedLimit.of(bytes[1]),
-    hatch: try unpack_peg(bytes[2], bytes[3]),
-    tray: try unpack_peg(bytes[4], bytes[5]),
+fn unpack_parcels(bytes: [u8]) -> List<Parcel>? {
+  claim every packed: List<Parcel> {
+    if holds_parcels(bytes, packed) { result == packed }
   }
+
+  var parcels = List<Parcel>()
+  for i in 0..bytes.size / parcel_size {
+    invariant every packed: List<Parcel> {
+      if holds_parcels(bytes, packed) { parcels == packed[..i] }
+    }
+
+    at = parcel_size * i
+    parcels.push(Parcel {
+      owner: try Ambassador.all.get(bytes[at]),
+      limit: try SpeedLimit.of(bytes[at + 1]),
+      hatch: try peg_at(bytes, at + 2),
+      tray: try peg_at(bytes, at + 4),
+    })
+  }
+
+  parcels
 }
 
-fn unpack_line(bytes: [u8]) -> Ramp? {
-  Ramp.between(try unpack_peg(bytes[0], bytes[1]), try unpack_peg(bytes[2], bytes[3]))
+fn unpack_lines(bytes: [u8]) -> List<Ramp>? {
+  claim every packed: List<Ramp> {
+    if holds_lines(bytes, packed) { result == packed }
+  }
+
+  var lines = List<Ramp>()
+  for i in 0..bytes.size / line_size {
+    invariant every packed: List<Ramp> {
+      if holds_lines(bytes, packed) { lines == packed[..i] }
+    }
+
+    at = line_size * i
+    lines.push(try Ramp.between(try peg_at(bytes, at), try peg_at(bytes, at + 2)))
+  }
+
+  lines
 }
 
-fn unpack_peg(x: u8, y: u8) -> Peg? { Peg { x: try Coordinate.of(x), y: try Coordinate.of(y) } }
+fn peg_at(bytes: [u8], at: Int) -> Peg? {
+  Peg { x: try Coordinate.of(bytes[at]), y: try Coordinate.of(bytes[at + 1]) }
+}

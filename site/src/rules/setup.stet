@@ -30,10 +30,30 @@ pub fn Setup.with_change(self, change: Change) -> Setup {
     result.drawing.ramps == @drawing.ramps and result.drawing.bottle == result.level.bottle
   }
 
+  // A change to one guest, or to one setting, leaves all the others alone.
+  claim if succeeds { leaves_the_rest(@level, change, result.level) }
+
   level = changed(@level, change, @drawing.ramps)
   if fault_in(level, @drawing.ramps) is some(fault) { fail fault }
   drawing = level.drawing_of(@drawing.ramps) else panic("lawful ramps can be drawn")
   Setup { level, drawing }
+}
+
+spec fn leaves_the_rest(earlier: Level, change: Change, later: Level) -> Bool {
+  mail = earlier.parcels
+  later.plan == earlier.plan
+    and later.title == (if change is :title(text) { text } else { earlier.title })
+    and later.bottle == (if change is :bottle(ink) { ink } else { earlier.bottle })
+    and later.girders == (if change is :girders(lines) { lines } else { earlier.girders })
+    and match change {
+      :title(_) | :bottle(_) | :girders(_) => later.parcels == mail
+      :invite(guest) => later.parcels.size == mail.size + 1
+        and later.parcels[..mail.size] == mail
+        and later.parcels[mail.size].owner == guest
+      :dismiss(guest) => later.parcels == mail.filter(parcel => parcel.owner != guest)
+      :label(guest, _) | :hatch(guest, _) | :tray(guest, _) => later.parcels.size == mail.size
+        and (every i in 0..mail.size { mail[i].owner == guest or later.parcels[i] == mail[i] })
+    }
 }
 
 fn changed(take level: Level, change: Change, ramps: [Ramp]) -> Level {

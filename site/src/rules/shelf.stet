@@ -3,7 +3,7 @@ import json { Json }
 import ./drawing { Drawing }
 import ./laws { fault_in, is_lawful }
 import ./level { Level }
-import ./link { could_be_shared, is_fair }
+import ./link { could_be_shared }
 import ./ramp { Ramp }
 import ./setup { Setup }
 import ./trial { Trial }
@@ -20,7 +20,7 @@ pub Room is Json { is_saved = true }
 // This is none if any part of the text is damaged.
 pub fn Room.from_saved(text: Str) -> Room? {
   claim if result is some(found) {
-    is_lawful(found.level, found.draft) and (found.origin == :built or is_fair(found.level))
+    is_lawful(found.level, found.draft) and (found.origin == :built or could_be_shared(found.level))
   }
 
   room = json.decode_strict<Room>(text) catch _ { return none }

@@ -95,9 +95,7 @@ pub fn finish_gesture() {
 
 pub fn change_room(change: Change) {
   if not @is_building { return }
-  changed = @setup.with_change(change) catch fault {
-    return toasts.show(wording.reason_for(fault))
-  }
+  changed = @setup.with_change(change) catch fault { return toasts.show(wording.reason_for(fault)) }
 
   commit(changed)
 }

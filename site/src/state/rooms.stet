@@ -76,6 +76,9 @@ pub fn remember_trial(id: Str, trial: Trial) {
 }
 
 fn save(id: Str) {
+  // Saving or deleting a room writes under its own key, and no other.
+  claim before Storage.set(_, key, _) { key == "room/{id}" }
+
   text = @shelf.rooms.get(id).map(room => json.encode(room))
   if not Storage.set(:local, "{prefix}{id}", text) {
     toasts.show("This room couldn’t be saved on this device.", kind: :error)

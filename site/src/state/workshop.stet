@@ -44,9 +44,11 @@ task open_links {
 
 // A refusal stays until it's dismissed, since a link may be opened in a tab that's out of sight.
 fn receive(code: Str) {
-  level = link.room_in(code) else return toasts.show(wording.link_is_bad, kind: :error, duration: 0s)
+  level =
+    link.room_in(code) else return toasts.show(wording.link_is_bad, kind: :error, duration: 0s)
   rooms.catch_up()
-  id = rooms.shelf.find_received(level) else rooms.add(:received, level)
+  id = rooms.shelf.find_received(level)
+    else rooms.add(:received, level)
     else return toasts.show(wording.shelf_is_full, kind: :error, duration: 0s)
   game.open(:room(id))
 }

@@ -63,7 +63,8 @@ fn paint_target(brush: Brush, place: Vector) {
   match game.tool {
     :draw | :girder => {}
     :move => handiwork.paint_fixture_target(brush, game.level.parcels, place)
-    :erase if game.is_building => handiwork.paint_target(brush, :erase, all_lines(game.setup).ramps, place)
+    :erase if game.is_building =>
+      handiwork.paint_target(brush, :erase, all_lines(game.setup).ramps, place)
     :adjust | :erase => handiwork.paint_target(brush, game.tool, game.drawing.ramps, place)
   }
 }

@@ -44,7 +44,9 @@ pub view Sharing() {
         <h2>"Post this room"</h2>
         <button class="quiet" on.click={@address = none}>"Close"</button>
       </header>
-      <p>"Whoever opens this link gets the room as it is now, with your ink as par and your ramps as hints."</p>
+      <p>
+        "Whoever opens this link gets the room as it is now, with your ink as par and your ramps as hints."
+      </p>
       <textarea readonly aria-label="Link" value={address}></textarea>
       <div class="receipt">
         <p role="status">
@@ -54,7 +56,9 @@ pub view Sharing() {
             none => {}
           }
         </p>
-        <button class="primary" on.click={share()}><Icon name={icons.clipboard_copy}/>"Copy again"</button>
+        <button class="primary" on.click={share()}>
+          <Icon name={icons.clipboard_copy}/>"Copy again"
+        </button>
       </div>
     </Dialog>
   }

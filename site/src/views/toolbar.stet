@@ -8,7 +8,7 @@ table icon_for(tool: Tool) -> icons.Drawing {
   :adjust => icons.move
   :erase  => icons.eraser
   :girder => icons.construction
-  :move => icons.hand
+  :move   => icons.hand
 }
 
 table tip_for(tool: Tool) -> Str {
@@ -16,7 +16,7 @@ table tip_for(tool: Tool) -> Str {
   :adjust => "Drag a ramp by an end or its middle. Shift-drag does this too."
   :erase  => "Click a ramp to get all its ink back. A right-click does this too."
   :girder => "Drag to draw a girder, which costs no ink. Erase takes it away."
-  :move => "Drag a hatch or a tray"
+  :move   => "Drag a hatch or a tray"
 }
 
 pub view Toolbar() {
