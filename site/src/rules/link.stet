@@ -136,6 +136,7 @@ fn pack_parcels(parcels: [Parcel]) -> List<u8> {
 
   var bytes = List<u8>()
   for i, parcel in parcels {
+    // The bytes so far hold just the parcels so far.
     invariant holds_parcels(bytes, parcels[..i])
 
     (hatch, tray) = (parcel.hatch, parcel.tray)
@@ -195,6 +196,7 @@ fn unpack_parcels(bytes: [u8]) -> List<Parcel>? {
 
   var parcels = List<Parcel>()
   for i in 0..bytes.size / parcel_size {
+    // Whatever parcels were packed, the first of them are what's been read.
     invariant every packed: List<Parcel> {
       if holds_parcels(bytes, packed) { parcels == packed[..i] }
     }
@@ -218,6 +220,7 @@ fn unpack_lines(bytes: [u8]) -> List<Ramp>? {
 
   var lines = List<Ramp>()
   for i in 0..bytes.size / line_size {
+    // Whatever lines were packed, the first of them are what's been read.
     invariant every packed: List<Ramp> {
       if holds_lines(bytes, packed) { lines == packed[..i] }
     }
