@@ -32,6 +32,8 @@ test "a refused entry says why, is put back, and adds no step to Undo" {
   for (field, typed, reason) in [
     ("Plumb’s label", "0", "A label is a speed of 1 to 30."),
     ("Plumb’s label", "31", "A label is a speed of 1 to 30."),
+    ("Plumb’s label", "", "A label is a speed of 1 to 30."),
+    ("Bottle", "", "A bottle holds 1 to 60 ink."),
     ("Bottle", "61", "A bottle holds 1 to 60 ink."),
     ("Bottle", "8", "The bottle can’t hold less than the ink that’s drawn."),
     ("Title", "", "A title has 1 to 40 characters, and can’t be blank."),
@@ -111,4 +113,18 @@ test "the busiest room and its shelf fit a phone and a small laptop, and hold st
   before = tab.bounding_box(room())
   drag_and_hold(tab, 10.0, 5.0, 5.0, 5.0)
   expect tab.bounding_box(room()) == before
+}
+
+test "an entry that isn't a whole number is put back" {
+  tab = build_room_a()
+  for typed in ["2.5", "1e30"] {
+    enter(tab, "Bottle", typed)
+    tab.focus(room())
+    expect tab.value("Bottle") == "30" and ink(tab) == "9 used 21 left"
+  }
+}
+
+test "random use of a room doesn't break the page, or the room's laws" {
+  set_time_limit(120s)
+  build_room_a().run_random_steps(40)
 }

@@ -2,7 +2,7 @@
 import browser
 import test_tabs { BrowserTab, css }
 import ./paint/brush { Lettering }
-import ./playing { drag, open_game, outcomes, point_at }
+import ./playing { build_room_a, drag, drag_and_hold, enter, open_game, outcomes, point_at }
 import ./rules/levels { level_count }
 
 with test_tabs, Lettering = InvisibleInk {}
@@ -76,6 +76,23 @@ test "a parcel that's stranded or too slow is tagged so, and no other is" {
   drag(tab, 7.0, 0.0, 20.0, 7.0)
   drag(tab, 0.0, 3.0, 12.0, 0.0)
   expect delays_tagged(tab) == ["Too slow"] and outcomes(tab) == ["Broken", "Too slow"]
+}
+
+test "an author's label is lettered at once, and so is what a girder does to a parcel" {
+  tab = build_room_a()
+  enter(tab, "Plumb’s label", "10")
+  expect figures_lettered_by(() => wind_to(tab, "end"))[..3] == ["10", "14", "10.8 > 10"]
+  tab.click("Girder")
+  drag(tab, 9.0, 6.0, 11.0, 6.0)
+  expect delays_tagged(tab) == ["Stranded"]
+}
+
+test "a hatch in hand is tagged with the reason, just where it would be refused" {
+  tab = build_room_a()
+  tab.click("Move")
+  drag_and_hold(tab, 10.0, 5.0, 10.0, 7.0)
+  expect lettered_by(() => point_at(tab, 10.0, 10.0)).has("Too near a ramp")
+  expect not lettered_by(() => point_at(tab, 10.0, 9.0)).has("Too near a ramp")
 }
 
 fn prices_at(tab: BrowserTab, x: F64, y: F64) -> List<Text> {

@@ -12,7 +12,7 @@ import ./rules/levels { level_at, level_count }
 import ./rules/link { as_posted, forged }
 import ./rules/ramp { line, peg }
 import ./rules/shelf { Room }
-import ./rules/trials { copy_of, room_a }
+import ./rules/trials { copy_of, fullest_room, room_a }
 import ./wording
 
 with test_tabs
@@ -189,4 +189,23 @@ test "tabs that draw at the same time keep each other's rooms, and the better be
   drag(second, 8.0, 10.0, 16.0, 14.0)
   expect saved_rooms(first).map(saved => (saved.draft, saved.score()))
     == [([line(8, 10, 16, 14)], 7), ([line(8, 10, 16, 14)], 9)]
+}
+
+test "the fullest room can be received, and shared in under 2,000 characters" {
+  set_time_limit(120s)
+  tab = open_game(link_to(fullest_room()))
+  expect targets(tab) == ["Gold ≤ 60", "Silver ≤ 60", "Bronze ≤ 60"]
+  setup = fullest_room()
+  built = Room {
+    serial: 2,
+    origin: :built,
+    level: setup.level,
+    draft: setup.drawing.ramps,
+    best: none,
+  }
+
+  tab.store(:local, "room/fullest", json.encode(built))
+  open_room(tab, 2)
+  tab.click("Share")
+  expect tab.value("Link").ends_with(link_to(setup)) and tab.value("Link").size <= 2000
 }

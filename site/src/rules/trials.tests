@@ -22,3 +22,18 @@ pub fn room_a(changes: [Change] = []) -> Setup {
   for change in changes { setup = setup.with_change(change) }
   setup
 }
+
+// Four guests, the longest title, twelve girders and sixty ink, most of it in the shortest ramps.
+pub fn fullest_room() -> Setup {
+  var setup = copy_of(8, level_at(8).plan)
+  for change in [
+    Change.title("📮".repeat(40)),
+    :bottle(60),
+    :girders(List.filled_by(12, i => line(0, 12 + i, 1, 12 + i))),
+  ] {
+    setup = setup.with_change(change)
+  }
+
+  for i in 0..setup.drawing.ink_left { setup.drawing.add(line(i % 12, 24 - i / 12, i % 12 + 1, 24 - i / 12)) }
+  setup
+}

@@ -18,7 +18,9 @@ pub view TitleField() {
 
 pub view Builder() {
   live level = game.setup.level
-  live bottle: Int = @level.bottle
+  
+  // A blank field is refused as a 0 would be, with the reason.
+  live bottle: Int? = @level.bottle
   live absent = Ambassador.all.filter(guest => not @level.parcels.any(it => it.owner == guest))
 
   <section class="builder" aria-label="Your room">
@@ -46,7 +48,7 @@ pub view Builder() {
           min="1"
           max={fullest_bottle}
           value={@bottle}
-          on.change={game.change_room(:bottle(value))}
+          on.change={game.change_room(:bottle(value else 0))}
         />
       </label>
       <p class="girders">"{@level.girders.size} of {most_girders} girders"</p>
@@ -55,7 +57,7 @@ pub view Builder() {
 }
 
 view Guest(parcel: Parcel) {
-  live limit: Int = parcel.limit
+  live limit: Int? = parcel.limit
 
   owner = parcel.owner
 
@@ -68,7 +70,7 @@ view Guest(parcel: Parcel) {
       max={highest_label}
       aria-label="{owner.surname}’s label"
       value={@limit}
-      on.change={game.change_room(:label(owner, value))}
+      on.change={game.change_room(:label(owner, value else 0))}
     />
     <button
       class="ghost icon small"
