@@ -1,7 +1,7 @@
 // A room as it travels in a link. Anyone can forge one, so a room is checked again as it arrives.
 import codec
 import ./ambassador { Ambassador }
-import ./drawing { Ink }
+import ./drawing { Drawing, Ink }
 import ./laws { fault_in, is_lawful }
 import ./level { Level, Parcel, SpeedLimit }
 import ./ramp { Coordinate, Peg, Ramp }
@@ -72,6 +72,14 @@ pub fn room_in(code: Str) -> Level? {
 pub proof fn a_shared_room_arrives(setup: Setup) {
   claim if code_for(setup) returns some(code) and room_in(code) returns arrived {
     arrived == as_posted(setup)
+  }
+}
+
+// The same ramps fly alike for the author and for the friend.
+pub proof fn a_shared_room_plays_alike(setup: Setup, drawing: Drawing) {
+  claim if Trial(setup.level, drawing) returns authors
+      and Trial(as_posted(setup), drawing) returns friends {
+    identical(authors.flights, friends.flights)
   }
 }
 
