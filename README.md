@@ -2,7 +2,7 @@
 
 A puzzle in twelve levels. Gravity points a different way for each ambassador, but the embassy can
 afford only one mail system. Draw ramps that land every parcel in its own tray, unbroken, with as
-little ink as you can.
+little ink as you can. Then build rooms of your own, and send them to friends as links.
 
 It's a web page written in Stet, whose pages are experimental. It has been tried only in Chromium.
 
@@ -51,7 +51,8 @@ room** copies the open level or room, without its ramps or hints.
 ## The rules that it keeps
 
 The proofs are about calls that return. They're in site/src/rules, apart from those on the pictures'
-figures, in site/src/paint. Nothing else that the page shows, or keeps in the browser, is proved.
+figures, in site/src/paint, and one on a room's key, in site/src/state. Nothing else that the page
+shows, or keeps in the browser, is proved.
 
 **All deliveries use the identical drawing.**
 
@@ -102,9 +103,11 @@ figures, in site/src/paint. Nothing else that the page shows, or keeps in the br
 
 - Proved: Whenever a hatch or an unbroken parcel is painted, it's lettered with that parcel's limit.
   A damage tag is lettered just for a broken flight, and ends with the parcel's limit. A ramp in hand
-  that isn't refused is tagged with its cost.
+  that isn't refused is tagged with its cost. "Stranded" and "Too slow" are lettered just for the
+  flights that end so.
 - Only tested: The speed on a damage tag, that each picture paints the right parcels and stroke, and
-  that lettering marks the canvas. Where a tag stands, and whether it's legible, aren't tested.
+  that lettering marks the canvas. Also a stranded parcel's badge, and that a delivered one leaves its
+  tray's name in sight. Where a tag stands, and whether it's legible, aren't tested.
 
 **Undo and Redo change only the open level, and restore its ink exactly.**
 
@@ -119,6 +122,34 @@ figures, in site/src/paint. Nothing else that the page shows, or keeps in the br
 - Only tested: If the drafts' text can't be told apart into levels, the page starts without any
   drafts, and keeps the bests. At the next save, the browser keeps that text under "drafts.unread".
   The bests are read in the same way.
+
+**Every room that a link opens is lawful, and can be passed at its par, whoever made the link.**
+
+- Proved: A room that's read from a link keeps the workshop's rules above, its author's ramps pass it
+  for exactly its par, and it doesn't pass with no ramps. That's checked on every link, and again
+  whenever a received room is read from the browser.
+- Proved: A change that an author's room accepts leaves it lawful, keeps every ramp, and leaves the
+  other guests and settings alone. A room with its drawing is found faulty exactly when it breaks a
+  rule.
+- Only tested: The measuring behind those rules: whether a tray is in the room or touches another, and
+  how far a hatch is from a tray or a line. Also that a change does what was asked, that a new guest
+  finds any place there is, that strokes and Undo keep a room lawful, and the reasons on the page.
+
+**A friend gets exactly the room that was shared, and the same ramps give the same trial there.**
+
+- Proved: A room gets a link exactly when it's lawful, its drawing passes, and it needs ramps. That
+  link's contents take at most 956 characters, and read back as the same title, bottle, guests,
+  girders and author's ramps, in the same order. Any drawing has identical flights in the two rooms.
+- Only tested: Putting those contents in an address and taking them out, copying the link, and that
+  one which is cut short is refused.
+
+**Nothing done in one room, or by opening a link, changes another room or level.**
+
+- Proved: Shelving a room, or keeping what was done in one, leaves every other room on the shelf as it
+  was. Keeping it never changes a received room's layout, or gives a built room a best. A shelf that
+  has 30 rooms takes no more. Saving or deleting a room writes only under that room's key.
+- Only tested: That the page names the right room, leaves the levels' saves alone, keeps a received
+  room's best, follows other tabs, and drops just the room that's damaged.
 
 No drawing can hold a ramp that's found to repeat another, or to cover one of its hatches. That's
 proved, but the two ways of finding them, and giving a drawing its level's hatches, are only tested.
@@ -143,19 +174,41 @@ The brief left some things open, and these are the choices made:
 - Ramps are straight, run between the grid's dots, and keep a square clear of each hatch's middle.
 - Each level keeps its own Undo and Redo until the page is closed or reloaded. A reload keeps the
   drawings, and starts with nothing to undo or redo.
+- Each room keeps its own Undo and Redo in the same way. A reload returns to its own tab's room, and a
+  new tab opens the latest of any. If that room has gone, it opens level 1.
+- A title's characters are Unicode code points, so an emoji that's made of several counts as several.
+  It's kept just as it was typed, and can't be all spaces or hold a line break.
+- A link keeps the order and direction of the author's ramps, which is the order of the hints, and of
+  the girders. So redrawing either in another order gives a link to another room.
+- A link is taken out of the address once it has been read, even if it was refused. An author who
+  opens their own link gets a received room, beside the one that they built.
+- Girders and ramps may cross trays and each other. If a ramp lies exactly on a girder, Erase takes
+  the ramp first. Clear leaves the girders.
+- A new guest has a label of 15, and a tray as near as it can be to the middle of their floor. If no
+  lawful place is left, they're refused.
+- A saved room is dropped whole, and without a word, if its layout, draft or best can't be read or
+  breaks a rule. Its text stays in the browser, and takes no place on the shelf.
+- A browser can't lock its storage, so two tabs that each shelve a thirtieth room in the same instant
+  both keep theirs.
 
 ## The code
 
 All of it is in site/src.
 
-- rules/ has the game and its claims, and knows nothing of the page. Start at trial.stet.
+- rules/ has the game and its claims, and knows nothing of the page. Start at trial.stet, and for
+  the workshop at laws.stet.
 - state/ has the vars, and the functions that change them.
 - paint/ draws on the canvases, and views/ has the markup round them.
 
 Each level in rules/levels.stet carries the plan that sets its par, so a test fails if a change to
 the physics breaks that plan. Another records when each plan's parcels arrive, since saved drawings
-are flown again at each visit, and any change to the physics could cost a player a seal.
+are flown again at each visit, and any change to the physics could cost a player a seal, or a
+received room. Links that have been sent depend on the layout in rules/link.stet, and on the order of
+the ambassadors.
 
 The page uses Stet's look, icons, dialog, toasts, tooltips, shortcuts and undo. It leaves
 widgets/tabs for the row of levels, since a tab opens as soon as an arrow key reaches it, and opening
-a level starts its replay, and resets the tool and the room's turn.
+a level starts its replay, and resets the tool and the room's turn. It leaves extra/data_table for the
+shelf and the guests, which are short lists of pictures and controls with no columns to sort. It
+leaves `storage.records` for the rooms, since those load after the page has opened, and a reload has
+to start in its room.

@@ -34,6 +34,9 @@ pub fn fullest_room() -> Setup {
     setup = setup.with_change(change)
   }
 
-  for i in 0..setup.drawing.ink_left { setup.drawing.add(line(i % 12, 24 - i / 12, i % 12 + 1, 24 - i / 12)) }
+  for i in 0..setup.drawing.ink_left {
+    setup.drawing.add(line(i % 12, 24 - i / 12, i % 12 + 1, 24 - i / 12))
+  }
+
   setup
 }

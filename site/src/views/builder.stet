@@ -18,7 +18,7 @@ pub view TitleField() {
 
 pub view Builder() {
   live level = game.setup.level
-  
+
   // A blank field is refused as a 0 would be, with the reason.
   live bottle: Int? = @level.bottle
   live absent = Ambassador.all.filter(guest => not @level.parcels.any(it => it.owner == guest))
