@@ -26,6 +26,22 @@ they share its drawing, and Undo in either takes back the latest change. If anot
 level after you've left it, you come back to that tab's drawing, and one Undo takes back all that it
 changed.
 
+## Holding mail
+
+Each side view has a **Hold** switch, on every level and in every room. Press it again to release.
+
+- A held parcel isn't sent. It waits in its hatch, with no trail, preview, tag, badge or sound. Its
+  side view is dimmed, reads "Held" and shows no hardest hit. Its hatch and tray stay in the room.
+- The replay ends with the last parcel that was sent. The verdict counts only those, and names the
+  guests whose mail is held.
+- Each hold or release replays the deliveries, and isn't a step of Undo. Holding the only parcel
+  that's still sent is refused, with the reason.
+- Holds belong to their own tab, and aren't saved. Opening another level or room releases them all,
+  and so does a reload. A guest who leaves a room and comes back isn't held, and a change to the room
+  that leaves only held guests releases them all.
+- Nothing passes while mail is held, so it wins no seal and sets no best. The drawing wins them as
+  soon as all the mail is sent through it: on release, on coming back or reloading, or in another tab.
+
 ## The workshop
 
 **Workshop**, beside the levels, is a shelf of up to 30 rooms that you've built or received. **New
@@ -151,6 +167,10 @@ shows, or keeps in the browser, is proved.
 - Only tested: That the page names the right room, leaves the levels' saves alone, keeps a received
   room's best, follows other tabs, and drops just the room that's damaged.
 
+**A parcel that's sent flies exactly as it would with nothing held.**
+
+**Holding or releasing mail never changes the drawing, its ink, or Undo and Redo.**
+
 No drawing can hold a ramp that's found to repeat another, or to cover one of its hatches. That's
 proved, but the two ways of finding them, and giving a drawing its level's hatches, are only tested.
 
@@ -190,6 +210,10 @@ The brief left some things open, and these are the choices made:
   breaks a rule. Its text stays in the browser, and takes no place on the shelf.
 - A browser can't lock its storage, so two tabs that each shelve a thirtieth room in the same instant
   both keep theirs.
+- Share goes by what the drawing would do with all the mail sent, so holds make no difference to it.
+- A hold or release abandons a stroke that's still in hand, as turning the room does.
+- Since holds aren't saved, any saved drawing that passes and beats the best becomes the best when
+  it's opened, even if the best was lost to damage.
 
 ## The code
 
