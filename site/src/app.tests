@@ -82,11 +82,14 @@ fn scroll_down(tab: BrowserTab, pixels: F64) {
 
 test "on a phone, the room stays under a finger that draws after a pass" {
   tab = open_game()
-  tab.resize(390, 960)
+
+  // The page scrolls in this window, but not so far that the test's pointer has to scroll it back.
+  tab.resize(390, 1010)
   drag(tab, 9.0, 10.0, 15.0, 13.0)
   watch_replay()
   scroll_down(tab, 2000.0)
   before = tab.bounding_box(room())
+  expect tab.bounding_box(css("h1")).y < 0.0 <= before.y
   drag_and_hold(tab, 2.0, 20.0, 6.0, 20.0)
   expect tab.bounding_box(room()).y == before.y
 }

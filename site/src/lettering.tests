@@ -2,7 +2,10 @@
 import browser
 import test_tabs { BrowserTab, css }
 import ./paint/brush { Lettering }
-import ./playing { build_room_a, drag, drag_and_hold, enter, open_game, outcomes, point_at }
+import ./playing {
+  build_room_a, drag, drag_and_hold, enter, half_solve_level_12, notices, open_game, outcomes,
+  point_at, toggle_hold,
+}
 import ./rules/levels { level_count }
 
 with test_tabs, Lettering = InvisibleInk {}
@@ -93,6 +96,38 @@ test "a hatch in hand is tagged with the reason, just where it would be refused"
   drag_and_hold(tab, 10.0, 5.0, 10.0, 7.0)
   expect lettered_by(() => point_at(tab, 10.0, 10.0)).has("Too near a ramp")
   expect not lettered_by(() => point_at(tab, 10.0, 9.0)).has("Too near a ramp")
+}
+
+fn damage_tagged(tab: BrowserTab) -> List<Text> {
+  wind_to(tab, "home")
+  figures_lettered_by(() => wind_to(tab, "end")).filter(figure => figure.contains(">"))
+}
+
+test "a held parcel's damage tag goes, and comes back when it's released" {
+  tab = half_solve_level_12()
+  expect damage_tagged(tab) == ["18.1 > 14", "16.6 > 13"]
+  toggle_hold(tab, "Tock")
+  expect damage_tagged(tab) == ["16.6 > 13"]
+  toggle_hold(tab, "Tock")
+  expect damage_tagged(tab) == ["18.1 > 14", "16.6 > 13"]
+}
+
+test "a held parcel isn't tagged as stranded" {
+  tab = open_game()
+  drag(tab, 8.0, 8.0, 12.0, 8.0)
+  toggle_hold(tab, "Plumb")
+  expect delays_tagged(tab) == []
+  toggle_hold(tab, "Plumb")
+  expect delays_tagged(tab) == ["Stranded"]
+}
+
+test "a held guest's tray still breaks another's parcel, and their hatch can't be covered" {
+  tab = open_game()
+  tab.click("Level 11")
+  toggle_hold(tab, "Krabb")
+  expect damage_tagged(tab)[0] == "15.0 > 14" and outcomes(tab)[0] == "Broken"
+  drag(tab, 1.0, 17.0, 3.0, 17.0)
+  expect notices(tab) == ["A ramp can’t cover a hatch."] and tab.is_disabled("Undo")
 }
 
 fn prices_at(tab: BrowserTab, x: F64, y: F64) -> List<Text> {

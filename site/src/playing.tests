@@ -55,6 +55,18 @@ pub fn saved_draft(tab: BrowserTab, number: Int) -> List<Ramp> {
 pub fn heading(tab: BrowserTab) -> Text { tab.texts(css(".memo .eyebrow, .memo h2")).join(": ") }
 pub fn skip_replay(tab: BrowserTab) { tab.press_in("Moment in the replay", "end") }
 
+pub fn toggle_hold(tab: BrowserTab, guest: Str) { tab.click("Hold {guest}’s mail") }
+
+// Level 12 with its plan's last three ramps, which deliver Oolu's and Blorp's parcels.
+pub fn half_solve_level_12() -> BrowserTab {
+  tab = open_game()
+  tab.click("Level 12")
+  drag(tab, 14.0, 12.0, 15.0, 18.0)
+  drag(tab, 14.0, 10.0, 11.0, 10.0)
+  drag(tab, 11.0, 14.0, 10.0, 16.0)
+  tab
+}
+
 pub fn new_room(tab: BrowserTab) {
   tab.click("Workshop")
   tab.click("New room")

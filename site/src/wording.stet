@@ -1,4 +1,5 @@
 // How the page puts the rules' facts into words.
+import ./rules/ambassador { Ambassador }
 import ./rules/drawing { Refusal }
 import ./rules/flight { Outcome }
 import ./rules/laws { Fault }
@@ -71,6 +72,15 @@ pub fn status_of(outcome: Outcome?) -> Str {
     some(:stranded) => "Stranded"
     some(:late) => "Too slow"
   }
+}
+
+pub const last_parcel = "At least one parcel has to be sent. Release another guest’s mail first."
+
+pub fn note_on_holds(guests: [Ambassador]) -> Text {
+  var names = guests.map(guest => Text(guest.surname))
+  last = names.pop() else panic("somebody's mail is held")
+  listed = if names.is_empty() { last } else { "{names.join(", ")} and {last}" }
+  "Mail is held for {listed}. Release it to try for a pass."
 }
 
 pub fn appraisal_of(ink: Int, level: Level) -> Text {

@@ -2,7 +2,7 @@
 // backward as well as forward.
 import math { tau }
 import ../rules/flight { Flight }
-import ../rules/geometry { Vector, vector }
+import ../rules/geometry { Vector, position_of, vector }
 import ../rules/level { Parcel, parcel_radius }
 import ../rules/physics { ticks_per_second }
 import ./brush { Brush, Lettering }
@@ -25,6 +25,10 @@ pub fn paint_parcel(brush: Brush, parcel: Parcel, flight: Flight, tick: Int) {
   paint_bundle(brush, parcel, flight.position_at(tick))
   if has_ended and flight.outcome == :delivered { paint_welcome(brush, parcel, progress) }
   if has_ended and flight.outcome is :stranded | :late { paint_regret(brush, flight, progress) }
+}
+
+pub fn paint_held_parcel(brush: Brush, parcel: Parcel) {
+  paint_bundle(brush, parcel, position_of(parcel.hatch))
 }
 
 // Goes from 0 to 1 over the length of an effect, quickly at first.

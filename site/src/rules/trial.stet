@@ -78,6 +78,3 @@ pub fn Trial.beats(self, best: Int?) -> Bool {
   ink = @score() else return false
   best.map(least => ink < least) else true
 }
-
-pub fn Trial.delivered_count(self) -> Int { @flights.count(flight => flight.outcome == :delivered) }
-pub fn Trial.last_tick(self) -> Int { @flights.map(flight => flight.last_tick()).max() else 0 }

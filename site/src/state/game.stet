@@ -1,10 +1,13 @@
 // The level or room that's open, and the player's drawing for it.
 import extra/undo { History }
 import widgets/toasts
+import ../rules/ambassador { Ambassador }
+import ../rules/dispatch { Dispatch }
 import ../rules/drawing { Drawing }
 import ../rules/geometry { Vector }
 import ../rules/gesture { Tool }
 import ../rules/handling { Handling }
+import ../rules/holds { Holds }
 import ../rules/laws { fault_in }
 import ../rules/setup { Change, Setup }
 import ../rules/shelf { Origin }
@@ -20,6 +23,8 @@ pub var setup = progress.draft_at(@place) else panic("the last place is always o
 pub var history = History<Setup>.new()
 pub var tool = Tool.draw
 pub var gesture: Handling? = none
+
+var holds = Holds()
 
 // Each place that isn't open, as the player left it.
 var set_aside = Map<Place, (Setup, History<Setup>)>()
@@ -41,7 +46,10 @@ live shown = @gesture?.after else @setup
 pub live level = @shown.level
 pub live shown_drawing = @shown.drawing
 pub live is_previewing = @shown != @setup
-pub live trial = Trial(@level, @shown_drawing)
+
+// The trial has every parcel's flight, and the page is given only those that are sent.
+live trial = Trial(@level, @shown_drawing)
+pub live dispatch = Dispatch(@trial, @holds)
 
 // The drawing, and any preview of it, keep to the open level's own bottle and hatches.
 tested claim @setup.level.drawing_of(@drawing.ramps) == @drawing
@@ -53,18 +61,22 @@ tested claim if @is_building { fault_in(@setup.level, @drawing.ramps) is none }
 // The player is always working on the drawing that's saved, so no save can replace unseen work.
 tested claim @setup == progress.draft_at(@place)
 
+// Only this room's guests are ever held, and never all of them.
+tested claim @holds.guests.all(guest => @level.parcels.any(parcel => parcel.owner == guest))
+tested claim @dispatch.sent_count() > 0
+
 pub fn open(chosen: Place) {
   if chosen == @place { return }
   saved = progress.draft_at(chosen) else return
   @set_aside[@place] = (@setup, @history)
   @place = chosen
   (@setup, @history) = @set_aside.swap_remove(chosen) else (saved, History<Setup>.new())
+  @holds = Holds()
   follow_other_tab()
-  @gesture = none
   @tool = :draw
   viewpoint.reset()
   progress.remember_place(chosen)
-  replay.play()
+  send_mail()
 }
 
 pub live tools = Tool.all.filter(each_tool => @is_building or not each_tool.is_for_authors)
@@ -114,6 +126,11 @@ pub fn redo() {
   if @history.redo(edit @setup) { start_trial() }
 }
 
+pub fn toggle_hold(guest: Ambassador) {
+  if not @holds.toggle(guest, @setup.level.parcels) { return toasts.show(wording.last_parcel) }
+  send_mail()
+}
+
 // Another tab's change is a step like any other, so Undo takes back just that.
 // It isn't saved again, since the other tab may have drawn more by now.
 pub fn follow_other_tab() {
@@ -124,8 +141,7 @@ pub fn follow_other_tab() {
 
   if saved == @setup { return }
   @history.record(replace(edit @setup, saved))
-  @gesture = none
-  replay.play()
+  send_mail()
 }
 
 fn redraw(changed: Drawing) { commit(Setup { level: @setup.level, drawing: changed }) }
@@ -143,5 +159,12 @@ fn start_trial() {
 
   // Saving may find that another tab has just deleted the room.
   if progress.draft_at(@place) is none { follow_other_tab() }
+  send_mail()
+}
+
+// Every change to the place, its room, its drawing or the holds ends here.
+fn send_mail() {
+  @gesture = none
+  @holds.fit_to(@setup.level.parcels)
   replay.play()
 }

@@ -8,13 +8,13 @@ import ./sound
 // This is none once the replay has reached its end.
 var playhead: Int? = 0
 
-pub live length = game.trial.last_tick() + effect_ticks
+pub live length = game.dispatch.last_tick() + effect_ticks
 
 // A preview skips to the end, so that the player sees where a ramp will lead before letting go.
 pub live tick = if game.is_previewing { @length } else { @playhead else @length }
 
-pub live has_shown_all = not game.is_previewing and @tick >= game.trial.last_tick()
-pub live has_shown_success = @has_shown_all and game.trial.passes()
+pub live has_shown_all = not game.is_previewing and @tick >= game.dispatch.last_tick()
+pub live has_shown_success = @has_shown_all and game.dispatch.passes()
 
 task first_showing { play() }
 
@@ -30,7 +30,7 @@ pub action play() {
     seconds += min(now - last_frame, 250.0) / 1000.0
     last_frame = now
     due = (seconds * F64(ticks_per_second)).to_int_clamped()
-    if not game.is_previewing { sound.play_between(game.trial, shown, due) }
+    if not game.is_previewing { sound.play_between(game.dispatch, shown, due) }
     move_playhead(due)
   }
 }

@@ -1,7 +1,7 @@
 // Each ambassador has a note, so a drawing plays its own small tune.
 import browser
 import ../rules/ambassador { Ambassador }
-import ../rules/trial { Trial }
+import ../rules/dispatch { Dispatch }
 
 pub var is_on = false
 
@@ -24,10 +24,11 @@ pub fn toggle() {
 }
 
 // Sounds whatever happens after one tick of the trial, up to and including another.
-pub fn play_between(trial: Trial, from: Int, to: Int) {
+pub fn play_between(dispatch: Dispatch, from: Int, to: Int) {
   if not @is_on { return }
-  for i, flight in trial.flights {
-    pitch = pitch_of(trial.level.parcels[i].owner)
+  for i, parcel in dispatch.level.parcels {
+    flight = dispatch.flights[i] else continue
+    pitch = pitch_of(parcel.owner)
     for knock in flight.knocks {
       if from < knock.tick <= to { ring(pitch, min(knock.speed / 50.0, 0.2), 0.18) }
     }

@@ -25,6 +25,7 @@ pub view Board() {
         game.place,
         game.setup,
         game.gesture,
+        game.dispatch.held_guests(),
         game.tool,
         pointer.place,
         hints.penciled,
@@ -45,7 +46,7 @@ pub view Board() {
 }
 
 fn paint(brush: Brush) {
-  pictures.paint_overview(brush, game.trial, replay.tick)
+  pictures.paint_overview(brush, game.dispatch, replay.tick)
   for ramp in hints.penciled { handiwork.paint_pencil_line(brush, ramp) }
   if hints.is_newcomer and hints.penciled.is_empty() {
     handiwork.paint_invitation(brush, hints.first_stroke)

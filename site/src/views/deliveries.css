@@ -35,7 +35,14 @@ li:has([aria-pressed="true"]) { background: var(--tint); outline: 3px solid var(
 .bar div { height: 100%; border-radius: inherit; background: var(--owner) }
 .bar::after { content: ""; position: absolute; inset: -2px auto -2px 80%; width: 2px; background: var(--ink) }
 
+/* The outcome's words don't set its width, so the switch stays put as they change. */
+.slip { display: flex; flex-wrap: wrap; align-items: center; justify-content: center; gap: 0.2rem 0.35rem }
+.hold { display: flex; align-items: center; justify-content: center; gap: 0.2rem; min-height: 24px; font-size: 0.78rem; font-weight: bold; cursor: pointer; user-select: none }
+.hold input { margin: 0; align-self: center; translate: none }
+
 .outcome {
+  flex: 1 1 5.6rem;
+  margin: 0;
   padding: 0.15rem;
   border: 1.5px dashed;
   border-radius: 4px;
@@ -50,6 +57,13 @@ li:has([aria-pressed="true"]) { background: var(--tint); outline: 3px solid var(
 .outcome.broken { border-style: solid; color: #b3122b }
 .outcome.delivered { border-color: transparent; background: #1d7347; color: white }
 
+.held { background: #c9c7c4 }
+.held :is(.window, .guest) { opacity: 0.6 }
+
+/* This stands in for the hardest hit and its bar, so that a hold doesn't resize the card. */
+.held .knock p { margin-top: calc(1lh + 10px) }
+.held .outcome { border-style: solid; color: var(--ink) }
+
 /* With fewer guests, there's room for a larger picture of each. */
 @media (width > 1000px) and (height > 720px) {
   .roomy li { --portrait: 3.4rem; grid-template-columns: min(100% - 8.4rem, var(--picture)) minmax(0, 1fr) }
@@ -62,8 +76,10 @@ li:has([aria-pressed="true"]) { background: var(--tint); outline: 3px solid var(
   li { --portrait: 2rem; grid-template-columns: minmax(0, 1fr); grid-template-rows: auto 1fr; gap: 0.3rem; padding: 0.3rem }
   .deliveries, .controls { order: 1 }
   .report { grid-template-rows: auto 1fr auto }
+  .slip { order: -1; gap: 0.3rem }
+  .hold { flex: 1 1 100%; min-height: 44px; border-radius: 6px; background: #1b235014 }
   .guest { flex-wrap: wrap; align-content: start; justify-content: center; gap: 0.1rem 0.4rem; text-align: center }
   .guest h3 { font-size: 0.85rem }
   .knock p { flex-wrap: wrap; font-size: 0.7rem }
-  .outcome { order: -1; font-size: 0.65rem; letter-spacing: 0 }
+  .outcome { font-size: 0.65rem; letter-spacing: 0 }
 }

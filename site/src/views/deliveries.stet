@@ -3,6 +3,7 @@ import browser
 import icons { Icon }
 import ../paint/colors { color_of, tint_of }
 import ../paint/pictures
+import ../rules/ambassador { Ambassador }
 import ../rules/flight { Flight }
 import ../rules/level { Parcel }
 import ../rules/physics { ticks_per_second }
@@ -17,8 +18,8 @@ pub view Deliveries() {
   <section class="deliveries" aria-label="Deliveries">
     <ReplayControls/>
     <ul class.roomy={game.level.parcels.size < 4} style.--guests={game.level.parcels.size}>
-      for i, parcel in game.trial.level.parcels key (game.place, parcel.owner) {
-        <Delivery parcel={parcel} flight={game.trial.flights[i]}/>
+      for i, parcel in game.dispatch.level.parcels key (game.place, parcel.owner) {
+        <Delivery parcel={parcel} flight={game.dispatch.flights[i]}/>
       }
     </ul>
   </section>
@@ -42,12 +43,14 @@ view ReplayControls() {
   </div>
 }
 
-view Delivery(parcel: Parcel, flight: Flight) {
-  live outcome = replay.outcome_so_far(flight)
+// A parcel that's held has no flight.
+view Delivery(parcel: Parcel, flight: Flight?) {
+  live is_held = flight is none
+  live outcome = if flight is some(sent) { replay.outcome_so_far(sent) } else { none }
 
   owner = parcel.owner
 
-  <li style.--owner={color_of(owner)} style.--tint={tint_of(owner)}>
+  <li class.held={@is_held} style.--owner={color_of(owner)} style.--tint={tint_of(owner)}>
     <button
       class="plain window"
       aria-label="Turn the room {owner.surname}’s way up"
@@ -64,8 +67,8 @@ view Delivery(parcel: Parcel, flight: Flight) {
       <Canvas
         role="img"
         aria-label="The room as {owner.surname} sees it"
-        subject={(game.level, game.shown_drawing, replay.tick)}
-        on.paint={pictures.paint_side_view(value, game.trial, parcel, flight, replay.tick)}
+        subject={(game.level, game.shown_drawing, @is_held, replay.tick)}
+        on.paint={pictures.paint_side_view(value, game.dispatch, parcel, flight, replay.tick)}
       />
     </button>
     <div class="report">
@@ -76,23 +79,42 @@ view Delivery(parcel: Parcel, flight: Flight) {
           <p>"Falls {owner.heading.words}"</p>
         </hgroup>
       </div>
-      <KnockGauge speed={flight.hardest_knock_by(replay.tick)} limit={parcel.limit}/>
-      <p
-        class="outcome"
-        class.delivered={@outcome == :delivered}
-        class.broken={@outcome == :broken}
-      >
-        {wording.status_of(@outcome)}
-      </p>
+      <KnockGauge hardest={flight?.hardest_knock_by(replay.tick)} limit={parcel.limit}/>
+      <div class="slip">
+        <p
+          class="outcome"
+          class.delivered={@outcome == :delivered}
+          class.broken={@outcome == :broken}
+        >
+          if @is_held { "Held" } else { {wording.status_of(@outcome)} }
+        </p>
+        <HoldSwitch guest={owner} is_held={@is_held}/>
+      </div>
     </div>
   </li>
 }
 
+view HoldSwitch(guest: Ambassador, is_held: Bool) {
+  <label class="hold">
+    <input
+      type="checkbox"
+      role="switch"
+      aria-label="Hold {guest.surname}’s mail"
+      checked={is_held}
+      on.change={game.toggle_hold(guest)}
+      on.keydown.enter={game.toggle_hold(guest)}
+    />
+    "Hold"
+  </label>
+}
+
 // The bar's mark is at the limit, four fifths of the way along.
-view KnockGauge(speed: F64, limit: Int) {
+view KnockGauge(hardest: F64?, limit: Int) {
   <div class="knock">
-    <p><span>"Hardest hit"</span>" "<b>{wording.speed(speed)}</b></p>
-    <div class="bar"><div style.width="{min(speed / F64(limit) * 80.0, 100.0)}%"></div></div>
+    if hardest is some(speed) {
+      <p><span>"Hardest hit"</span>" "<b>{wording.speed(speed)}</b></p>
+      <div class="bar"><div style.width="{min(speed / F64(limit) * 80.0, 100.0)}%"></div></div>
+    }
     <p><span>"Breaks above"</span>" "<b>"{limit} m/s"</b></p>
   </div>
 }

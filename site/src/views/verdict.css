@@ -3,6 +3,7 @@
 h3 { font-size: 1.12rem; line-height: 1.15 }
 h3 span { display: block }
 p { margin: 0.35rem 0 0; color: var(--haze); font-size: 0.88rem }
+.holds { color: var(--gold) }
 .finale { margin: 0; color: var(--paper) }
 .finale strong { color: var(--gold) }
 .award { display: flex; align-items: center; gap: 0.7rem; margin: 0 0 0.6rem }

@@ -7,6 +7,8 @@ import ../state/replay
 import ../wording
 
 pub view Verdict() {
+  live held = game.dispatch.held_guests()
+
   <section class="verdict" class.passed={replay.has_shown_success}>
     <div role="status">
       if replay.has_shown_success and game.is_building {
@@ -26,12 +28,13 @@ pub view Verdict() {
           "Land each parcel in its own tray. One that hits anything faster than its number breaks."
         </p>
       } else if replay.has_shown_all {
-        <h3>"{game.trial.delivered_count()} of {game.level.parcels.size} delivered"</h3>
+        <h3>"{game.dispatch.delivered_count()} of {game.dispatch.sent_count()} delivered"</h3>
         <p>"They all have to arrive with the same drawing."</p>
       } else {
         <h3>"The mail is on its way…"</h3>
         <p>"You needn’t wait to draw again."</p>
       }
+      if not @held.is_empty() { <p class="holds">{wording.note_on_holds(@held)}</p> }
     </div>
     if replay.has_shown_success and game.place is :level(number) { <WayOnward number={number}/> }
   </section>
