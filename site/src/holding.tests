@@ -1,9 +1,14 @@
+import json
 import test_tabs { BrowserTab, css, open_blank_tab, role }
 import ./paint/colors { color_of }
 import ./playing {
-  all_saves, color_at, drag, drag_and_hold, half_solve_level_12, ink, new_room, notices, open_game,
-  outcomes, room, skip_replay, toggle_hold, verdict, watch_replay,
+  all_saves, build_room_a, color_at, drag, drag_and_hold, half_solve_level_12, ink, link_to,
+  new_room, notices, open_game, open_room, outcomes, room, saved_rooms, share, skip_replay,
+  toggle_hold, verdict, watch_replay,
 }
+import ./rules/ramp { line }
+import ./rules/shelf { Room }
+import ./rules/trials { room_a }
 
 with test_tabs
 
@@ -183,4 +188,88 @@ test "a room never has only held guests, and one who comes back isn't held" {
   for guest in ["Plumb", "Tock"] { toggle_hold(tab, guest) }
   for button in ["Redo", "Undo"] { tab.click(button) }
   expect outcomes(tab) == ["Held", "On its way", "On its way"]
+}
+
+fn best(tab: BrowserTab) -> List<Text> { tab.texts(css(".best span")) }
+
+// Holds Oolu's mail on level 1 or in a received copy, and draws a ramp that would deliver both.
+fn solve_with_mail_held(is_received: Bool) -> BrowserTab {
+  tab = open_game(if is_received { link_to(room_a()) } else { "/" })
+  toggle_hold(tab, "Oolu")
+  drag(tab, 9.0, 10.0, 15.0, 13.0)
+  tab
+}
+
+type Way = release | reload | come_back | other_tab
+
+test "a drawing wins nothing while mail is held, and wins its seal once all the mail is sent" {
+  set_time_limit(120s)
+  is_received = each(false, true)
+  tab = solve_with_mail_held(is_received)
+  expect ending(tab).1 == "1 of 1 delivered" and best(tab) == []
+  expect tab.count(css(".postmark, .sealed, .verdict button")) == 0
+
+  match each(Way.release, :reload, :come_back, :other_tab) {
+    :release => toggle_hold(tab, "Oolu")
+    :reload => tab.reload()
+    :come_back => {
+      tab.click("Level 2")
+      if is_received { open_room(tab, 1) } else { tab.click("Level 1") }
+    }
+    :other_tab => expect ending(open_game()).1 == "All delivered: Gold seal"
+  }
+
+  expect best(tab) == ["Your best is 7."]
+  tab.click("Clear")
+  tab.reload()
+  expect ink(tab) == "0 used 30 left" and best(tab) == ["Your best is 7."]
+}
+
+test "a hold takes back the verdict's pass but not the best, and a tab with none held can set one" {
+  tab = open_game()
+  drag(tab, 8.0, 10.0, 16.0, 14.0)
+  toggle_hold(tab, "Plumb")
+  expect ending(tab).1 == "1 of 1 delivered" and not tab.is_visible("Next level")
+  expect best(tab) == ["Your best is 9."]
+
+  second = open_game()
+  tab.click("Clear")
+  drag(tab, 9.0, 10.0, 15.0, 13.0)
+  expect ending(second).1 == "All delivered: Gold seal" and best(tab) == ["Your best is 7."]
+  expect ending(tab).1 == "1 of 1 delivered"
+}
+
+test "a release abandons a winning stroke that's still in hand, and doesn't reward it" {
+  tab = open_game()
+  toggle_hold(tab, "Oolu")
+
+  // Unlike a mouse, a finger leaves the focus on the switch.
+  square = tab.bounding_box(room()).width / 26.0
+  tab.finger_down(room(), 10.0 * square, 11.0 * square)
+  tab.finger_move(room(), 16.0 * square, 14.0 * square)
+  expect outcomes(tab) == ["Delivered", "Held"] and tab.is_focused("Hold Oolu’s mail")
+  tab.press("space")
+  tab.finger_up()
+  expect ink(tab) == "0 used 30 left" and best(tab) == [] and not outcomes(tab).has("Held")
+}
+
+test "a release that sets a best keeps the draft that another tab has just saved" {
+  tab = solve_with_mail_held(true)
+  key = tab.stored_keys(:local).first_where(key => key.starts_with("room/")) else panic("no room")
+  newer = Room { ..saved_rooms(tab)[0], draft: [line(1, 20, 3, 20)] }
+  tab.store(:local, key, json.encode(newer), is_heard: false)
+  toggle_hold(tab, "Oolu")
+  expect saved_rooms(tab) == [Room { ..newer, best: [line(9, 10, 15, 13)] }]
+  expect ink(tab) == "2 used 28 left"
+}
+
+test "holds make no difference to whether a room can be shared, or to its link" {
+  tab = build_room_a()
+  link = share(tab)
+  toggle_hold(tab, "Plumb")
+  expect ending(tab).1 == "1 of 1 delivered" and share(tab) == link
+
+  // This strands Plumb's parcel.
+  drag(tab, 8.0, 8.0, 12.0, 8.0)
+  expect ending(tab).1 == "1 of 1 delivered" and tab.is_disabled("Share")
 }

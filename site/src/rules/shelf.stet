@@ -40,13 +40,9 @@ pub fn Room.setup(self) -> Setup {
 pub fn Room.best_drawing(self) -> Drawing? { @level.drawing_of(try @best) }
 pub fn Room.score(self) -> Int? { Trial(@level, try @best_drawing()).score() }
 
-fn Room.record(edit self, trial: Trial) {
-  if @origin == :built { @level = trial.level }
-  if @level != trial.level { return }
-  @draft = trial.drawing.ramps
-  if @origin == :received and trial.passes() and trial.beats(@score()) {
-    @best = trial.drawing.ramps
-  }
+fn Room.record(edit self, setup: Setup) {
+  if @origin == :built { @level = setup.level }
+  if @level == setup.level { @draft = setup.drawing.ramps }
 }
 
 // Each room is under an id that no other has had.
@@ -97,20 +93,37 @@ pub fn Shelf.add(edit self, id: Str, origin: Origin, level: Level) -> Bool {
 }
 
 // Keeps what's been done in a room, unless it has been deleted.
-pub fn Shelf.record(edit self, id: Str, trial: Trial) {
+pub fn Shelf.record(edit self, id: Str, setup: Setup) {
   // Working in one room never costs the player anything in another.
   claim every other: Text { other == id or @rooms.get(other) == (old @rooms).get(other) }
   claim @rooms.has(id) == (old @rooms).has(id)
 
-  // A friend's room can't be edited, and an author wins no seal.
+  // A friend's room can't be edited, and keeping a draft wins no seal.
   claim if (old @rooms).get(id) is some(earlier) and @rooms.get(id) is some(room) {
     room.origin == earlier.origin
-      and (if room.origin == :received {
-        room.level == earlier.level
-      } else {
-        room.best == earlier.best
-      })
+      and room.best == earlier.best
+      and (if room.origin == :received { room.level == earlier.level })
   }
 
-  if edit @rooms.get(id) is some(room) { room.record(trial) }
+  if edit @rooms.get(id) is some(room) { room.record(setup) }
+}
+
+// Returns true if the trial has become the room's best.
+pub fn Shelf.keep_if_best(edit self, id: Str, trial: Trial) -> Bool {
+  claim every other: Text { other == id or @rooms.get(other) == (old @rooms).get(other) }
+
+  // An author wins no seal, and a best costs nobody their draft or their layout.
+  claim if result {
+    (old @rooms).get(id) is some(earlier)
+      and earlier.origin == :received
+      and @rooms.get(id) == Room { ..earlier, best: trial.drawing.ramps }
+  } else {
+    identical(self, old self)
+  }
+
+  edit room = @rooms.get(id) else return false
+  if room.origin == :built or room.level != trial.level { return false }
+  if not trial.beats(room.score()) { return false }
+  room.best = trial.drawing.ramps
+  true
 }

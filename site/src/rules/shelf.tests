@@ -4,8 +4,11 @@ import ./trials { room_a }
 
 const at_par = line(9, 10, 15, 13)
 
-fn trial_in(level: Level, ramps: [Ramp]) -> Trial {
-  Trial(level, level.drawing_of(ramps) else panic("those ramps can't be drawn"))
+// Keeps the ramps as a room's draft, and offers them as its best.
+fn play(edit shelf: Shelf, id: Str, level: Level, ramps: [Ramp]) {
+  drawing = level.drawing_of(ramps) else panic("those ramps can't be drawn")
+  shelf.record(id, Setup { level, drawing })
+  _ = shelf.keep_if_best(id, Trial(level, drawing))
 }
 
 // Room A as its author has it, and as a friend who has passed it does.
@@ -13,7 +16,7 @@ fn two_rooms() -> Shelf {
   var shelf = Shelf {}
   _ = shelf.add("mine", :built, room_a().level)
   _ = shelf.add("gift", :received, as_posted(room_a()))
-  for (id, room) in shelf.in_order() { shelf.record(id, trial_in(room.level, [at_par])) }
+  for (id, room) in shelf.in_order() { play(edit shelf, id, room.level, [at_par]) }
   shelf
 }
 
@@ -29,7 +32,7 @@ test "a shelf takes thirty rooms, and lists them as they came" {
 test "a received room keeps its cheapest pass, and a built one keeps none" {
   var shelf = two_rooms()
   for ramps in [[line(8, 10, 16, 14)], [line(1, 9, 2, 9)]] {
-    shelf.record("gift", trial_in(as_posted(room_a()), ramps))
+    play(edit shelf, "gift", as_posted(room_a()), ramps)
     expect room_of(shelf, "gift").draft == ramps and room_of(shelf, "gift").score() == 7
   }
 
@@ -39,7 +42,7 @@ test "a received room keeps its cheapest pass, and a built one keeps none" {
 test "a change is kept in a built room, but not in a received or a deleted one" {
   var shelf = two_rooms()
   changed = room_a([:bottle(9)])
-  for id in ["mine", "gift", "gone"] { shelf.record(id, Trial(changed.level, changed.drawing)) }
+  for id in ["mine", "gift", "gone"] { play(edit shelf, id, changed.level, changed.drawing.ramps) }
   expect room_of(shelf, "mine").setup() == changed and shelf.rooms.size == 2
   expect room_of(shelf, "gift") == room_of(two_rooms(), "gift")
 }

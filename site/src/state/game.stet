@@ -152,19 +152,26 @@ fn commit(changed: Setup) {
   start_trial()
 }
 
-// Each of this tab's own changes ends here. A gesture that began on the old drawing is dropped.
+// Each of this tab's own changes ends here.
 fn start_trial() {
-  @gesture = none
-  progress.remember_trial(@place, @trial)
+  progress.remember_draft(@place, @setup)
 
   // Saving may find that another tab has just deleted the room.
   if progress.draft_at(@place) is none { follow_other_tab() }
   send_mail()
 }
 
-// Every change to the place, its room, its drawing or the holds ends here.
+task first_post { send_mail() }
+
+// Every change to the place, its room, its drawing or the holds ends here, and drops any gesture.
+// A drawing that was made with mail held may first pass after any of them.
 fn send_mail() {
   @gesture = none
   @holds.fit_to(@setup.level.parcels)
   replay.play()
+  if @is_building or not @dispatch.passes() or not @trial.beats(@best?.ink_used()) { return }
+  progress.offer_best(@place, @trial)
+
+  // Saving may find what another tab has just done to the room.
+  follow_other_tab()
 }

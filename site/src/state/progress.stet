@@ -73,12 +73,16 @@ pub fn best_at(place: Place) -> Drawing? {
   }
 }
 
-pub fn remember_trial(place: Place, trial: Trial) {
+pub fn remember_draft(place: Place, setup: Setup) {
   match place {
-    :level(number) => {
-      @saved_drafts.change(it => it.by_level[number] = trial.drawing.ramps)
-      if trial.passes() { @saved_bests.change(it => it.keep_if_best(number, trial)) }
-    }
-    :room(id) => rooms.remember_trial(id, trial)
+    :level(number) => @saved_drafts.change(it => it.by_level[number] = setup.drawing.ramps)
+    :room(id) => rooms.remember_draft(id, setup)
+  }
+}
+
+pub fn offer_best(place: Place, trial: Trial) {
+  match place {
+    :level(number) => @saved_bests.change(it => it.keep_if_best(number, trial))
+    :room(id) => rooms.offer_best(id, trial)
   }
 }

@@ -16,8 +16,6 @@ pub live tick = if game.is_previewing { @length } else { @playhead else @length 
 pub live has_shown_all = not game.is_previewing and @tick >= game.dispatch.last_tick()
 pub live has_shown_success = @has_shown_all and game.dispatch.passes()
 
-task first_showing { play() }
-
 pub action play() {
   restart if running
 

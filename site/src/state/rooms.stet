@@ -5,6 +5,7 @@ import page
 import storage
 import widgets/toasts
 import ../rules/level { Level }
+import ../rules/setup { Setup }
 import ../rules/shelf { Origin, Room, Shelf }
 import ../rules/trial { Trial }
 import ./game
@@ -69,10 +70,16 @@ pub fn remove(id: Str) {
 
 // This looks first, so as not to bring back a room that another tab has just deleted, or to
 // replace the best that it has just set.
-pub fn remember_trial(id: Str, trial: Trial) {
+pub fn remember_draft(id: Str, setup: Setup) {
   read_again()
-  @shelf.record(id, trial)
+  @shelf.record(id, setup)
   if @shelf.rooms.has(id) { save(id) }
+}
+
+// This looks first too, and so leaves the draft as any other tab has just saved it.
+pub fn offer_best(id: Str, trial: Trial) {
+  read_again()
+  if @shelf.keep_if_best(id, trial) { save(id) }
 }
 
 fn save(id: Str) {
