@@ -30,6 +30,7 @@ test "the regulations open and close" {
   tab = open_tab("/")
   tab.click("How to play")
   expect tab.is_visible("Abandon a stroke") and tab.is_visible("The workshop")
+  expect tab.is_visible("Mail can be held.")
   tab.click("Close")
   expect not tab.is_visible("Abandon a stroke")
 }

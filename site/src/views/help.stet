@@ -53,12 +53,16 @@ view Regulations() {
       <strong>"Ink is dear. "</strong>
       "A ramp costs its length in squares, rounded up, and erasing it gives all of that back. Match the postmaster’s par for a gold seal."
     </li>
+    <li>
+      <strong>"Mail can be held. "</strong>
+      "To work on fewer deliveries, switch on Hold beside a side view. That parcel waits in its hatch, and the others fly just as before. At least one has to be sent, and nothing passes until you’ve pressed Hold again to release them all. Opening another level or room releases them too, and so does a reload."
+    </li>
   </ol>
 }
 
 view WorkshopRules() {
   <h3>"The workshop"</h3>
-  <ol class="annex" start="5">
+  <ol class="annex" start="6">
     <li>
       <strong>"Build a room. "</strong>
       "In the Workshop, New room copies the open level or room. Give it a title, a bottle, and two to four guests. Move carries a hatch or a tray, and Girder draws up to 12 lines that cost no ink. Erase and Undo work on girders too."
