@@ -52,6 +52,13 @@ pub fn Dispatch.delivered_count(self) -> Int {
 }
 
 pub fn Dispatch.last_tick(self) -> Int {
+  // No parcel that was sent is cut short, and nothing else is waited for.
+  claim every flight in @flights {
+    if flight is some(sent) { sent.last_tick() <= result }
+  }
+
+  claim result == 0 or any flight in @flights { flight?.last_tick() == result }
+
   @flights.filter_map(flight => flight?.last_tick()).max() else 0
 }
 
