@@ -1,6 +1,6 @@
 // Plays at random on three levels and in two tabs, beside a plain model of Undo and Redo.
 import random
-import test_tabs { BrowserTab }
+import test_tabs { BrowserTab, css }
 import ./playing { drag, ink, open_game, room, saved_draft }
 
 with test_tabs
@@ -37,7 +37,7 @@ test "each level's Undo and Redo follow its own list of versions" {
   (tab, other_tab) = (open_game(), open_game())
   var rng = random.new(each(0..5)), timelines = List.filled(3, Timeline {}), open = 0
   timelines[open].show_saved()
-  for _ in 0..24 {
+  for turn in 0..24 {
     chosen = rng.below(timelines.size)
     match moves[rng.below(moves.size)] {
       :draw => lengthen(tab, edit timelines[open])
@@ -67,6 +67,11 @@ test "each level's Undo and Redo follow its own list of versions" {
         tab.reload()
         timelines = timelines.map(timeline => Timeline { saved: timeline.saved })
       }
+    }
+
+    // The model knows nothing of holds, since they mustn't make any difference.
+    if turn % 3 == 0 {
+      tab.press_in(css(".deliveries li:first-child .hold input"), "space")
     }
 
     edit timeline = timelines[open]
