@@ -169,7 +169,21 @@ shows, or keeps in the browser, is proved.
 
 **A parcel that's sent flies exactly as it would with nothing held.**
 
+- Proved: What's sent of a trial leaves out just the held parcels, and each of the others has the very
+  flight that it has with nothing held. It passes exactly when the whole trial does and none of its
+  mail is held. Its last moment is that of the last parcel that was sent.
+- Proved: A switch changes only its own guest's hold, and is refused exactly when it would leave
+  nothing to send. Fitting the holds to a changed room drops just the guests who have left, or all of
+  them if only held guests remain.
+- Only tested: That the page fits the holds after every change, releases them when it should, and
+  keeps them to their tab. Also that it sets a best only when all the mail is sent, and what the
+  pictures, the side views and the verdict show.
+- A held parcel's silence is neither proved nor tested, but the code for sound isn't given its flight.
+
 **Holding or releasing mail never changes the drawing, its ink, or Undo and Redo.**
+
+- Only tested: holding.tests compares the page and its saves before and after. history.tests holds and
+  releases mail between its random moves.
 
 No drawing can hold a ramp that's found to repeat another, or to cover one of its hatches. That's
 proved, but the two ways of finding them, and giving a drawing its level's hatches, are only tested.
@@ -219,8 +233,8 @@ The brief left some things open, and these are the choices made:
 
 All of it is in site/src.
 
-- rules/ has the game and its claims, and knows nothing of the page. Start at trial.stet, and for
-  the workshop at laws.stet.
+- rules/ has the game and its claims, and knows nothing of the page. Start at trial.stet, for the
+  workshop at laws.stet, and for held mail at dispatch.stet.
 - state/ has the vars, and the functions that change them.
 - paint/ draws on the canvases, and views/ has the markup round them.
 
