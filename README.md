@@ -66,45 +66,49 @@ room** copies the open level or room, without its ramps or hints.
 
 ## The rules that it keeps
 
-The proofs are about calls that return. They're in site/src/rules, apart from those on the pictures'
-figures, in site/src/paint, and one on a room's key, in site/src/state. Nothing else that the page
-shows, or keeps in the browser, is proved.
+"Proved" means true of every answer that the game's rules give. It doesn't promise that they always
+give one. The proofs are in site/src/rules, with a few in site/src/paint and site/src/state. Two gaps
+are shared by all the rules below, and are only tested:
+
+- **The page.** That it hands the rules what you drew or typed, and shows and saves their answers.
+  REVIEWS.md has two bugs there.
+- **The measuring.** Where the walls and a tray's sides stand, how far a point is from a line or a
+  tray, whether a tray is in the room or touches another, and whether two ramps are the same one.
+
+A *trial* sends all of a level's parcels through one drawing, and a *flight* is one parcel's journey.
 
 **All deliveries use the identical drawing.**
 
-- Proved: A trial has one flight for each parcel. Each is flown among every ramp of that trial's
-  drawing, the walls, the girders and the trays, and nothing else. Each search for a contact covers
-  all of those, and finds the nearest one that the parcel has run into.
-- Only tested: Where the walls and a tray's sides stand, the distance to a line, and the motion
-  itself, including that no parcel crosses a line. Also that the pictures show every ramp.
+- Proved: A trial has one flight for each parcel. Each is flown among all of the drawing's ramps, the
+  walls, the girders and the trays, and nothing else. Each check for a collision looks at all of
+  those, and finds the nearest that the parcel has run into.
+- Only tested: The motion itself, including that no parcel crosses a line. Also that the pictures
+  show every ramp.
 
 **The same ramps on the same level always give the same trial, however they were drawn.**
 
 - Proved: If two drawings have the same ramps, in any order and begun from either end, their flights
   on a level are identical, in every position, knock and outcome.
-- Only tested: That a ramp which is begun from its other end counts as the same ramp.
 
 **A level passes only when every parcel arrives in the same trial.**
 
 - Proved: A trial passes exactly when all of its flights are delivered, and then each parcel ended
   unbroken and at rest in its own tray, within 15 seconds. A stranded parcel is at rest outside its
-  tray, and a late one had the whole 15 seconds and wasn't at rest. To the millimeter, all of a
-  tray's inside counts, and no other place in the room does.
-- Proved: Once a saved drawing's ramps have been read, they come back all together and within their
-  level's bottle, or not at all. It scores its ink if it passes a new trial, and nothing otherwise. A
-  trial that's offered as a best is kept exactly when it passes and any best so far took more ink.
-  That leaves the other levels alone.
-- Only tested: That a parcel which is judged at rest would have stayed there, reading the saved text,
-  that a lawful saved drawing does come back, and that every level can be passed. Also that the page
-  offers the right level's trial, never saves or rewards a preview, and takes in what another tab
-  has drawn.
+  tray, and one that's too slow wasn't at rest after the whole 15 seconds. A parcel is in a tray just
+  when its middle is, to the millimeter.
+- Proved, for the twelve levels: A saved drawing comes back whole and within its bottle, or not at
+  all. It scores its ink only if it passes again. A drawing replaces the best exactly when it passes
+  with less ink, or is the first to pass, and that leaves the other levels' bests alone.
+- Only tested: That a received room's best follows the same rule, and which seal a score wins. That a
+  parcel which is judged at rest would have stayed there, that a sound saved drawing does come back,
+  and that every level can be passed. Also that a preview is never saved or rewarded.
 
 **A parcel breaks only above its labeled impact speed.**
 
 - Proved: A flight ends broken exactly when one of its impacts is above the label, even if there are
-  several in one tick. Every contact that's found gives an impact, and nothing else does. A tick
-  stops looking after six contacts.
-- Only tested: Measuring an impact's speed, and the figure for it beside each side view.
+  several at once. Every collision that's found gives an impact, and nothing else does.
+- Only tested: Measuring an impact's speed, and that no collision is missed. The game looks for up
+  to six in each 120th of a second.
 
 **Ink is counted in whole units and refunded exactly.**
 
@@ -112,8 +116,9 @@ shows, or keeps in the browser, is proved.
   that. The ink left and the ink drawn always add up to the bottle, which is never overdrawn.
 - Proved: Adjusting a ramp refunds its old shape, charges for its new one, and keeps the other
   ramps. A refused stroke or adjustment changes nothing.
-- Only tested: Which ramp a tool takes and where it puts it, interrupted gestures, and the figures
-  on the page.
+- Proved: No drawing holds the same ramp twice, or a ramp that covers a hatch.
+- Only tested: Which ramp a tool takes and where it puts it, that a lawful adjustment is accepted,
+  and interrupted gestures. Also that a drawing is checked against its own level's hatches.
 
 **The figures that are lettered in the pictures are the true ones.**
 
@@ -135,58 +140,57 @@ shows, or keeps in the browser, is proved.
 - Only tested: Damaged text is read a level at a time. A drawing with a ramp that's off the grid, has
   no length or can't be read is dropped whole, and the page doesn't say so. The other levels come
   back, and survive the next save.
-- Only tested: If the drafts' text can't be told apart into levels, the page starts without any
-  drafts, and keeps the bests. At the next save, the browser keeps that text under "drafts.unread".
-  The bests are read in the same way.
+- Only tested: If the drafts' text can't be told apart into levels, as when it's cut short, the page
+  starts without any drafts, and keeps the bests. At the next save, the browser keeps that text under
+  "drafts.unread". The bests are read in the same way, so a cut there loses every level's best.
 
 **Every room that a link opens is lawful, and can be passed at its par, whoever made the link.**
 
-- Proved: A room that's read from a link keeps the workshop's rules above, its author's ramps pass it
-  for exactly its par, and it doesn't pass with no ramps. That's checked on every link, and again
-  whenever a received room is read from the browser.
-- Proved: A change that an author's room accepts leaves it lawful, keeps every ramp, and leaves the
-  other guests and settings alone. A room with its drawing is found faulty exactly when it breaks a
-  rule.
-- Only tested: The measuring behind those rules: whether a tray is in the room or touches another, and
-  how far a hatch is from a tray or a line. Also that a change does what was asked, that a new guest
-  finds any place there is, that strokes and Undo keep a room lawful, and the reasons on the page.
+- Proved: A room from a link is lawful, which means that it keeps the workshop's rules above. Its
+  author's ramps pass it for exactly its par, and it doesn't pass with no ramps. That's checked on
+  every link, and again whenever a received room is read from the browser.
+- Proved: Changing a room's title, bottle or guests, moving a hatch or a tray, or adding a girder
+  leaves the room lawful. It keeps every ramp, and leaves the other guests and settings alone. The
+  check on a room fails exactly when it breaks one of the workshop's rules.
+- Only tested: That Erase takes just the girders and ramps that it should, and that strokes and Undo
+  keep a room lawful. Also that a change does what was asked, that a new guest finds a place if there
+  is one, and that a refusal gives the right reason.
 
 **A friend gets exactly the room that was shared, and the same ramps give the same trial there.**
 
-- Proved: A room gets a link exactly when it's lawful, its drawing passes, and it needs ramps. That
-  link's contents take at most 956 characters, and read back as the same title, bottle, guests,
-  girders and author's ramps, in the same order. Any drawing has identical flights in the two rooms.
-- Only tested: Putting those contents in an address and taking them out, copying the link, and that
-  one which is cut short is refused.
+- Proved: Share makes a copy of the room, which gets a link exactly when it's lawful, its author's
+  ramps pass it, and it needs ramps. The link's contents take at most 956 characters, and read back as
+  that very copy. Any drawing has identical flights in the author's room and the friend's.
+- Only tested: That the copy has the author's own title, bottle and ramps. Also putting the contents
+  in an address and taking them out, copying the link, and refusing one that's cut short.
 
 **Nothing done in one room, or by opening a link, changes another room or level.**
 
-- Proved: Shelving a room, or keeping what was done in one, leaves every other room on the shelf as it
-  was. Keeping it never changes a received room's layout, or gives a built room a best. A shelf that
-  has 30 rooms takes no more. Saving or deleting a room writes only under that room's key.
-- Only tested: That the page names the right room, leaves the levels' saves alone, keeps a received
-  room's best, follows other tabs, and drops just the room that's damaged.
+- Proved: Adding a room, or saving work in one, leaves every other room on the shelf as it was. Saving
+  never changes a received room's layout, or gives a built room a best. A shelf that has 30 rooms
+  takes no more. Saving or deleting a room writes only to that room's place in the browser.
+- Only tested: That work is saved to the right room, that the levels' saves are left alone, that tabs
+  follow each other, and that only a damaged room is dropped.
+- Known to fail: A link that's opened in a new tab can give the last level that was open a best and a
+  seal, if its drawing was finished with mail held. See REVIEWS.md.
 
 **A parcel that's sent flies exactly as it would with nothing held.**
 
-- Proved: What's sent of a trial leaves out just the held parcels, and each of the others has the very
-  flight that it has with nothing held. It passes exactly when the whole trial does and none of its
-  mail is held. Its last moment is that of the last parcel that was sent.
+- Proved: Just the held parcels stay behind, and each of the others has the very flight that it has
+  with nothing held. Nothing passes while mail is held, and with none held the verdict is as usual.
+  The deliveries end when the last parcel that was sent does.
 - Proved: A switch changes only its own guest's hold, and is refused exactly when it would leave
-  nothing to send. Fitting the holds to a changed room drops just the guests who have left, or all of
-  them if only held guests remain.
-- Only tested: That the page fits the holds after every change, releases them when it should, and
-  keeps them to their tab. Also that it sets a best only when all the mail is sent, and what the
-  pictures, the side views and the verdict show.
+  nothing to send. When a room changes, just the guests who have left lose their holds, unless only
+  held guests remain, who are then all released.
+- Only tested: That the page updates the holds after every change, releases them on leaving, and keeps
+  them to their tab. Also that it sets a best only when all the mail is sent, and the length of the
+  replay and the verdict's count.
 - A held parcel's silence is neither proved nor tested, but the code for sound isn't given its flight.
 
 **Holding or releasing mail never changes the drawing, its ink, or Undo and Redo.**
 
 - Only tested: holding.tests compares the page and its saves before and after. history.tests holds and
   releases mail between its random moves.
-
-No drawing can hold a ramp that's found to repeat another, or to cover one of its hatches. That's
-proved, but the two ways of finding them, and giving a drawing its level's hatches, are only tested.
 
 rules/paths.tests lays random ramps across the trails on every level, and checks each fall, and each
 knock that ends one, by a second geometry. Tests also pass every level at par, through the page. They
