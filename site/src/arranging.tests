@@ -68,6 +68,27 @@ test "a girder costs no ink, keeps off a hatch, and can be erased" {
   expect saved_level(tab).girders == []
 }
 
+test "the side views and Share are the same whichever girder was drawn first" {
+  set_time_limit(120s)
+  tab = open_game()
+  tab.click("Level 3")
+  new_room(tab)
+  drag(tab, 8.0, 9.0, 10.0, 10.0)
+  drag(tab, 13.0, 16.0, 17.0, 18.0)
+  tab.click("Girder")
+  drag(tab, 12.0, 9.0, 10.0, 10.0)
+  drag(tab, 10.0, 10.0, 6.0, 8.0)
+  skip_replay(tab)
+  (screen, is_shareable) = (tab.screen(), tab.is_enabled("Share"))
+
+  for _ in 0..2 { tab.click("Undo") }
+  drag(tab, 10.0, 10.0, 6.0, 8.0)
+  drag(tab, 12.0, 9.0, 10.0, 10.0)
+  skip_replay(tab)
+  expect saved_level(tab).girders == [line(10, 10, 6, 8), line(12, 9, 10, 10)]
+  expect tab.is_enabled("Share") == is_shareable and tab.screen() == screen
+}
+
 test "the keyboard and a finger can each move things and draw girders" {
   set_time_limit(120s)
   tab = open_game()

@@ -1,7 +1,7 @@
 import ./flight { Outcome }
 import ./levels { level_at }
 import ./ramp { Ramp, line }
-import ./trials { from_other_end, trial_of }
+import ./trials { copy_of, from_other_end, trial_of }
 
 fn outcomes(trial: Trial) -> List<Outcome> { trial.flights.map(flight => flight.outcome) }
 
@@ -21,6 +21,19 @@ test "two ramps that cross give the same flights in either order, and from eithe
   expect trial.drawing.ink_used() == 14 and outcomes(trial)[0] == :stranded
   expect outcomes(trial) == outcomes(first)
   expect trial.flights == first.flights
+}
+
+test "two girders that meet give the same flights in either order, and from either end" {
+  (bare, first, second) = each(
+    (copy_of(3, level_at(3).plan), line(12, 9, 10, 10), line(10, 10, 6, 8)),
+    (copy_of(1, []), line(9, 10, 15, 13), line(19, 10, 13, 13)),
+  )
+  girders: List<Ramp> = [each(first, from_other_end(first)), each(second, from_other_end(second))]
+  built = bare.with_change(:girders([first, second]))
+  rebuilt = bare.with_change(:girders(each(girders, girders.reversed())))
+  (trial, retrial) = (Trial(built.level, built.drawing), Trial(rebuilt.level, rebuilt.drawing))
+  expect outcomes(retrial) == outcomes(trial)
+  expect retrial.flights == trial.flights
 }
 
 test "the second of two knocks in one tick can break a parcel" {
