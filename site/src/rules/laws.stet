@@ -1,7 +1,7 @@
 // The laws that a workshop room has to keep, whether it was built here or came in a link.
 import ./geometry { position_of }
 import ./level { Level, Parcel }
-import ./ramp { Peg, Ramp, room_size, squared_distance }
+import ./ramp { Peg, Ramp, are_different, room_size, squared_distance }
 import ./trays { distance_from_tray, do_trays_touch, is_tray_in_room }
 
 pub const longest_title = 40
@@ -48,12 +48,6 @@ pub spec fn is_lawful(level: Level, ramps: [Ramp]) -> Bool {
     and (every later in 0..mail.size {
       every earlier in 0..later { keep_apart(mail[earlier], mail[later]) }
     })
-}
-
-spec fn are_different(lines: [Ramp]) -> Bool {
-  every later in 0..lines.size {
-    every earlier in 0..later { not lines[earlier].is_same_as(lines[later]) }
-  }
 }
 
 spec fn is_well_placed(parcel: Parcel, level: Level, ramps: [Ramp]) -> Bool {

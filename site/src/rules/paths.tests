@@ -3,7 +3,7 @@
 import random
 import ./flight { Flight }
 import ./geometry { Vector, nearest_peg, vector }
-import ./level { Parcel }
+import ./level { Level, Parcel }
 import ./levels { LevelNumber, level_at, level_count }
 import ./ramp { Ramp, line, peg }
 import ./trial { Trial }
@@ -100,15 +100,27 @@ test "a parcel falls freely until it meets a line, and is knocked as hard as it 
   for i, parcel in trial.level.parcels { expect_lawful(parcel, trial.flights[i], lines_in(trial)) }
 }
 
+fn redrawn(lines: [Ramp], seed: u32) -> List<Ramp> {
+  var rng = random.new(seed)
+  var turned = lines.map(ramp => if rng.below(2) == 0 { ramp } else { from_other_end(ramp) })
+  rng.shuffle(edit turned)
+  turned
+}
+
 test "ramps that are shuffled, and begun from either end, give the same flights" (seed: u32) {
   set_time_limit(120s)
   number = each(1..=level_count)
   trial = meddled_with(number, seed)
-  var rng = random.new(seed)
-  var redrawn =
-    trial.drawing.ramps.map(ramp => if rng.below(2) == 0 { ramp } else { from_other_end(ramp) })
-  rng.shuffle(edit redrawn)
-  expect trial_of(number, redrawn).flights == trial.flights
+  expect trial_of(number, redrawn(trial.drawing.ramps, seed)).flights == trial.flights
+}
+
+test "girders that are shuffled, and begun from either end, give the same flights" (seed: u32) {
+  set_time_limit(120s)
+  meddled = meddled_with(each(1..=level_count), seed)
+  (level, blank) = (meddled.level, meddled.level.blank_drawing())
+  girders = level.girders + meddled.drawing.ramps
+  expect Trial(Level { ..level, girders: redrawn(girders, seed) }, blank).flights
+    == Trial(Level { ..level, girders }, blank).flights
 }
 
 test "no parcel starts out touching a wall, a girder or a tray" {

@@ -47,6 +47,18 @@ pub fn Ramp.is_same_as(self, other: Ramp) -> Bool {
   self == other or (@from == other.to and @to == other.from)
 }
 
+pub spec fn are_different(lines: [Ramp]) -> Bool {
+  every later in 0..lines.size {
+    every earlier in 0..later { not lines[earlier].is_same_as(lines[later]) }
+  }
+}
+
+// Whether each line of one is in the other, in any order and begun from either end.
+pub spec fn are_same_lines(first: [Ramp], second: [Ramp]) -> Bool {
+  (every one in first { second.any(other => other.is_same_as(one)) })
+    and (every other in second { first.any(one => one.is_same_as(other)) })
+}
+
 // The same ramp, begun from its left end, or from its top if it's upright.
 pub fn Ramp.left_to_right(self) -> Ramp {
   if @from < @to { self } else { Ramp { from: @to, to: @from } }

@@ -3,6 +3,7 @@
 import ./drawing { Drawing, picture_has_no_history }
 import ./flight { Flight, ends_at_rest, fly }
 import ./level { Level, Parcel }
+import ./ramp { Ramp, are_different, are_same_lines }
 import ./room
 
 pub type Trial {
@@ -52,6 +53,16 @@ pub proof fn one_picture_has_one_result(level: Level, first: Drawing, second: Dr
   }
 
   picture_has_no_history(first, second)
+}
+
+// So do two rooms whose girders look alike. No lawful room has the same girder twice.
+pub proof fn girders_have_one_result(level: Level, redrawn: List<Ramp>, drawing: Drawing) {
+  require are_different(level.girders) and are_different(redrawn)
+  require are_same_lines(level.girders, redrawn)
+  claim if Trial(level, drawing) returns one
+      and Trial(Level { ..level, girders: redrawn }, drawing) returns other {
+    identical(one.flights, other.flights)
+  }
 }
 
 pub fn Trial.passes(self) -> Bool {
