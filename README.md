@@ -85,10 +85,11 @@ A *trial* sends all of a level's parcels through one drawing, and a *flight* is 
 - Only tested: The motion itself, including that no parcel crosses a line. Also that the pictures
   show every ramp.
 
-**The same ramps on the same level always give the same trial, however they were drawn.**
+**The same ramps and girders always give the same trial, however they were drawn.**
 
 - Proved: If two drawings have the same ramps, in any order and begun from either end, their flights
-  on a level are identical, in every position, knock and outcome.
+  on a level are identical, in every position, knock and outcome. So are a drawing's flights in two
+  lawful rooms that differ only in the order and direction of their girders.
 
 **A level passes only when every parcel arrives in the same trial.**
 

@@ -38,18 +38,6 @@ fn Drawing.blocks_hatch(self, ramp: Ramp) -> Bool { @hatches.any(hatch => ramp.c
 
 pub fn Drawing.has(self, ramp: Ramp) -> Bool { @ramps.any(other => other.is_same_as(ramp)) }
 
-// The ramps as a player sees them, with no trace of the order or the direction they were drawn in.
-pub fn Drawing.picture(self) -> List<Ramp> {
-  claim result.size == @ramps.size
-  claim every ramp in @ramps {
-    any shown in result { shown.is_same_as(ramp) }
-  }
-
-  claim every shown in result { @has(shown) }
-
-  @ramps.map(ramp => ramp.left_to_right()).sorted()
-}
-
 pub fn Drawing.add(edit self, ramp: Ramp) {
   spec has_room = not old @blocks_hatch(ramp) and not old @has(ramp)
   claim succeeds == (has_room and ramp.cost() <= old @ink_left)
@@ -80,12 +68,4 @@ pub proof fn ink_has_no_history(direct: Drawing, roundabout: Drawing) {
   require direct.bottle == roundabout.bottle
   require is_permutation(direct.ramps, roundabout.ramps)
   claim direct.ink_left == roundabout.ink_left
-}
-
-pub proof fn picture_has_no_history(first: Drawing, second: Drawing) {
-  require every ramp in first.ramps { second.has(ramp) }
-  require every ramp in second.ramps { first.has(ramp) }
-  claim identical(first.picture(), second.picture())
-
-  same_members_sorted(first.picture(), second.picture(), (a, b) => a < b)
 }

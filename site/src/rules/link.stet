@@ -83,9 +83,8 @@ pub proof fn a_shared_room_plays_alike(setup: Setup, drawing: Drawing) {
   }
 }
 
-// The layout, in which each figure takes a byte. Everything keeps its order and direction, which
-// can settle a tie between two contacts. The header has each part's size, so a link that's cut
-// short can't be read.
+// The layout, in which each figure takes a byte. Everything keeps its order and direction. The
+// header has each part's size, so a link that's cut short can't be read.
 spec fn holds_room(bytes: [u8], level: Level) -> Bool {
   girders_at = 6 + 6 * level.parcels.size
   plan_at = girders_at + 4 * level.girders.size

@@ -64,6 +64,21 @@ pub fn Ramp.left_to_right(self) -> Ramp {
   if @from < @to { self } else { Ramp { from: @to, to: @from } }
 }
 
+// The lines as a player sees them, with no trace of the order or the direction they were drawn in.
+pub fn picture_of(lines: [Ramp]) -> List<Ramp> {
+  claim result.size == lines.size and are_same_lines(lines, result)
+
+  lines.map(each_line => each_line.left_to_right()).sorted()
+}
+
+pub proof fn picture_has_no_history(first: [Ramp], second: [Ramp]) {
+  require are_different(first) and are_different(second)
+  require are_same_lines(first, second)
+  claim identical(picture_of(first), picture_of(second))
+
+  same_members_sorted(picture_of(first), picture_of(second), (a, b) => a < b)
+}
+
 // Whether any part of the ramp is less than one square from the peg.
 pub fn Ramp.crowds(self, spot: Peg) -> Bool {
   (run, rise) = (@to.x - @from.x, @to.y - @from.y)

@@ -1,9 +1,9 @@
 // A trial sends all of a level's parcels through one drawing. Gravity is reset between them, so
 // they never meet each other.
-import ./drawing { Drawing, picture_has_no_history }
+import ./drawing { Drawing }
 import ./flight { Flight, ends_at_rest, fly }
 import ./level { Level, Parcel }
-import ./ramp { Ramp, are_different, are_same_lines }
+import ./ramp { Ramp, are_different, are_same_lines, picture_has_no_history, picture_of }
 import ./room
 
 pub type Trial {
@@ -25,15 +25,21 @@ spec fn is_safely_home(parcel: Parcel, flight: Flight) -> Bool {
 }
 
 // The order of the surfaces settles a tie between two contacts, and a line's direction affects its
-// rounding. So a parcel is flown through the picture, which is the same however it was drawn.
+// rounding. So a parcel is flown through pictures, which are the same however they were drawn.
 fn flight_of(level: Level, index: Int, drawing: Drawing) -> Flight {
   claim last fly returned flight and identical(result, flight)
   claim before fly(parcel, surfaces) {
     parcel == level.parcels[index]
-      and room.is_whole(surfaces, level.parcels, level.girders, drawing.picture())
+      and room.is_whole(
+        surfaces,
+        level.parcels,
+        picture_of(level.girders),
+        picture_of(drawing.ramps),
+      )
   }
 
-  fly(level.parcels[index], room.surfaces(level.parcels, level.girders, drawing.picture()))
+  (girders, ramps) = (picture_of(level.girders), picture_of(drawing.ramps))
+  fly(level.parcels[index], room.surfaces(level.parcels, girders, ramps))
 }
 
 pub fn Trial.new(level: Level, drawing: Drawing) -> Trial {
@@ -52,7 +58,7 @@ pub proof fn one_picture_has_one_result(level: Level, first: Drawing, second: Dr
     identical(one.flights, other.flights)
   }
 
-  picture_has_no_history(first, second)
+  picture_has_no_history(first.ramps, second.ramps)
 }
 
 // So do two rooms whose girders look alike. No lawful room has the same girder twice.
@@ -63,6 +69,8 @@ pub proof fn girders_have_one_result(level: Level, redrawn: List<Ramp>, drawing:
       and Trial(Level { ..level, girders: redrawn }, drawing) returns other {
     identical(one.flights, other.flights)
   }
+
+  picture_has_no_history(level.girders, redrawn)
 }
 
 pub fn Trial.passes(self) -> Bool {
