@@ -1,9 +1,9 @@
 import json
-import test_tabs { BrowserTab, css, open_blank_tab, role }
+import test_tabs { BrowserTab, css, role }
 import ./paint/colors { color_of }
 import ./playing {
   all_saves, build_room_a, color_at, drag, drag_and_hold, half_solve_level_12, ink, link_to,
-  new_room, notices, open_game, open_room, outcomes, room, saved_rooms, share, skip_replay,
+  new_room, notices, open_game, open_on_phone, open_room, outcomes, room, saved_rooms, share, skip_replay,
   toggle_hold, verdict, watch_replay,
 }
 import ./rules/ramp { line }
@@ -127,11 +127,7 @@ test "on a laptop, all four side views and their switches are in sight, and hold
 
 test "on a phone, each switch is wide enough for a finger, and doesn't turn the room" {
   set_time_limit(120s)
-  tab = open_blank_tab()
-  tab.add_touch_screen()
-  tab.resize(390, 800)
-  tab.visit("/")
-  tab.set_frame_rate(4)
+  tab = open_on_phone()
   tab.tap("Level 12")
   expect tab.bounding_boxes(css(".hold")).count(box => min(box.width, box.height) >= 44.0) == 4
   expect tab.bounding_boxes(css(".window")).all(box => box.width >= 79.0)

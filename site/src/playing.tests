@@ -1,6 +1,6 @@
 // Steps and questions that the page tests share. Places are in the room's own squares.
 import json
-import test_tabs { BrowserTab, css, open_tab, wait }
+import test_tabs { BrowserTab, css, open_blank_tab, open_tab, wait }
 import ./rules/album { Album }
 import ./rules/link { code_for }
 import ./rules/ramp { Ramp }
@@ -10,6 +10,15 @@ import ./rules/shelf { Room }
 // Few frames make a replay quick to test.
 pub fn open_game(address: Str = "/", browser: Str = "tab") -> BrowserTab {
   tab = open_tab(address, browser: browser)
+  tab.set_frame_rate(4)
+  tab
+}
+
+pub fn open_on_phone() -> BrowserTab {
+  tab = open_blank_tab()
+  tab.add_touch_screen()
+  tab.resize(390, 800)
+  tab.visit("/")
   tab.set_frame_rate(4)
   tab
 }
@@ -41,6 +50,16 @@ pub fn drag_and_hold(tab: BrowserTab, x1: F64, y1: F64, x2: F64, y2: F64) {
 pub fn drag(tab: BrowserTab, x1: F64, y1: F64, x2: F64, y2: F64) {
   drag_and_hold(tab, x1, y1, x2, y2)
   tab.pointer_up()
+}
+
+pub fn touch(tab: BrowserTab, x: F64, y: F64) {
+  tab.finger_down(room(), pixels_to(tab, room(), x), pixels_to(tab, room(), y))
+}
+
+pub fn swipe(tab: BrowserTab, x1: F64, y1: F64, x2: F64, y2: F64) {
+  touch(tab, x1, y1)
+  tab.finger_move(room(), pixels_to(tab, room(), x2), pixels_to(tab, room(), y2))
+  tab.finger_up()
 }
 
 pub fn ink(tab: BrowserTab) -> Text { tab.texts(css(".ink-count")).join("") }
