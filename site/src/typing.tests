@@ -1,6 +1,11 @@
 // The title, labels and bottle that are on show are those that the room uses.
 import test_tabs { BrowserTab, css }
-import ./playing { ink, new_room, notices, open_on_phone, outcomes, skip_replay, swipe }
+import ./playing {
+  drag, ink, new_room, notices, open_on_phone, outcomes, room, saved_rooms, skip_replay, swipe,
+  touch,
+}
+import ./rules/gesture { Tool }
+import ./rules/shelf { Room }
 
 with test_tabs
 
@@ -8,6 +13,14 @@ fn new_room_on_phone() -> BrowserTab {
   tab = open_on_phone()
   new_room(tab)
   tab
+}
+
+const fields: List<Text> = ["Title", "Bottle", "Plumb’s label", "Oolu’s label"]
+
+fn expect_fields_to_show_the_room(tab: BrowserTab) {
+  level = saved_rooms(tab)[0].level
+  expect fields.map(field => tab.value(field))
+    == [level.title, "{level.bottle}", "{level.parcels[0].limit}", "{level.parcels[1].limit}"]
 }
 
 test "a finger's stroke takes the label that was just typed, as a step of its own" {
@@ -42,4 +55,43 @@ test "a finger's stroke is paid for from the bottle that was just typed, unless 
   tab.type("Bottle", typed)
   swipe(tab, 1.0, 20.0, 5.0, 20.0)
   expect tab.value("Bottle") == bottle and ink(tab) == count and notices(tab) == [reason]
+}
+
+// Reads the notices, and the room after each Undo until it's as it was at the start.
+fn take_back(tab: BrowserTab, start: Room) -> (List<Text>, List<Room>) {
+  said = notices(tab)
+  var versions = List<Room>()
+  while saved_rooms(tab) != [start] {
+    expect versions.size < 2
+    versions.extend(saved_rooms(tab))
+    tab.press_in(room(), "ctrl+z")
+  }
+
+  (said, versions)
+}
+
+test "with any tool, a finger ends any entry as it comes down, and does just what a mouse does" {
+  set_time_limit(120s)
+  tool = each(Tool.all)
+  tab = new_room_on_phone()
+  swipe(tab, 8.0, 10.0, 16.0, 14.0)
+  tab.tap(tool.label)
+  start = saved_rooms(tab)[0]
+
+  // Move takes Plumb's hatch, and Adjust and Erase take the ramp.
+  (x, y) = if tool == :move { (10.0, 5.0) } else { (12.0, 12.0) }
+  for (field, typed) in [("Title", "Lobby"), ("Bottle", "10"), ("Oolu’s label", "31")] {
+    tab.type(field, typed)
+    touch(tab, x, y)
+    expect_fields_to_show_the_room(tab)
+    tab.cancel_touch()
+    _ = take_back(tab, start)
+
+    tab.type(field, typed)
+    swipe(tab, x, y, x - 3.0, y + 2.0)
+    by_finger = take_back(tab, start)
+    tab.type(field, typed)
+    drag(tab, x, y, x - 3.0, y + 2.0)
+    expect by_finger == take_back(tab, start) and not by_finger.1.is_empty()
+  }
 }
