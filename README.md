@@ -49,6 +49,8 @@ room** copies the open level or room, without its ramps or hints.
 
 - A room has a title of 1 to 40 characters, a bottle of 1 to 60 ink, two to four different guests
   with labels of 1 to 30, and up to 12 different girders, which cost no ink.
+- What's typed is taken or refused when you press Enter, leave the field, or begin a stroke with any
+  tool, by mouse or by touch.
 - **Move** carries a hatch or a tray, **Girder** draws a girder, and **Erase** rubs out girders as
   well as ramps. Strokes and changes to the room are steps of one Undo and Redo.
 - Trays lie wholly in the room, and may touch a wall but not each other. A hatch's middle is at least

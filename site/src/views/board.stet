@@ -13,6 +13,15 @@ import ../state/viewpoint
 import ./canvas { Canvas }
 
 pub view Board() {
+  // A mouse takes the focus out of a field as it's pressed, but a finger that drags doesn't. The
+  // press is heard on its way down, since a field's change can't run inside the room's own handler.
+  task end_entry_before_each_stroke {
+    document.on_pointerdown(
+      press => if press.target?.as<HTMLElement>()?.id == "room" { end_entry() },
+      capture: true,
+    )
+  }
+
   <Canvas
     id="room"
     class="room tool-{game.tool.name}"
@@ -43,6 +52,11 @@ pub view Board() {
     on.blur={game.cancel_gesture()}
     on.pointerleave={pointer.leave()}
   />
+}
+
+fn end_entry() {
+  field = document.active_element?.as<HTMLInputElement>() else return
+  if field.type is "text" | "number" { field.blur() }
 }
 
 fn paint(brush: Brush) {
