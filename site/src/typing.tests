@@ -1,8 +1,8 @@
 // The title, labels and bottle that are on show are those that the room uses.
 import test_tabs { BrowserTab, css }
 import ./playing {
-  drag, ink, new_room, notices, open_on_phone, outcomes, room, saved_rooms, skip_replay, swipe,
-  touch,
+  build_room_a, drag, ink, new_room, notices, open_on_phone, outcomes, room, saved_rooms,
+  skip_replay, swipe, touch,
 }
 import ./rules/gesture { Tool }
 import ./rules/shelf { Room }
@@ -94,4 +94,31 @@ test "with any tool, a finger ends any entry as it comes down, and does just wha
     drag(tab, x, y, x - 3.0, y + 2.0)
     expect by_finger == take_back(tab, start) and not by_finger.1.is_empty()
   }
+}
+
+test "a figure that isn't a whole number is refused with the reason, and put back" {
+  set_time_limit(120s)
+  key = each("enter", "tab")
+  tab = build_room_a()
+  label_reason = "A label has to be a whole number from 1 to 30."
+  bottle_reason = "A bottle has to hold a whole number of ink, from 1 to 60."
+  for (field, typed, kept, reason) in [
+    ("Plumb’s label", "10.5", "15", label_reason),
+    ("Plumb’s label", "10.0", "15", label_reason),
+    ("Plumb’s label", "1e1", "15", label_reason),
+    ("Bottle", "8.5", "30", bottle_reason),
+    ("Bottle", "12.5", "30", bottle_reason),
+  ] {
+    tab.type(field, typed)
+    tab.press(key)
+    expect tab.value(field) == kept and notices(tab) == [reason]
+  }
+
+  skip_replay(tab)
+  expect outcomes(tab) == ["Delivered", "Delivered"] and ink(tab) == "9 used 21 left"
+  tab.click("Undo")
+  expect ink(tab) == "0 used 30 left" and tab.is_disabled("Undo")
+  tab.type("Plumb’s label", "10")
+  tab.press(key)
+  expect saved_rooms(tab)[0].level.parcels[0].limit == 10 and notices(tab) == []
 }
