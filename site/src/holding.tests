@@ -3,8 +3,8 @@ import test_tabs { BrowserTab, css, role }
 import ./paint/colors { color_of }
 import ./playing {
   all_saves, build_room_a, color_at, drag, drag_and_hold, half_solve_level_12, ink, link_to,
-  new_room, notices, open_game, open_on_phone, open_room, outcomes, room, saved_rooms, share, skip_replay,
-  toggle_hold, verdict, watch_replay,
+  new_room, notices, open_game, open_on_phone, open_room, outcomes, room, saved_rooms, share,
+  skip_replay, toggle_hold, verdict, watch_replay,
 }
 import ./rules/ramp { line }
 import ./rules/shelf { Room }

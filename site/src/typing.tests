@@ -1,4 +1,5 @@
 // The title, labels and bottle that are on show are those that the room uses.
+import random
 import test_tabs { BrowserTab, css }
 import ./playing {
   build_room_a, drag, ink, new_room, notices, open_on_phone, outcomes, room, saved_rooms,
@@ -121,4 +122,32 @@ test "a figure that isn't a whole number is refused with the reason, and put bac
   tab.type("Plumb’s label", "10")
   tab.press(key)
   expect saved_rooms(tab)[0].level.parcels[0].limit == 10 and notices(tab) == []
+}
+
+type Ending = enter | tab | stroke
+
+// A browser lets a number field have just these keys. A plain figure is listed too, to be taken.
+const scraps: List<Text> = [
+  "", "", "0", "1", "2", "12", "99999999999999999999", ".", ".5", "e", "e1", "-",
+]
+
+test "whatever is typed as a figure is either used as it stands, or refused with one notice" {
+  set_time_limit(120s)
+  ending = each(Ending.all)
+  tab = new_room_on_phone()
+  var rng = random.new(u32(Int(ending)))
+  for _ in 0..16 {
+    field = fields[1 + rng.below(3)]
+    typed = List.filled_by(2, _ => scraps[rng.below(scraps.size)]).join("")
+    before = tab.value(field)
+    tab.type(field, typed)
+    if ending == :stroke { swipe(tab, 2.0, 20.0, 2.0, 20.0) } else { tab.press(ending.name) }
+    expect_fields_to_show_the_room(tab)
+    figure = typed.parse_digits(10) else 0
+    if 1 <= figure <= (if field == "Bottle" { 60 } else { 30 }) {
+      expect tab.value(field) == "{figure}" and notices(tab) == []
+    } else {
+      expect tab.value(field) == before and notices(tab).size == 1
+    }
+  }
 }
