@@ -50,7 +50,7 @@ room** copies the open level or room, without its ramps or hints.
 - A room has a title of 1 to 40 characters, a bottle of 1 to 60 ink, two to four different guests
   with labels of 1 to 30, and up to 12 different girders, which cost no ink.
 - What's typed is taken or refused when you press Enter, leave the field, or begin a stroke with any
-  tool, by mouse or by touch.
+  tool, by mouse or by touch. Labels and bottles are whole numbers, so 10.5, 10.0 and 1e1 are refused.
 - **Move** carries a hatch or a tray, **Girder** draws a girder, and **Erase** rubs out girders as
   well as ramps. Strokes and changes to the room are steps of one Undo and Redo.
 - Trays lie wholly in the room, and may touch a wall but not each other. A hatch's middle is at least
@@ -219,6 +219,8 @@ The brief left some things open, and these are the choices made:
   new tab opens the latest of any. If that room has gone, it opens level 1.
 - A title's characters are Unicode code points, so an emoji that's made of several counts as several.
   It's kept just as it was typed, and can't be all spaces or hold a line break.
+- A label or bottle that's typed as "010", "10." or "+10" is taken as 10. The browser's number field
+  drops that point or sign before the page sees it.
 - A link keeps the order and direction of the author's ramps, which is the order of the hints, and of
   the girders. So redrawing either in another order gives a link to another room.
 - A link is taken out of the address once it has been read, even if it was refused. An author who

@@ -126,7 +126,7 @@ test "a figure that isn't a whole number is refused with the reason, and put bac
 
 type Ending = enter | tab | stroke
 
-// A browser lets a number field have just these keys. A plain figure is listed too, to be taken.
+// A number field ignores most other keys. The blanks make it likelier that a scrap stands alone.
 const scraps: List<Text> = [
   "", "", "0", "1", "2", "12", "99999999999999999999", ".", ".5", "e", "e1", "-",
 ]
@@ -143,11 +143,24 @@ test "whatever is typed as a figure is either used as it stands, or refused with
     tab.type(field, typed)
     if ending == :stroke { swipe(tab, 2.0, 20.0, 2.0, 20.0) } else { tab.press(ending.name) }
     expect_fields_to_show_the_room(tab)
-    figure = typed.parse_digits(10) else 0
+
+    // The browser hands "12." to the page as "12".
+    figure = (typed.strip_suffix(".") else typed).parse_digits(10) else 0
     if 1 <= figure <= (if field == "Bottle" { 60 } else { 30 }) {
       expect tab.value(field) == "{figure}" and notices(tab) == []
     } else {
       expect tab.value(field) == before and notices(tab).size == 1
     }
   }
+}
+
+test "text that's no number at all gets just the one notice when a stroke ends it" {
+  tab = new_room_on_phone()
+  tab.type("Bottle", "--")
+  if each(false, true) { swipe(tab, 1.0, 20.0, 5.0, 20.0) } else { drag(tab, 1.0, 20.0, 5.0, 20.0) }
+  expect tab.value("Bottle") == "30"
+    and ink(tab) == "4 used 26 left"
+    and not tab.is_focused("Bottle")
+  expect not tab.has_text(css("body"), "Please enter")
+  expect notices(tab) == ["A bottle has to hold a whole number of ink, from 1 to 60."]
 }

@@ -50,6 +50,9 @@ pub table reason_for(fault: Fault) -> Str {
   :no_place_for_guest => "There’s no place for another hatch and tray. Erase a girder or a ramp."
 }
 
+pub const label_is_not_whole = "A label has to be a whole number from 1 to 30."
+pub const bottle_is_not_whole = "A bottle has to hold a whole number of ink, from 1 to 60."
+
 // A short reason, for the faults that dragging can cause.
 pub table tag_for_fault(fault: Fault) -> Str {
   :too_many_girders  => "No girders left"
