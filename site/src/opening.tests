@@ -1,0 +1,69 @@
+// One link shelves one room, and opening it changes no other room or level.
+import json
+import test_tabs { BrowserTab, css }
+import ./playing { drag, ink, open_game, saved_rooms, shelved }
+import ./rules/link { as_posted }
+import ./rules/ramp { line }
+import ./rules/shelf { Room }
+import ./rules/trials { room_a }
+
+with test_tabs
+
+// Room A, which is a copy of level 1 with a par of 9.
+const link_a: Text = "/#room=011e02000117000f0a051618010e0e130200080a100e"
+  + "54776f20536964657320746f2045766572797468696e67"
+
+const unsealed = "Two Sides to Everything Received"
+const sealed = "Two Sides to Everything Received · Gold seal"
+
+fn best(tab: BrowserTab) -> List<Text> { tab.texts(css(".best span")) }
+fn draw_gold(tab: BrowserTab) { drag(tab, 9.0, 10.0, 15.0, 13.0) }
+
+fn room_keys(tab: BrowserTab) -> List<Text> {
+  tab.stored_keys(:local).filter(key => key.starts_with("room/"))
+}
+
+test "two tabs that open a link at once share one room, which the link opens from then on" {
+  // A tab in another browser stands in for one whose save hasn't reached this tab yet.
+  (unheard, tab) = (open_game(link_a, browser: "unheard"), open_game(link_a))
+  for key in room_keys(unheard) { tab.store(:local, key, unheard.stored(:local, key)) }
+  expect shelved(tab) == [unsealed]
+  draw_gold(tab)
+  tab.close()
+  later = open_game(link_a)
+  expect ink(later) == "7 used 23 left" and best(later) == ["Your best is 7."]
+  expect shelved(later) == [sealed]
+}
+
+test "a link that was first opened while storage was full still has one room" {
+  first = open_game()
+  first.set_storage_full(true)
+  first.visit(link_a)
+  expect room_keys(first) == []
+  first.set_storage_full(false)
+  second = open_game(link_a)
+  draw_gold(first)
+  expect saved_rooms(first).map(saved => saved.draft) == [[line(9, 10, 15, 13)]]
+  expect ink(second) == "7 used 23 left" and shelved(second) == [sealed]
+}
+
+test "of twins that are already on the shelf, a link opens the one with a best, and both stay" {
+  tab = open_game()
+  (winner, gold) = (each(1, 2), [line(9, 10, 15, 13)])
+  for serial in 1..=2 {
+    blank = Room {
+      serial: u32(serial),
+      origin: :received,
+      level: as_posted(room_a()),
+      draft: [],
+      best: none,
+    }
+
+    twin = if serial == winner { Room { ..blank, best: gold } } else { blank }
+    tab.store(:local, "room/{serial}", json.encode(twin))
+  }
+
+  later = open_game(link_a)
+  expect best(later) == ["Your best is 7."] and room_keys(later) == ["room/1", "room/2"]
+  expect shelved(later) == (if winner == 1 { [sealed, unsealed] } else { [unsealed, sealed] })
+}
