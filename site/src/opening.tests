@@ -1,7 +1,8 @@
 // One link shelves one room, and opening it changes no other room or level.
 import json
+import random
 import test_tabs { BrowserTab, css }
-import ./playing { drag, ink, open_game, saved_rooms, shelved }
+import ./playing { drag, ink, link_to, new_room, open_game, saved_rooms, shelved }
 import ./rules/link { as_posted }
 import ./rules/ramp { line }
 import ./rules/shelf { Room }
@@ -66,4 +67,31 @@ test "of twins that are already on the shelf, a link opens the one with a best, 
   later = open_game(link_a)
   expect best(later) == ["Your best is 7."] and room_keys(later) == ["room/1", "room/2"]
   expect shelved(later) == (if winner == 1 { [sealed, unsealed] } else { [unsealed, sealed] })
+}
+
+test "however many tabs open links without hearing of each other, each link has one room" {
+  set_time_limit(120s)
+  var rng = random.new(each(0..2))
+  var links: List<Text> = [
+    link_a,
+    "/#room={link_a["/#room=".size..].upper_ascii()}",
+    link_to(room_a([:bottle(9)])),
+    link_to(room_a([:title("Lobby")])),
+  ]
+  tab = open_game()
+  for browser in ["first", "second", "third"] {
+    unheard = open_game(browser: browser)
+    rng.shuffle(edit links)
+    for address in links {
+      if rng.below(4) == 0 { new_room(unheard) }
+      unheard.visit(address)
+    }
+
+    for key in room_keys(unheard) { tab.store(:local, key, unheard.stored(:local, key)) }
+    unheard.close()
+  }
+
+  received = saved_rooms(tab).filter(saved => saved.origin == :received)
+  expect received.map(saved => (saved.level.title, saved.level.bottle)).sorted()
+    == [("Lobby", 30), ("Two Sides to Everything", 9), ("Two Sides to Everything", 30)]
 }

@@ -52,12 +52,28 @@ pub fn Shelf.in_order(self) -> List<(Text, Room)> {
   @rooms.map((id, room) => (id, room)).sorted_by(((id, room)) => (room.serial, id))
 }
 
+spec fn has_more_to_show(room: Room, other: Room) -> Bool {
+  match (room.score(), other.score()) {
+    (some(_), none) => true
+    (some(ink), some(others)) if ink != others => ink < others
+    (none, some(_)) => false
+    else => room.draft != [] and other.draft == []
+  }
+}
+
 // The id of the room that came in the same link as this one, if it's been shelved.
 pub fn Shelf.find_received(self, level: Level) -> Text? {
   claim if result is some(id) {
     @rooms.get(id) is some(room) and room.origin == :received and room.level == level
   } else {
     every _, room in @rooms { room.origin == :built or room.level != level }
+  }
+
+  // An old shelf may have twins. A link never hides a better best, or else a drawing, in the other.
+  claim if result is some(id) and @rooms.get(id) is some(found) {
+    every _, twin in @rooms {
+      twin.origin == :built or twin.level != level or not has_more_to_show(twin, found)
+    }
   }
 
   for id, room in @rooms {

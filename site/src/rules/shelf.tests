@@ -54,6 +54,28 @@ test "a link finds its own room, and none with another bottle or drawing" {
   expect two_rooms().find_received(Level { ..posted, plan: [at_par] }) is none
 }
 
+test "of any twins, a link finds the one with the lowest best, or else one with a drawing" {
+  // These are drafts and bests, from the least to show to the most.
+  (stray, dearer) = (line(1, 20, 3, 20), line(8, 10, 16, 14))
+  ranked: List<(List<Ramp>, List<Ramp>?)> = [
+    ([], none),
+    ([stray], none),
+    ([], [dearer]),
+    ([stray], [dearer]),
+    ([], [at_par]),
+    ([stray], [at_par]),
+  ]
+  ranks: List<Int> = [each(0..6), each(0..6), each(0..6)]
+  var shelf = two_rooms()
+  gift = shelf.rooms.swap_remove("gift") else panic("no such room")
+  for i, rank in ranks {
+    shelf.rooms["{i}"] = Room { ..gift, draft: ranked[rank].0, best: ranked[rank].1 }
+  }
+
+  found = room_of(shelf, shelf.find_received(gift.level) else "")
+  expect (found.draft, found.best) == ranked[ranks.max() else 0]
+}
+
 test "no seal's limit is above the bottle" {
   expect [30, 12, 9].map(ink => as_posted(room_a([:bottle(ink)])).silver_limit()) == [13, 12, 9]
 }
