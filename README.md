@@ -61,7 +61,10 @@ room** copies the open level or room, without its ramps or hints.
   and the room doesn't pass without ramps. An author wins no seal.
 - A link shelves its room and opens it blank. It plays like a level, with the author's ink as par and
   the author's ramps as hints, and can be copied but not edited. The same link returns to the same
-  room. One that can't be read, or couldn't have been shared, is refused and saves nothing.
+  room, even in two tabs at once. One that can't be read, or couldn't have been shared, is refused
+  and saves nothing.
+- If an old shelf has a link's room twice, both stay. The link opens the one with the lower best, or
+  else one with a drawing, or else the first.
 - The browser keeps the shelf, and a reload returns to the open room. Two tabs share a room as they
   do a level, and if one deletes it, the other goes to level 1. A damaged saved room is dropped, and
   costs nothing else. Rooms don't count toward Postmaster General.

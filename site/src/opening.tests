@@ -2,7 +2,7 @@
 import json
 import random
 import test_tabs { BrowserTab, css }
-import ./playing { drag, ink, link_to, new_room, open_game, saved_rooms, shelved }
+import ./playing { delete_room, drag, ink, link_to, new_room, open_game, saved_rooms, shelved }
 import ./rules/link { as_posted }
 import ./rules/ramp { line }
 import ./rules/shelf { Room }
@@ -94,4 +94,42 @@ test "however many tabs open links without hearing of each other, each link has 
   received = saved_rooms(tab).filter(saved => saved.origin == :received)
   expect received.map(saved => (saved.level.title, saved.level.bottle)).sorted()
     == [("Lobby", 30), ("Two Sides to Everything", 9), ("Two Sides to Everything", 30)]
+}
+
+test "a second tab that opens a link gets the work that the first couldn't save" {
+  first = open_game()
+  first.set_storage_full(true)
+  first.visit(link_a)
+  draw_gold(first)
+  first.set_storage_full(false)
+  second = open_game(link_a)
+  for tab in [first, second] {
+    expect ink(tab) == "7 used 23 left" and best(tab) == ["Your best is 7."]
+  }
+
+  expect room_keys(first).size == 1
+}
+
+test "a deleted room's link opens it blank, with nothing to undo and no hints" {
+  set_time_limit(120s)
+  tab = open_game(link_a)
+  draw_gold(tab)
+  tab.click("Hint")
+
+  // It's deleted in this tab or another, while it's open here or not.
+  deleter = if each(false, true) { open_game() } else { tab }
+  if each(false, true) { tab.click("Level 2") }
+  delete_room(deleter, 1)
+  deleter.visit(link_a)
+  tab.visit(link_a)
+  expect ink(tab) == "0 used 30 left" and best(tab) == [] and shelved(tab) == [unsealed]
+  expect tab.is_disabled("Undo") and tab.is_visible("Hint")
+}
+
+test "a damaged room's link shelves it afresh, once, and leaves the damaged text alone" {
+  tab = open_game(link_a)
+  key = room_keys(tab)[0]
+  tab.store(:local, key, `{"serial":1,"orig`)
+  for _ in 0..2 { expect shelved(open_game(link_a)) == [unsealed] }
+  expect tab.stored(:local, key) == `{"serial":1,"orig` and room_keys(tab).size == 2
 }

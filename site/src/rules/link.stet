@@ -51,8 +51,11 @@ pub fn code_for(setup: Setup) -> Text? {
   claim if result is some(code) { code.size <= 956 }
 
   level = as_posted(setup)
-  if could_be_shared(level) { codec.hex(pack(level)) } else { none }
+  if could_be_shared(level) { spelling_of(level) } else { none }
 }
+
+// The same for a room wherever it's worked out, even from a link whose letters have changed case.
+pub fn spelling_of(level: Level) -> Text { codec.hex(pack(level)) }
 
 // This is none if the code can't be read, or holds anything that couldn't have been shared.
 pub fn room_in(code: Str) -> Level? {

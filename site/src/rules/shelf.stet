@@ -37,15 +37,21 @@ pub fn Room.setup(self) -> Setup {
   Setup { level: @level, drawing: @level.drawing_of(@draft) else panic("a draft is lawful") }
 }
 
+pub fn Room.is_unplayed(self) -> Bool { @draft.is_empty() and @best is none }
 pub fn Room.best_drawing(self) -> Drawing? { @level.drawing_of(try @best) }
 pub fn Room.score(self) -> Int? { Trial(@level, try @best_drawing()).score() }
+
+// Less is better.
+fn Room.rank_among_twins(self) -> (Bool, Int, Bool) {
+  if @score() is some(ink) { (false, ink, @draft.is_empty()) } else { (true, 0, @draft.is_empty()) }
+}
 
 fn Room.record(edit self, setup: Setup) {
   if @origin == :built { @level = setup.level }
   if @level == setup.level { @draft = setup.drawing.ramps }
 }
 
-// Each room is under an id that no other has had.
+// A deleted room's id is used again only if its link is opened again.
 pub data Shelf { rooms: Map<Text, Room> = Map() }
 
 pub fn Shelf.in_order(self) -> List<(Text, Room)> {
@@ -76,11 +82,8 @@ pub fn Shelf.find_received(self, level: Level) -> Text? {
     }
   }
 
-  for id, room in @rooms {
-    if room.origin == :received and room.level == level { return id }
-  }
-
-  none
+  twins = @in_order().filter(((_, room)) => room.origin == :received and room.level == level)
+  twins.min_by(((_, room)) => room.rank_among_twins())?.0
 }
 
 // Shelves a blank room. Returns false if the shelf is full.

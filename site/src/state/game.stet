@@ -13,6 +13,7 @@ import ../rules/setup { Change, Setup }
 import ../rules/shelf { Origin }
 import ../rules/trial { Trial }
 import ../wording
+import ./hints
 import ./progress { Place }
 import ./replay
 import ./rooms
@@ -68,7 +69,7 @@ tested claim @dispatch.sent_count() > 0
 pub fn open(chosen: Place) {
   if chosen == @place { return }
   saved = progress.draft_at(chosen) else return
-  @set_aside[@place] = (@setup, @history)
+  if progress.draft_at(@place) is not none { @set_aside[@place] = (@setup, @history) }
   @place = chosen
   (@setup, @history) = @set_aside.swap_remove(chosen) else (saved, History<Setup>.new())
   @holds = Holds()
@@ -77,6 +78,12 @@ pub fn open(chosen: Place) {
   viewpoint.reset()
   progress.remember_place(chosen)
   send_mail()
+}
+
+// A deleted room's link brings it back under the same id, and it has to start afresh.
+pub fn forget_room(id: Str) {
+  @set_aside.swap_remove(:room(id))
+  hints.forget(:room(id))
 }
 
 pub live tools = Tool.all.filter(each_tool => @is_building or not each_tool.is_for_authors)

@@ -19,3 +19,5 @@ pub live is_newcomer =
 pub fn show_next_or_hide() {
   @taken_by_place[game.place] = if @are_all_shown { 0 } else { @taken + 1 }
 }
+
+pub fn forget(place: Place) { @taken_by_place.swap_remove(place) }

@@ -5,6 +5,7 @@ import page
 import storage
 import widgets/toasts
 import ../rules/level { Level }
+import ../rules/link
 import ../rules/setup { Setup }
 import ../rules/shelf { Origin, Room, Shelf }
 import ../rules/trial { Trial }
@@ -46,25 +47,39 @@ fn read_again() {
   latest = saved_texts()
   for id, text in @known {
     if latest.get(id) != text { @shelf.rooms.swap_remove(id) }
+    if not latest.has(id) { game.forget_room(id) }
   }
 
+  earlier = replace(edit @known, copy latest)
   for id, text in latest {
-    if @known.get(id) != text { @shelf.rooms[id] = Room.from_saved(text) else continue }
-  }
+    if earlier.get(id) == text { continue }
+    room = Room.from_saved(text) else continue
 
-  @known = latest
+    // A room that's still on the shelf here was never saved, and another tab has opened its link.
+    has_unsaved_work = @shelf.rooms.get(id) is some(unsaved) and not unsaved.is_unplayed()
+    if has_unsaved_work and room.is_unplayed() { save(id) } else { @shelf.rooms[id] = room }
+  }
 }
 
 // Returns the new room's id, or none if the shelf is full.
 pub fn add(origin: Origin, level: Level) -> Text? {
-  id = page.uuid()
+  id = if origin == :built { page.uuid() } else { id_for_received(level) }
   if not @shelf.add(id, origin, level) { return none }
   save(id)
   id
 }
 
+// Every tab comes to the same id, so two that haven't heard of each other still shelve one room.
+// It steps over a damaged room, whose text stays in the browser.
+fn id_for_received(level: Level) -> Text {
+  var id = link.spelling_of(level)
+  while @known.has(id) { id.add("+") }
+  id
+}
+
 pub fn remove(id: Str) {
   @shelf.rooms.swap_remove(id)
+  game.forget_room(id)
   save(id)
 }
 
