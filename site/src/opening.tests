@@ -2,7 +2,9 @@
 import json
 import random
 import test_tabs { BrowserTab, css }
-import ./playing { delete_room, drag, ink, link_to, new_room, open_game, saved_rooms, shelved }
+import ./playing {
+  delete_room, drag, ink, link_to, new_room, open_game, saved_rooms, shelved, toggle_hold,
+}
 import ./rules/link { as_posted }
 import ./rules/ramp { line }
 import ./rules/shelf { Room }
@@ -132,4 +134,22 @@ test "a damaged room's link shelves it afresh, once, and leaves the damaged text
   tab.store(:local, key, `{"serial":1,"orig`)
   for _ in 0..2 { expect shelved(open_game(link_a)) == [unsealed] }
   expect tab.stored(:local, key) == `{"serial":1,"orig` and room_keys(tab).size == 2
+}
+
+test "a link in a new tab gives no seal to the level whose mail is held in another" {
+  first = open_game()
+  toggle_hold(first, "Oolu")
+  draw_gold(first)
+  second = open_game(link_a)
+  for tab in [first, second] { expect tab.count(css(".sealed")) == 0 and best(tab) == [] }
+  toggle_hold(first, "Oolu")
+  expect best(first) == ["Your best is 7."] and second.is_visible("Level 1, gold seal")
+}
+
+test "nor does it give one to a received room whose mail is held" {
+  first = open_game(link_a)
+  toggle_hold(first, "Oolu")
+  draw_gold(first)
+  second = open_game(link_to(room_a([:bottle(9)])))
+  expect shelved(second) == [unsealed, unsealed] and best(first) == []
 }
