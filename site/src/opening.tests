@@ -1,10 +1,12 @@
 // One link shelves one room, and opening it changes no other room or level.
 import json
 import random
-import test_tabs { BrowserTab, css }
+import test_tabs { BrowserTab, css, open_blank_tab }
 import ./playing {
-  delete_room, drag, ink, link_to, new_room, open_game, saved_rooms, shelved, toggle_hold,
+  delete_room, drag, heading, ink, link_to, new_room, open_game, outcomes, saved_rooms, shelved,
+  watch_replay, toggle_hold,
 }
+import ./rules/album { Album }
 import ./rules/link { as_posted }
 import ./rules/ramp { line }
 import ./rules/shelf { Room }
@@ -152,4 +154,41 @@ test "nor does it give one to a received room whose mail is held" {
   draw_gold(first)
   second = open_game(link_to(room_a([:bottle(9)])))
   expect shelved(second) == [unsealed, unsealed] and best(first) == []
+}
+
+test "however a tab arrives, just the level or room that it opens on wins its seal" {
+  set_time_limit(120s)
+  last_room = each("", "waiting", "deleted")
+  address = each(Text("/"), "/#room=00", link_a, link_to(room_a([:title("Lobby")])))
+
+  // Level 1 and room A each have a drawing that was finished with mail held.
+  (tab, gold) = (open_blank_tab(), [line(9, 10, 15, 13)])
+  var drafts = Album {}
+  drafts.by_level[1] = gold
+  waiting = Room {
+    serial: 1,
+    origin: :received,
+    level: as_posted(room_a()),
+    draft: gold,
+    best: none,
+  }
+
+  tab.store(:local, "drafts", json.encode(drafts))
+  tab.store(:local, "room/waiting", json.encode(waiting))
+  tab.store(:local, "open_room", json.encode(Text(last_room)))
+  tab.visit(address)
+  tab.set_frame_rate(4)
+
+  is_on_level = heading(tab) == "Level 1 of 12: Two Sides to Everything"
+  is_in_room_a = heading(tab) == "Workshop · Received: Two Sides to Everything"
+  is_in_lobby = heading(tab) == "Workshop · Received: Lobby"
+  expect is_on_level or is_in_room_a or is_in_lobby
+  expect tab.is_visible("Level 1, gold seal") == is_on_level
+  expect (tab.stored(:local, "bests") is not none) == is_on_level
+  expect saved_rooms(tab)[0]
+    == (if is_in_room_a { Room { ..waiting, best: gold } } else { waiting })
+
+  // The replay has begun by itself.
+  watch_replay()
+  expect not outcomes(tab).has("On its way")
 }
