@@ -176,9 +176,8 @@ A *trial* sends all of a level's parcels through one drawing, and a *flight* is 
   never changes a received room's layout, or gives a built room a best. A shelf that has 30 rooms
   takes no more. Saving or deleting a room writes only to that room's place in the browser.
 - Only tested: That work is saved to the right room, that the levels' saves are left alone, that tabs
-  follow each other, and that only a damaged room is dropped.
-- Known to fail: A link that's opened in a new tab can give the last level that was open a best and a
-  seal, if its drawing was finished with mail held. See REVIEWS.md.
+  follow each other, and that only a damaged room is dropped. Also that a new tab wins a seal only for
+  the level or room that it really opens on.
 
 **A parcel that's sent flies exactly as it would with nothing held.**
 

@@ -27,6 +27,9 @@ pub var gesture: Handling? = none
 
 var holds = Holds()
 
+// A tab starts out at the last place, but isn't really there until it has looked for a link.
+var has_arrived = false
+
 // Each place that isn't open, as the player left it.
 var set_aside = Map<Place, (Setup, History<Setup>)>()
 
@@ -168,11 +171,16 @@ fn start_trial() {
   send_mail()
 }
 
-task first_post { send_mail() }
+pub fn arrive() {
+  if @has_arrived { return }
+  @has_arrived = true
+  send_mail()
+}
 
 // Every change to the place, its room, its drawing or the holds ends here, and drops any gesture.
 // A drawing that was made with mail held may first pass after any of them.
 fn send_mail() {
+  if not @has_arrived { return }
   @gesture = none
   @holds.fit_to(@setup.level.parcels)
   replay.play()

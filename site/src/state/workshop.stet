@@ -37,9 +37,12 @@ task open_links {
   restart on router.fragment()
 
   fragment = router.fragment()
-  code = fragment.strip_prefix(link_prefix) else return
-  receive(code)
-  router.replace("/")
+  if fragment.strip_prefix(link_prefix) is some(code) {
+    receive(code)
+    router.replace("/")
+  }
+
+  game.arrive()
 }
 
 // A refusal stays until it's dismissed, since a link may be opened in a tab that's out of sight.
