@@ -92,6 +92,27 @@ test "the best drawing outlasts worse ones and a reload, and can be brought back
   expect ink(tab) == "7 used 23 left"
 }
 
+test "the best isn't offered back once it's been drawn from its other end" {
+  tab = open_game()
+  drag(tab, 9.0, 10.0, 15.0, 13.0)
+  tab.click("Clear")
+  expect tab.is_visible("Bring it back")
+  drag(tab, 15.0, 13.0, 9.0, 10.0)
+  expect tab.texts(css(".best")) == ["Your best is 7."]
+}
+
+test "the best isn't offered back once all of it has been drawn in another order" {
+  tab = open_game()
+  tab.click("Level 8")
+  drag(tab, 12.0, 5.0, 17.0, 7.0)
+  drag(tab, 7.0, 6.0, 9.0, 12.0)
+  tab.click("Clear")
+  drag(tab, 7.0, 6.0, 9.0, 12.0)
+  expect tab.is_visible("Bring it back")
+  drag(tab, 12.0, 5.0, 17.0, 7.0)
+  expect tab.texts(css(".best")) == ["Your best is 13."]
+}
+
 test "par can be beaten" {
   tab = open_game()
   tab.click("Level 4")
