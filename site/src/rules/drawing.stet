@@ -1,5 +1,5 @@
 // The player's ramps, and the bottle of ink that pays for them.
-import ./ramp { Peg, Ramp }
+import ./ramp { Peg, Ramp, are_same_lines }
 
 pub type Ink = Int where 0 <= it <= 999
 pub type Refusal = blocks_hatch | already_drawn | out_of_ink
@@ -37,6 +37,12 @@ pub fn Drawing.ink_used(self) -> Int {
 fn Drawing.blocks_hatch(self, ramp: Ramp) -> Bool { @hatches.any(hatch => ramp.crowds(hatch)) }
 
 pub fn Drawing.has(self, ramp: Ramp) -> Bool { @ramps.any(other => other.is_same_as(ramp)) }
+
+pub fn Drawing.looks_like(self, other: Drawing) -> Bool {
+  claim result == are_same_lines(@ramps, other.ramps)
+
+  @ramps == other.ramps
+}
 
 pub fn Drawing.add(edit self, ramp: Ramp) {
   spec has_room = not old @blocks_hatch(ramp) and not old @has(ramp)

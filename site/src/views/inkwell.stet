@@ -28,7 +28,7 @@ pub view Inkwell() {
     if game.best is some(best) {
       <p class="best">
         <span>"Your best is {best.ink_used()}."</span>" "
-        if best != game.drawing {
+        if not best.looks_like(game.drawing) {
           <button class="link" on.click={game.restore_best()}>"Bring it back"</button>
         }
       </p>
