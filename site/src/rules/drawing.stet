@@ -1,5 +1,5 @@
 // The player's ramps, and the bottle of ink that pays for them.
-import ./ramp { Peg, Ramp, are_same_lines }
+import ./ramp { Peg, Ramp, are_same_lines, picture_has_no_history, picture_of }
 
 pub type Ink = Int where 0 <= it <= 999
 pub type Refusal = blocks_hatch | already_drawn | out_of_ink
@@ -41,7 +41,8 @@ pub fn Drawing.has(self, ramp: Ramp) -> Bool { @ramps.any(other => other.is_same
 pub fn Drawing.looks_like(self, other: Drawing) -> Bool {
   claim result == are_same_lines(@ramps, other.ramps)
 
-  @ramps == other.ramps
+  proof if are_same_lines(@ramps, other.ramps) { picture_has_no_history(@ramps, other.ramps) }
+  picture_of(@ramps) == picture_of(other.ramps)
 }
 
 pub fn Drawing.add(edit self, ramp: Ramp) {
