@@ -17,7 +17,8 @@ It's a web page written in Stet, whose pages are experimental. It has been tried
 - The **side views** replay every delivery after each stroke, each turned so that its ambassador's
   down is down. Click one to draw with the room that way up. The slider winds the replay.
 - Match the postmaster's par for a **gold seal**. Some pars can be beaten. **Hint** pencils in the
-  postmaster's ramps, one at a time.
+  postmaster's ramps, one at a time. **Bring it back** restores your best, and is offered only when
+  your drawing has other ramps.
 - It works by touch and by keyboard too. The **?** button lists the keys. A mouse that only moves
   leaves a keyboard stroke alone, with any tool. A press abandons that stroke, and begins its own.
 
@@ -76,7 +77,6 @@ give one. The proofs are in site/src/rules, with a few in site/src/paint and sit
 are shared by all the rules below, and are only tested:
 
 - **The page.** That it hands the rules what you drew or typed, and shows and saves their answers.
-  REVIEWS.md has two bugs there.
 - **The measuring.** Where the walls and a tray's sides stand, how far a point is from a line or a
   tray, whether a tray is in the room or touches another, and whether two ramps are the same one.
 
@@ -95,6 +95,8 @@ A *trial* sends all of a level's parcels through one drawing, and a *flight* is 
 - Proved: If two drawings have the same ramps, in any order and begun from either end, their flights
   on a level are identical, in every position, knock and outcome. So are a drawing's flights in two
   lawful rooms that differ only in the order and direction of their girders.
+- Proved: A drawing counts as looking like your best exactly when it has the same ramps. That "Bring
+  it back" goes by this is only tested.
 
 **A level passes only when every parcel arrives in the same trial.**
 
@@ -150,6 +152,12 @@ A *trial* sends all of a level's parcels through one drawing, and a *flight* is 
   starts without any drafts, and keeps the bests. At the next save, the browser keeps that text under
   "drafts.unread". The bests are read in the same way, so a cut there loses every level's best.
 
+**Once you press Enter, leave a field or begin a stroke, the title, labels and bottle on show are
+those that the room uses.**
+
+- Only tested: typing.tests ends entries with each tool, by finger and by mouse, and types figures at
+  random. Its touch screen is Chromium's emulated one, which has no keyboard on the screen.
+
 **Every room that a link opens is lawful, and can be passed at its par, whoever made the link.**
 
 - Proved: A room from a link is lawful, which means that it keeps the workshop's rules above. Its
@@ -169,6 +177,13 @@ A *trial* sends all of a level's parcels through one drawing, and a *flight* is 
   that very copy. Any drawing has identical flights in the author's room and the friend's.
 - Only tested: That the copy has the author's own title, bottle and ramps. Also putting the contents
   in an address and taking them out, copying the link, and refusing one that's cut short.
+
+**One link shelves one room.**
+
+- Proved: If a link's room is on the shelf, it's found. Of twins, no other has a better best than the
+  one that's found, and none with an equal best, or equally none, has a drawing if that one is blank.
+- Only tested: That tabs which haven't heard of each other shelve it in the same place, even if one
+  couldn't save, and that a deleted room's link opens it blank.
 
 **Nothing done in one room, or by opening a link, changes another room or level.**
 
@@ -227,12 +242,16 @@ The brief left some things open, and these are the choices made:
   the girders. So redrawing either in another order gives a link to another room.
 - A link is taken out of the address once it has been read, even if it was refused. An author who
   opens their own link gets a received room, beside the one that they built.
-- Girders and ramps may cross trays and each other. If a ramp lies exactly on a girder, Erase takes
-  the ramp first. Clear leaves the girders.
+- Girders and ramps may cross trays and each other. If a ramp and a girder have the same two ends,
+  Erase takes the ramp first. Where they overlap without having the same ends, it may take either.
+  Clear leaves the girders.
 - A new guest has a label of 15, and a tray as near as it can be to the middle of their floor. If no
   lawful place is left, they're refused.
 - A saved room is dropped whole, and without a word, if its layout, draft or best can't be read or
   breaks a rule. Its text stays in the browser, and takes no place on the shelf.
+- If a change to a room can't be saved, the page says so and keeps it, but it may be lost at a reload.
+  If a link's room has never been saved, and another tab then opens that link, the work in it is saved
+  for both tabs.
 - A browser can't lock its storage, so two tabs that each shelve a thirtieth room in the same instant
   both keep theirs.
 - Share goes by what the drawing would do with all the mail sent, so holds make no difference to it.

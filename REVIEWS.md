@@ -1,5 +1,8 @@
 # Reviews
 
+Nothing below is still open. Five of the six bugs have been fixed. The owner has ruled that the other,
+which is Erase on an overlap, stays as it is, and so do the things that the eight questions ask about.
+
 ## 2027-01-08, at 25d7d00
 
 Two bugs. Neither loses a drawing, or passes one that fails.
