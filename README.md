@@ -180,10 +180,11 @@ those that the room uses.**
 
 **One link shelves one room.**
 
-- Proved: If a link's room is on the shelf, it's found. Of twins, no other has a better best than the
-  one that's found, and none with an equal best, or equally none, has a drawing if that one is blank.
-- Only tested: That tabs which haven't heard of each other shelve it in the same place, even if one
-  couldn't save, and that a deleted room's link opens it blank.
+- Proved: If a link's room is on the shelf, it's found. Among twins, the one that's found has the
+  lowest best, if any has one. If that leaves a choice, it has a drawing, if any of those does.
+- Only tested: That the page opens the room that's found, and adds no other. Also that tabs which
+  haven't heard of each other shelve a room in the same place, even if one couldn't save, and that a
+  deleted room's link opens it blank.
 
 **Nothing done in one room, or by opening a link, changes another room or level.**
 
