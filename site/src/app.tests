@@ -1,7 +1,7 @@
 import test_tabs { BrowserTab, css, open_tab, wait }
 import ./paint/colors { color_of }
 import ./playing {
-  color_at, drag, drag_and_hold, ink, open_game, outcomes, room, verdict, watch_replay,
+  color_at, drag, drag_and_hold, ink, open_game, outcomes, room, skip_replay, verdict, watch_replay,
 }
 
 with test_tabs
@@ -21,7 +21,7 @@ test "the room shows the chosen level's trays" {
 // lettering.tests reads what the figures say, with a fake that leaves no mark.
 test "a hatch's figure reaches the canvas" {
   tab = open_game()
-  tab.press_in("Moment in the replay", "end")
+  skip_replay(tab)
   across = List.filled_by(11, i => color_at(tab, room(), 9.5 + F64(i) / 10.0, 5.0))
   expect across[0] == colors.wood and across.any(color => color != colors.wood)
 }
@@ -103,7 +103,7 @@ test "the room holds still during a stroke, whatever the window, the scroll and 
 
   // These are drawn on a blank room, after a pass, and after a failure.
   for (x1, y1, x2, y2) in [(9.0, 10.0, 15.0, 13.0), (8.0, 8.0, 12.0, 8.0), (2.0, 9.0, 6.0, 9.0)] {
-    tab.press_in("Moment in the replay", "end")
+    skip_replay(tab)
     scroll_down(tab, tab.bounding_box(room()).y - 2.0)
     before = tab.bounding_box(room())
     drag_and_hold(tab, x1, y1, x2, y2)
@@ -119,7 +119,7 @@ test "the room holds still during a stroke when its top is scrolled out of sight
   tab = open_game()
   tab.resize(width, height)
   drag(tab, 9.0, 10.0, 15.0, 13.0)
-  tab.press_in("Moment in the replay", "end")
+  skip_replay(tab)
 
   // Moving a test's finger scrolls the whole room into view, so it's a key that moves this stroke.
   tab.focus(room())

@@ -3,7 +3,7 @@ import test_tabs { BrowserTab, css, role }
 import ./paint/colors
 import ./playing {
   build_room_a, color_at, drag, drag_and_hold, ink, new_room, notices, open_game, outcomes,
-  point_at, room, saved_rooms, skip_replay,
+  point_at, room, saved_rooms, skip_replay, swipe,
 }
 import ./rules/level { Level }
 import ./rules/ramp { line, peg }
@@ -98,10 +98,7 @@ test "the keyboard and a finger can each move things and draw girders" {
   tab.press("m")
   for _ in 0..7 { tab.press("up") }
   for key in ["enter", "left", "enter", "enter", "left", "escape"] { tab.press(key) }
-  square = tab.bounding_box(room()).width / 26.0
-  tab.finger_down(room(), 23.0 * square, 24.0 * square)
-  tab.finger_move(room(), 19.0 * square, 24.0 * square)
-  tab.finger_up()
+  swipe(tab, 22.0, 23.0, 18.0, 23.0)
   expect saved_level(tab)
     == room_a([
       :girders([line(12, 12, 10, 12)]),

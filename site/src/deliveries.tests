@@ -1,6 +1,9 @@
 import test_tabs { css, role, wait }
 import ./paint/colors { tint_of }
-import ./playing { color_at, drag, drag_and_hold, open_game, outcomes, room, verdict, watch_replay }
+import ./playing {
+  color_at, drag, drag_and_hold, open_game, outcomes, room, skip_replay, verdict, watch_replay,
+  wind_to,
+}
 
 with test_tabs
 
@@ -52,7 +55,7 @@ test "every picture shows every ramp, and the last one that's drawn still counts
   shelves = [(2.0, 16.0), (2.0, 18.0), (2.0, 20.0), (2.0, 22.0), (18.0, 4.0), (9.0, 8.0)]
   drag(tab, 9.0, 10.0, 15.0, 13.0)
   for (x, y) in shelves { drag(tab, x, y, x + 3.0, y) }
-  tab.press_in("Moment in the replay", "end")
+  skip_replay(tab)
   expect outcomes(tab) == ["Stranded", "Delivered"]
   for (x, y) in shelves {
     expect color_at(tab, room(), x + 2.5, y) == colors.ink
@@ -75,7 +78,7 @@ test "a parcel that runs out of time is shown as too slow, and isn't counted" {
   tab = open_game()
   drag(tab, 7.0, 0.0, 20.0, 7.0)
   drag(tab, 0.0, 3.0, 12.0, 0.0)
-  tab.press_in("Moment in the replay", "end")
+  skip_replay(tab)
   expect outcomes(tab) == ["Broken", "Too slow"] and verdict(tab) == "0 of 2 delivered"
 }
 
@@ -84,7 +87,7 @@ test "a stranded parcel wears a badge once it has stopped, in the room and in it
   tab.resize(1280, 800, pixel_ratio: 3.0)
   drag(tab, 8.0, 8.0, 12.0, 8.0)
   for (key, has_badge) in [("home", false), ("end", true)] {
-    tab.press_in("Moment in the replay", key)
+    wind_to(tab, key)
     for picture in [room(), role(:img, "The room as Plumb sees it")] {
       expect (color_at(tab, picture, 11.0, 6.63) == colors.alarm) == has_badge
     }
@@ -96,7 +99,7 @@ test "a delivered parcel leaves its tray's name as it was" {
   drag(tab, 9.0, 10.0, 15.0, 13.0)
   var readings = List<List<Text>>()
   for key in ["home", "end"] {
-    tab.press_in("Moment in the replay", key)
+    wind_to(tab, key)
     readings.push(List.filled_by(14, i => color_at(tab, room(), 20.7 + F64(i) / 5.0, 24.3)))
   }
 

@@ -1,7 +1,9 @@
 import random
 import test_tabs { css }
 import ./paint/colors
-import ./playing { color_at, drag, drag_and_hold, ink, open_game, point_at, room, saved_draft }
+import ./playing {
+  color_at, drag, drag_and_hold, ink, open_game, point_at, room, saved_draft, slide_to, touch,
+}
 import ./rules/ramp { line }
 
 with test_tabs
@@ -41,11 +43,10 @@ test "a ramp that's refused costs nothing, and the page says why" {
 
 test "a second finger doesn't disturb a stroke, and an interrupted stroke is dropped" {
   tab = open_game()
-  square = tab.bounding_box(room()).width / 26.0
-  tab.finger_down(room(), 3.0 * square, 15.0 * square)
-  tab.finger_move(room(), 7.0 * square, 15.0 * square)
-  tab.finger_down(room(), 20.0 * square, 5.0 * square, finger: 2)
-  tab.finger_move(room(), 20.0 * square, 12.0 * square, finger: 2)
+  touch(tab, 2.0, 14.0)
+  slide_to(tab, 6.0, 14.0)
+  touch(tab, 19.0, 4.0, finger: 2)
+  slide_to(tab, 19.0, 11.0, finger: 2)
   tab.finger_up(finger: 2)
   expect ink(tab) == "4 used 26 left"
   tab.cancel_touch()
@@ -54,9 +55,8 @@ test "a second finger doesn't disturb a stroke, and an interrupted stroke is dro
 
 test "a stroke that's in hand doesn't follow the player to another level" {
   tab = open_game()
-  square = tab.bounding_box(room()).width / 26.0
-  tab.finger_down(room(), 3.0 * square, 15.0 * square)
-  tab.finger_move(room(), 7.0 * square, 15.0 * square)
+  touch(tab, 2.0, 14.0)
+  slide_to(tab, 6.0, 14.0)
   expect ink(tab) == "4 used 26 left"
   tab.click("Level 5")
   tab.finger_up()

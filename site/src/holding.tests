@@ -2,9 +2,9 @@ import json
 import test_tabs { BrowserTab, css, role }
 import ./paint/colors { color_of }
 import ./playing {
-  all_saves, build_room_a, color_at, drag, drag_and_hold, half_solve_level_12, ink, link_to,
-  new_room, notices, open_game, open_on_phone, open_room, outcomes, room, saved_rooms, share,
-  skip_replay, toggle_hold, verdict, watch_replay,
+  all_saves, best, build_room_a, color_at, drag, drag_and_hold, half_solve_level_12, ink, link_to,
+  new_room, notices, open_game, open_on_phone, open_room, outcomes, room, room_keys, saved_rooms,
+  share, skip_replay, slide_to, store_room, toggle_hold, touch, verdict, watch_replay,
 }
 import ./rules/ramp { line }
 import ./rules/shelf { Room }
@@ -186,8 +186,6 @@ test "a room never has only held guests, and one who comes back isn't held" {
   expect outcomes(tab) == ["Held", "On its way", "On its way"]
 }
 
-fn best(tab: BrowserTab) -> List<Text> { tab.texts(css(".best span")) }
-
 // Holds Oolu's mail on level 1 or in a received copy, and draws a ramp that would deliver both.
 fn solve_with_mail_held(is_received: Bool) -> BrowserTab {
   tab = open_game(if is_received { link_to(room_a()) } else { "/" })
@@ -240,9 +238,8 @@ test "a release abandons a winning stroke that's still in hand, and doesn't rewa
   toggle_hold(tab, "Oolu")
 
   // Unlike a mouse, a finger leaves the focus on the switch.
-  square = tab.bounding_box(room()).width / 26.0
-  tab.finger_down(room(), 10.0 * square, 11.0 * square)
-  tab.finger_move(room(), 16.0 * square, 14.0 * square)
+  touch(tab, 9.0, 10.0)
+  slide_to(tab, 15.0, 13.0)
   expect outcomes(tab) == ["Delivered", "Held"] and tab.is_focused("Hold Oolu’s mail")
   tab.press("space")
   tab.finger_up()
@@ -251,9 +248,8 @@ test "a release abandons a winning stroke that's still in hand, and doesn't rewa
 
 test "a release that sets a best keeps the draft that another tab has just saved" {
   tab = solve_with_mail_held(true)
-  key = tab.stored_keys(:local).first_where(key => key.starts_with("room/")) else panic("no room")
   newer = Room { ..saved_rooms(tab)[0], draft: [line(1, 20, 3, 20)] }
-  tab.store(:local, key, json.encode(newer), is_heard: false)
+  store_room(tab, room_keys(tab)[0], newer, is_heard: false)
   toggle_hold(tab, "Oolu")
   expect saved_rooms(tab) == [Room { ..newer, best: [line(9, 10, 15, 13)] }]
   expect ink(tab) == "2 used 28 left"

@@ -4,7 +4,7 @@ import test_tabs { BrowserTab, css }
 import ./paint/brush { Lettering }
 import ./playing {
   build_room_a, drag, drag_and_hold, enter, half_solve_level_12, notices, open_game, outcomes,
-  point_at, toggle_hold,
+  point_at, toggle_hold, wind_to,
 }
 import ./rules/levels { level_count }
 
@@ -27,8 +27,6 @@ fn lettered_by(step: fn()) -> List<Text> {
   step()
   Lettering.write.calls[earlier..].map(call => call.args.text)
 }
-
-fn wind_to(tab: BrowserTab, key: Str) { tab.press_in("Moment in the replay", key) }
 
 test "hatches and parcels are lettered with their limits, and a broken parcel with its knock" {
   tab = open_game()

@@ -3,8 +3,8 @@ import json
 import random
 import test_tabs { BrowserTab, css, open_blank_tab }
 import ./playing {
-  delete_room, drag, heading, ink, link_to, new_room, open_game, outcomes, saved_rooms, shelved,
-  watch_replay, toggle_hold,
+  best, delete_room, drag, heading, ink, link_to, new_room, open_game, outcomes, room_keys,
+  saved_rooms, shelf_entry, shelved, store_room, toggle_hold, watch_replay,
 }
 import ./rules/album { Album }
 import ./rules/link { as_posted }
@@ -21,12 +21,7 @@ const link_a: Text = "/#room=011e02000117000f0a051618010e0e130200080a100e"
 const unsealed = "Two Sides to Everything Received"
 const sealed = "Two Sides to Everything Received · Gold seal"
 
-fn best(tab: BrowserTab) -> List<Text> { tab.texts(css(".best span")) }
 fn draw_gold(tab: BrowserTab) { drag(tab, 9.0, 10.0, 15.0, 13.0) }
-
-fn room_keys(tab: BrowserTab) -> List<Text> {
-  tab.stored_keys(:local).filter(key => key.starts_with("room/"))
-}
 
 test "two tabs that open a link at once share one room, which the link opens from then on" {
   // A tab in another browser stands in for one whose save hasn't reached this tab yet.
@@ -56,16 +51,9 @@ test "of twins that are already on the shelf, a link opens the one with a best, 
   tab = open_game()
   (winner, gold) = (each(1, 2), [line(9, 10, 15, 13)])
   for serial in 1..=2 {
-    blank = Room {
-      serial: u32(serial),
-      origin: :received,
-      level: as_posted(room_a()),
-      draft: [],
-      best: none,
-    }
-
+    blank = shelf_entry(:received, room_a(), serial: u32(serial))
     twin = if serial == winner { Room { ..blank, best: gold } } else { blank }
-    tab.store(:local, "room/{serial}", json.encode(twin))
+    store_room(tab, "room/{serial}", twin)
   }
 
   later = open_game(link_a)
@@ -165,16 +153,9 @@ test "however a tab arrives, just the level or room that it opens on wins its se
   (tab, gold) = (open_blank_tab(), [line(9, 10, 15, 13)])
   var drafts = Album {}
   drafts.by_level[1] = gold
-  waiting = Room {
-    serial: 1,
-    origin: :received,
-    level: as_posted(room_a()),
-    draft: gold,
-    best: none,
-  }
-
+  waiting = Room { ..shelf_entry(:received, room_a()), draft: gold }
   tab.store(:local, "drafts", json.encode(drafts))
-  tab.store(:local, "room/waiting", json.encode(waiting))
+  store_room(tab, "room/waiting", waiting)
   tab.store(:local, "open_room", json.encode(Text(last_room)))
   tab.visit(address)
   tab.set_frame_rate(4)

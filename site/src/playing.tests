@@ -2,10 +2,10 @@
 import json
 import test_tabs { BrowserTab, css, open_blank_tab, open_tab, wait }
 import ./rules/album { Album }
-import ./rules/link { code_for }
+import ./rules/link { as_posted, code_for }
 import ./rules/ramp { Ramp }
 import ./rules/setup { Setup }
-import ./rules/shelf { Room }
+import ./rules/shelf { Origin, Room }
 
 // Few frames make a replay quick to test.
 pub fn open_game(address: Str = "/", browser: Str = "tab") -> BrowserTab {
@@ -52,17 +52,22 @@ pub fn drag(tab: BrowserTab, x1: F64, y1: F64, x2: F64, y2: F64) {
   tab.pointer_up()
 }
 
-pub fn touch(tab: BrowserTab, x: F64, y: F64) {
-  tab.finger_down(room(), pixels_to(tab, room(), x), pixels_to(tab, room(), y))
+pub fn touch(tab: BrowserTab, x: F64, y: F64, finger: Int = 1) {
+  tab.finger_down(room(), pixels_to(tab, room(), x), pixels_to(tab, room(), y), finger: finger)
+}
+
+pub fn slide_to(tab: BrowserTab, x: F64, y: F64, finger: Int = 1) {
+  tab.finger_move(room(), pixels_to(tab, room(), x), pixels_to(tab, room(), y), finger: finger)
 }
 
 pub fn swipe(tab: BrowserTab, x1: F64, y1: F64, x2: F64, y2: F64) {
   touch(tab, x1, y1)
-  tab.finger_move(room(), pixels_to(tab, room(), x2), pixels_to(tab, room(), y2))
+  slide_to(tab, x2, y2)
   tab.finger_up()
 }
 
 pub fn ink(tab: BrowserTab) -> Text { tab.texts(css(".ink-count")).join("") }
+pub fn best(tab: BrowserTab) -> List<Text> { tab.texts(css(".best span")) }
 pub fn outcomes(tab: BrowserTab) -> List<Text> { tab.texts(css(".outcome")) }
 pub fn verdict(tab: BrowserTab) -> Text { tab.texts(css(".verdict h3")).join("") }
 
@@ -72,7 +77,10 @@ pub fn saved_draft(tab: BrowserTab, number: Int) -> List<Ramp> {
 }
 
 pub fn heading(tab: BrowserTab) -> Text { tab.texts(css(".memo .eyebrow, .memo h2")).join(": ") }
-pub fn skip_replay(tab: BrowserTab) { tab.press_in("Moment in the replay", "end") }
+
+// The key is "home" for the replay's start, or "end".
+pub fn wind_to(tab: BrowserTab, key: Str) { tab.press_in("Moment in the replay", key) }
+pub fn skip_replay(tab: BrowserTab) { wind_to(tab, "end") }
 
 pub fn toggle_hold(tab: BrowserTab, guest: Str) { tab.click("Hold {guest}’s mail") }
 
@@ -131,9 +139,25 @@ pub fn notices(tab: BrowserTab) -> List<Text> {
   shown
 }
 
+pub fn room_keys(tab: BrowserTab) -> List<Text> {
+  tab.stored_keys(:local).filter(key => key.starts_with("room/"))
+}
+
+// The drawing is a built room's draft, or a received room's plan. Neither has a best.
+pub fn shelf_entry(origin: Origin, setup: Setup, serial: u32 = 1) -> Room {
+  match origin {
+    :built => Room { serial, origin, level: setup.level, draft: setup.drawing.ramps, best: none }
+    :received => Room { serial, origin, level: as_posted(setup), draft: [], best: none }
+  }
+}
+
+// Saves a room as another tab would.
+pub fn store_room(tab: BrowserTab, key: Str, saved: Room, is_heard: Bool = true) {
+  tab.store(:local, key, json.encode(saved), is_heard: is_heard)
+}
+
 pub fn saved_rooms(tab: BrowserTab) -> List<Room> {
-  tab.stored_keys(:local)
-    .filter(key => key.starts_with("room/"))
+  room_keys(tab)
     .map(key => json.decode<Room>(tab.stored(:local, key) else ""))
     .sorted_by(saved => saved.serial)
 }

@@ -1,6 +1,8 @@
 import json
 import test_tabs { BrowserTab, css }
-import ./playing { drag, drag_and_hold, ink, open_game, outcomes, point_at, verdict, watch_replay }
+import ./playing {
+  best, drag, drag_and_hold, ink, open_game, outcomes, point_at, skip_replay, verdict, watch_replay,
+}
 import ./rules/album { Album }
 import ./rules/drawing { Drawing }
 import ./rules/levels { level_at, level_count }
@@ -8,8 +10,6 @@ import ./rules/ramp { Ramp, line }
 import ./rules/trial { Trial }
 
 with test_tabs
-
-fn best(tab: BrowserTab) -> List<Text> { tab.texts(css(".best span")) }
 
 test "passing a level earns a seal, and leads to the next" {
   tab = open_game()
@@ -140,7 +140,7 @@ test "a tab that was left open doesn't wipe out what was drawn in another" {
 
 test "another tab's stroke is replayed here too" {
   (first, second) = (open_game(), open_game())
-  first.press_in("Moment in the replay", "end")
+  skip_replay(first)
   drag(second, 2.0, 16.0, 9.0, 16.0)
   expect outcomes(first) == ["On its way", "On its way"]
 }
@@ -319,7 +319,7 @@ test "the whole game can be played to its end" {
       drag(tab, F64(ramp.from.x), F64(ramp.from.y), F64(ramp.to.x), F64(ramp.to.y))
     }
 
-    tab.press_in("Moment in the replay", "end")
+    skip_replay(tab)
     expect verdict(tab) == "All delivered: Gold seal"
     expect tab.is_visible("Postmaster General") == (number == level_count)
     if number < level_count { tab.click("Next level") }

@@ -2,9 +2,9 @@ import json
 import test_tabs { BrowserTab, css }
 import ./paint/colors
 import ./playing {
-  all_saves, build_room_a, color_at, delete_room, drag, drag_and_hold, enter, heading, ink, link_to,
-  new_room, notices, open_game, open_room, outcomes, room, saved_rooms, share, shelved, skip_replay,
-  verdict,
+  all_saves, best, build_room_a, color_at, delete_room, drag, drag_and_hold, enter, heading, ink,
+  link_to, new_room, notices, open_game, open_room, outcomes, room, saved_rooms, share, shelf_entry,
+  shelved, skip_replay, store_room, verdict,
 }
 import ./rules/album { Album }
 import ./rules/level { Level }
@@ -20,7 +20,6 @@ with test_tabs
 const in_room_a = "Workshop · Received: Two Sides to Everything"
 
 fn targets(tab: BrowserTab) -> List<Text> { tab.texts(css(".targets li")) }
-fn best(tab: BrowserTab) -> List<Text> { tab.texts(css(".best span")) }
 
 test "a friend's room opens blank, plays like a level, and is found again by its link" {
   set_time_limit(120s)
@@ -137,9 +136,9 @@ fn pass_every_level(tab: BrowserTab) {
 fn store_passed_room(tab: BrowserTab, serial: u32) {
   number = Int(serial) % level_count + 1
   plan = level_at(number).plan
-  level = Level { ..as_posted(copy_of(number, plan)), title: "Room {serial}" }
-  saved = Room { serial, origin: :received, level, draft: plan, best: plan }
-  tab.store(:local, "room/{serial}", json.encode(saved), is_heard: false)
+  setup = copy_of(number, plan).with_change(:title("Room {serial}"))
+  passed = Room { ..shelf_entry(:received, setup, serial: serial), draft: plan, best: plan }
+  store_room(tab, "room/{serial}", passed, is_heard: false)
 }
 
 test "a full shelf refuses a new room, and a deleted or a damaged one costs no other" {
@@ -196,15 +195,7 @@ test "the fullest room can be received, and shared in under 2,000 characters" {
   tab = open_game(link_to(fullest_room()))
   expect targets(tab) == ["Gold ≤ 60", "Silver ≤ 60", "Bronze ≤ 60"]
   setup = fullest_room()
-  built = Room {
-    serial: 2,
-    origin: :built,
-    level: setup.level,
-    draft: setup.drawing.ramps,
-    best: none,
-  }
-
-  tab.store(:local, "room/fullest", json.encode(built))
+  store_room(tab, "room/fullest", shelf_entry(:built, setup, serial: 2))
   open_room(tab, 2)
   tab.click("Share")
   expect tab.value("Link").ends_with(link_to(setup)) and tab.value("Link").size <= 2000

@@ -1,6 +1,6 @@
 import test_tabs { css }
 import ./playing {
-  build_room_a, delete_room, drag, heading, ink, new_room, open_game, open_room, shelved,
+  build_room_a, delete_room, drag, heading, ink, new_room, open_game, open_room, room_keys, shelved,
   skip_replay, verdict,
 }
 
@@ -68,7 +68,7 @@ test "two tabs share a room, and when one deletes it the other goes to level 1" 
 
 test "a stroke doesn't bring back a room whose deletion hasn't been heard of yet" {
   tab = build_room_a()
-  key = tab.stored_keys(:local).first_where(it => it.starts_with("room/")) else panic("not saved")
+  key = room_keys(tab)[0]
   tab.store(:local, key, none, is_heard: false)
   drag(tab, 2.0, 20.0, 5.0, 20.0)
   expect tab.stored(:local, key) is none
