@@ -98,23 +98,6 @@ test "a shaky click near a ramp's end doesn't reshape it" {
   expect ink(tab) == "7 used 23 left"
 }
 
-test "Undo and Redo step through strokes and Clear, but not into another level" {
-  tab = open_game()
-  drag(tab, 5.0, 5.0, 5.0, 5.0)
-  expect tab.is_disabled("Undo") and tab.is_disabled("Clear")
-  drag(tab, 2.0, 14.0, 8.0, 14.0)
-  drag(tab, 2.0, 16.0, 5.0, 16.0)
-  tab.click("Clear")
-  expect ink(tab) == "0 used 30 left"
-  tab.click("Undo")
-  tab.click("Undo")
-  expect ink(tab) == "6 used 24 left"
-  tab.click("Redo")
-  expect ink(tab) == "9 used 21 left"
-  tab.click("Level 2")
-  expect tab.is_disabled("Undo") and tab.is_disabled("Redo")
-}
-
 test "Escape abandons a stroke, and so does Undo" {
   tab = open_game()
   drag(tab, 2.0, 14.0, 8.0, 14.0)

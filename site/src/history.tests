@@ -1,4 +1,5 @@
-// Plays at random on three levels and in two tabs, beside a plain model of Undo and Redo.
+// Undo and Redo on the levels. The first test plays at random on three levels and in two tabs,
+// beside a plain model.
 import random
 import test_tabs { BrowserTab, css }
 import ./playing { drag, ink, open_game, room, saved_draft }
@@ -97,4 +98,68 @@ test "each level's Undo and Redo follow its own list of versions" {
 
     expect tab.is_disabled("Undo")
   }
+}
+
+test "Undo and Redo step through strokes and Clear, but not into another level" {
+  tab = open_game()
+  drag(tab, 5.0, 5.0, 5.0, 5.0)
+  expect tab.is_disabled("Undo") and tab.is_disabled("Clear")
+  drag(tab, 2.0, 14.0, 8.0, 14.0)
+  drag(tab, 2.0, 16.0, 5.0, 16.0)
+  tab.click("Clear")
+  expect ink(tab) == "0 used 30 left"
+  tab.click("Undo")
+  tab.click("Undo")
+  expect ink(tab) == "6 used 24 left"
+  tab.click("Redo")
+  expect ink(tab) == "9 used 21 left"
+  tab.click("Level 2")
+  expect tab.is_disabled("Undo") and tab.is_disabled("Redo")
+}
+
+test "each level keeps its own Undo and Redo until a reload" {
+  tab = open_game()
+  tab.click("Level 2")
+  drag(tab, 1.0, 1.0, 4.0, 5.0)
+  tab.click("Clear")
+  tab.click("Level 3")
+  drag(tab, 20.0, 1.0, 23.0, 1.0)
+  tab.click("Level 2")
+  expect tab.is_enabled("Undo")
+  tab.click("Undo")
+  expect ink(tab) == "5 used 25 left"
+  tab.click("Undo")
+  expect ink(tab) == "0 used 30 left" and tab.is_disabled("Undo")
+  tab.click("Level 3")
+  expect ink(tab) == "3 used 27 left"
+  tab.click("Level 2")
+  tab.click("Redo")
+  expect ink(tab) == "5 used 25 left"
+  tab.reload()
+  expect ink(tab) == "5 used 25 left" and tab.is_disabled("Undo") and tab.is_disabled("Redo")
+}
+
+test "Undo takes back another tab's stroke by itself, and Redo restores it" {
+  (first, second) = (open_game(), open_game())
+  drag(first, 2.0, 14.0, 4.0, 14.0)
+  drag(second, 2.0, 16.0, 9.0, 16.0)
+  first.click("Undo")
+  expect ink(first) == "2 used 28 left" and ink(second) == ink(first)
+  first.click("Redo")
+  expect ink(first) == "9 used 21 left" and ink(second) == ink(first)
+}
+
+test "another tab's change to a level that was left is a step for Undo" {
+  (first, second) = (open_game(), open_game())
+  first.click("Level 2")
+  drag(first, 1.0, 1.0, 4.0, 5.0)
+  first.click("Level 3")
+  second.click("Level 2")
+  drag(second, 20.0, 1.0, 23.0, 1.0)
+  first.click("Level 2")
+  expect ink(first) == "8 used 22 left" and first.is_enabled("Undo")
+  first.click("Undo")
+  expect ink(first) == "5 used 25 left"
+  first.click("Undo")
+  expect ink(first) == "0 used 30 left"
 }

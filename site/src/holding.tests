@@ -1,4 +1,3 @@
-import json
 import test_tabs { BrowserTab, css, role }
 import ./paint/colors { color_of }
 import ./playing {

@@ -7,7 +7,6 @@ import ./playing {
   saved_rooms, shelf_entry, shelved, store_room, toggle_hold, watch_replay,
 }
 import ./rules/album { Album }
-import ./rules/link { as_posted }
 import ./rules/ramp { line }
 import ./rules/shelf { Room }
 import ./rules/trials { room_a }

@@ -7,9 +7,8 @@ import ./playing {
   shelved, skip_replay, store_room, verdict,
 }
 import ./rules/album { Album }
-import ./rules/level { Level }
 import ./rules/levels { level_at, level_count }
-import ./rules/link { as_posted, forged }
+import ./rules/link { forged }
 import ./rules/ramp { line, peg }
 import ./rules/shelf { Room }
 import ./rules/trials { copy_of, fullest_room, room_a }
