@@ -1,8 +1,7 @@
 import test_tabs { BrowserTab, css, wait }
 import ./paint/colors { color_of }
 import ./playing {
-  build_room_a, color_at, drag_and_hold, enter, heading, ink, notices, open_game, outcomes, room,
-  skip_replay,
+  build_room_a, color_at, drag_and_hold, enter, heading, ink, notices, outcomes, room, skip_replay,
 }
 
 with test_tabs
@@ -71,14 +70,6 @@ test "the room turns back when the guest whose way up it is has gone" {
   expect color_at(tab, room(), 20.0, 23.0) != color_of(:plumb)
   tab.click(each("Remove Tock", "Undo"))
   expect color_at(tab, room(), 20.0, 23.0) == color_of(:plumb)
-}
-
-test "another tab's change to the room is a step for Undo" {
-  (first, second) = (build_room_a(), open_game())
-  enter(second, "Bottle", "12")
-  expect ink(first) == "9 used 3 left" and first.value("Bottle") == "12"
-  first.click("Undo")
-  expect ink(first) == "9 used 21 left" and ink(second) == ink(first)
 }
 
 test "an entry moves no button from under the press that ends it" {

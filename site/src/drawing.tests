@@ -2,7 +2,8 @@ import random
 import test_tabs { css }
 import ./paint/colors
 import ./playing {
-  color_at, drag, drag_and_hold, ink, open_game, point_at, room, saved_draft, slide_to, touch,
+  color_at, drag, drag_and_hold, ink, open_game, point_at, room, saved_draft, slide_to, targets,
+  touch,
 }
 import ./rules/ramp { line }
 
@@ -11,7 +12,7 @@ with test_tabs
 test "a drag draws a ramp between the nearest pegs, and pays for it" {
   tab = open_game()
   expect ink(tab) == "0 used 30 left"
-  expect tab.texts(css(".targets li")) == ["Gold ≤ 7", "Silver ≤ 10", "Bronze ≤ 30"]
+  expect targets(tab) == ["Gold ≤ 7", "Silver ≤ 10", "Bronze ≤ 30"]
   drag(tab, 2.3, 13.6, 6.8, 15.4)
   expect ink(tab) == "6 used 24 left" and tab.count(css(".drop.spent")) == 6
   expect color_at(tab, room(), 4.5, 14.5) == colors.ink

@@ -68,6 +68,7 @@ pub fn swipe(tab: BrowserTab, x1: F64, y1: F64, x2: F64, y2: F64) {
 
 pub fn ink(tab: BrowserTab) -> Text { tab.texts(css(".ink-count")).join("") }
 pub fn best(tab: BrowserTab) -> List<Text> { tab.texts(css(".best span")) }
+pub fn targets(tab: BrowserTab) -> List<Text> { tab.texts(css(".targets li")) }
 pub fn outcomes(tab: BrowserTab) -> List<Text> { tab.texts(css(".outcome")) }
 pub fn verdict(tab: BrowserTab) -> Text { tab.texts(css(".verdict h3")).join("") }
 
@@ -75,6 +76,9 @@ pub fn saved_draft(tab: BrowserTab, number: Int) -> List<Ramp> {
   text = tab.stored(:local, "drafts") else return []
   json.decode<Album>(text).by_level.get(number) else []
 }
+
+pub const on_first_level = "Level 1 of 12: Two Sides to Everything"
+pub const in_room_a = "Workshop · Received: Two Sides to Everything"
 
 pub fn heading(tab: BrowserTab) -> Text { tab.texts(css(".memo .eyebrow, .memo h2")).join(": ") }
 

@@ -1,9 +1,10 @@
 import test_tabs { BrowserTab, css }
 import ./playing {
-  build_room_a, drag, drag_and_hold, enter, new_room, open_game, outcomes, skip_replay,
+  build_room_a, drag, drag_and_hold, enter, link_to, new_room, open_game, open_room, outcomes,
+  shelf_entry, skip_replay, store_room, targets,
 }
 import ./rules/link { code_for }
-import ./rules/trials { room_a }
+import ./rules/trials { fullest_room, room_a }
 
 with test_tabs
 
@@ -43,4 +44,15 @@ test "a room that needs no ramps can't be shared, even with one drawn" {
     expect outcomes(tab) == ["Delivered", "Delivered"] and tab.is_disabled("Share")
     expect note(tab) == "This room needs no ramps, so there’s nothing to solve."
   }
+}
+
+test "the fullest room can be received, and shared in under 2,000 characters" {
+  set_time_limit(120s)
+  tab = open_game(link_to(fullest_room()))
+  expect targets(tab) == ["Gold ≤ 60", "Silver ≤ 60", "Bronze ≤ 60"]
+  setup = fullest_room()
+  store_room(tab, "room/fullest", shelf_entry(:built, setup, serial: 2))
+  open_room(tab, 2)
+  tab.click("Share")
+  expect tab.value("Link").ends_with(link_to(setup)) and tab.value("Link").size <= 2000
 }

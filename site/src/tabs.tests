@@ -1,6 +1,11 @@
-// Two or three tabs that share the levels' drawings and bests.
+// Two or three tabs that share a level or a room, and follow each other's changes to it.
 import test_tabs
-import ./playing { best, drag, drag_and_hold, ink, open_game, outcomes, skip_replay }
+import ./playing {
+  best, build_room_a, delete_room, drag, drag_and_hold, enter, heading, ink, link_to,
+  on_first_level, open_game, outcomes, room_keys, saved_rooms, skip_replay,
+}
+import ./rules/ramp { line }
+import ./rules/trials { room_a }
 
 with test_tabs
 
@@ -42,4 +47,49 @@ test "tabs that draw at the same time keep each other's levels, and the first st
   first.click("Level 1, gold seal")
   expect ink(first) == "7 used 23 left" and best(first) == ["Your best is 7."]
   expect ink(second) == ink(first)
+}
+
+test "tabs that draw at the same time keep each other's rooms, and the better best" {
+  set_time_limit(120s)
+  (first, second) = (open_game(link_to(room_a())), open_game(link_to(room_a())))
+  third = open_game(link_to(room_a([:bottle(9)])))
+  drag_and_hold(first, 9.0, 10.0, 15.0, 13.0)
+  drag_and_hold(second, 2.0, 20.0, 5.0, 20.0)
+  drag_and_hold(third, 8.0, 10.0, 16.0, 14.0)
+  for tab in [first, third, second] { tab.pointer_up() }
+  expect ink(second) == "7 used 23 left"
+  second.click("Clear")
+  drag(second, 8.0, 10.0, 16.0, 14.0)
+  expect saved_rooms(first).map(saved => (saved.draft, saved.score()))
+    == [([line(8, 10, 16, 14)], 7), ([line(8, 10, 16, 14)], 9)]
+}
+
+test "two tabs share a room, and when one deletes it the other goes to level 1" {
+  set_time_limit(120s)
+  (first, second) = (build_room_a(), open_game())
+  drag(second, 2.0, 20.0, 5.0, 20.0)
+  expect ink(first) == "12 used 18 left"
+  first.click("Undo")
+  expect ink(first) == "9 used 21 left" and ink(second) == ink(first)
+  second.click("Level 4")
+  delete_room(second, 1)
+  expect heading(first) == on_first_level and ink(first) == "0 used 30 left"
+  expect heading(second) == "Level 4 of 12: The Partition"
+}
+
+test "a stroke doesn't bring back a room whose deletion hasn't been heard of yet" {
+  tab = build_room_a()
+  key = room_keys(tab)[0]
+  tab.store(:local, key, none, is_heard: false)
+  drag(tab, 2.0, 20.0, 5.0, 20.0)
+  expect tab.stored(:local, key) is none
+  expect heading(tab) == on_first_level and ink(tab) == "0 used 30 left"
+}
+
+test "another tab's change to the room is a step for Undo" {
+  (first, second) = (build_room_a(), open_game())
+  enter(second, "Bottle", "12")
+  expect ink(first) == "9 used 3 left" and first.value("Bottle") == "12"
+  first.click("Undo")
+  expect ink(first) == "9 used 21 left" and ink(second) == ink(first)
 }

@@ -1,15 +1,21 @@
-// One link shelves one room, and opening it changes no other room or level.
+// Opening a link: the room that it gives, the one room that it shelves, and what it leaves alone.
+// Making a link is in sharing.tests.
 import json
 import random
 import test_tabs { BrowserTab, css, open_blank_tab }
+import ./paint/colors
 import ./playing {
-  best, delete_room, drag, heading, ink, link_to, new_room, open_game, outcomes, room_keys,
-  saved_rooms, shelf_entry, shelved, store_room, toggle_hold, watch_replay,
+  all_saves, best, build_room_a, color_at, delete_room, drag, enter, heading, in_room_a, ink,
+  link_to, new_room, notices, on_first_level, open_game, open_room, outcomes, room, room_keys,
+  saved_rooms, share, shelf_entry, shelved, skip_replay, store_room, targets, toggle_hold, verdict,
+  watch_replay,
 }
 import ./rules/album { Album }
-import ./rules/ramp { line }
+import ./rules/link { forged }
+import ./rules/ramp { line, peg }
 import ./rules/shelf { Room }
 import ./rules/trials { room_a }
+import ./wording
 
 with test_tabs
 
@@ -21,6 +27,110 @@ const unsealed = "Two Sides to Everything Received"
 const sealed = "Two Sides to Everything Received · Gold seal"
 
 fn draw_gold(tab: BrowserTab) { drag(tab, 9.0, 10.0, 15.0, 13.0) }
+
+test "a friend's room opens blank, plays like a level, and is found again by its link" {
+  set_time_limit(120s)
+  author = build_room_a()
+  link = share(author)
+  friend = open_game(link, browser: "friend")
+  expect heading(friend) == in_room_a and ink(friend) == "0 used 30 left"
+  expect targets(friend) == ["Gold ≤ 9", "Silver ≤ 13", "Bronze ≤ 30"]
+
+  // These are on the rings round the ends of the author's ramp.
+  for is_penciled in [false, true] {
+    for (x, y) in [(7.76, 10.0), (16.24, 14.0)] {
+      expect (color_at(friend, room(), x, y) != colors.paper) == is_penciled
+    }
+
+    friend.click(if is_penciled { "Hide" } else { "Hint" })
+  }
+
+  drag(friend, 9.0, 10.0, 15.0, 13.0)
+  skip_replay(friend)
+  expect verdict(friend) == "All delivered: Gold seal" and not friend.is_visible("Next level")
+  expect friend.has_text(css(".verdict"), "That’s 2 under par.")
+  for tab in [author, friend] {
+    tab.click("Level 1")
+    expect ink(tab) == "0 used 30 left" and best(tab) == []
+  }
+
+  friend.visit(link)
+  expect ink(friend) == "7 used 23 left" and best(friend) == ["Your best is 7."]
+  expect shelved(friend) == ["Two Sides to Everything Received · Gold seal"]
+  friend.click("Clear")
+  friend.reload()
+  friend.click("Bring it back")
+  expect heading(friend) == in_room_a and ink(friend) == "7 used 23 left"
+}
+
+test "a link with another bottle is another room, with no limit above that bottle" {
+  tab = open_game(link_to(room_a()))
+  drag(tab, 9.0, 10.0, 15.0, 13.0)
+  tab.visit(link_to(room_a([:bottle(9)])))
+  expect ink(tab) == "0 used 9 left" and best(tab) == [] and tab.is_disabled("Undo")
+  expect targets(tab) == ["Gold ≤ 9", "Silver ≤ 9", "Bronze ≤ 9"]
+  open_room(tab, 1)
+  expect best(tab) == ["Your best is 7."] and shelved(tab).size == 2
+}
+
+test "a friend gets the very room that was built, and can copy it but not edit it" {
+  set_time_limit(120s)
+  (author, title) = (build_room_a(), `<b>Thé & "co" #1? 100%</b>`)
+  author.click("Add Tock")
+  author.click("Move")
+  drag(author, 19.0, 12.0, 17.0, 17.0)
+  enter(author, "Tock’s label", "18")
+  skip_replay(author)
+  expect author.texts(css(".knock"))[2] == "Hardest hit 19.7 Breaks above 18 m/s"
+  author.click("Girder")
+  drag(author, 4.0, 14.0, 7.0, 19.0)
+  enter(author, "Title", title)
+
+  friend = open_game(share(author), browser: "friend")
+  expect friend.count(css(".builder, .sharing")) == 0
+  for tool in ["m", "a", "e"] {
+    friend.press(tool)
+    if tool != "m" { drag(friend, 5.5, 16.5, 9.0, 16.5) }
+  }
+
+  expect friend.is_disabled("Undo")
+  friend.click("Draw")
+  drag(friend, 8.0, 10.0, 16.0, 14.0)
+  for tab in [author, friend] {
+    skip_replay(tab)
+    expect tab.texts(css(".memo h2")) == [title] and outcomes(tab).all(it => it == "Delivered")
+    expect tab.texts(css(".knock p:first-child b")) == ["10.8", "9.7", "13.5"]
+  }
+
+  new_room(friend)
+  expect saved_rooms(friend)[1].level == saved_rooms(author)[0].level
+  expect ink(friend) == "0 used 30 left" and friend.value("Title") == title
+}
+
+test "a link that's cut short or forged is refused, and every save stays as it was" {
+  set_time_limit(120s)
+  link = link_to(room_a())
+  tab = open_game(link)
+  drag(tab, 9.0, 10.0, 15.0, 13.0)
+  tab.click("Level 2")
+  before = all_saves(tab)
+  code = link["/#room=".size..]
+  for damaged in [
+    Text(code[..code.size / 2]),
+    "",
+    "%zz%ff",
+    forged(it => it.parcels[0].limit = 10),
+    forged(it => it.bottle = 8),
+    forged(it => it.parcels[0].hatch = peg(22, 23)),
+    forged(it => it.parcels[1].owner = :plumb),
+    forged(it => it.plan = []),
+  ] {
+    other = open_game("/#room={damaged}")
+    expect notices(other) == [wording.link_is_bad] and all_saves(other) == before
+    expect heading(other) == "Level 2 of 12: A Sideways Glance"
+    other.close()
+  }
+}
 
 test "two tabs that open a link at once share one room, which the link opens from then on" {
   // A tab in another browser stands in for one whose save hasn't reached this tab yet.
@@ -159,8 +269,8 @@ test "however a tab arrives, just the level or room that it opens on wins its se
   tab.visit(address)
   tab.set_frame_rate(4)
 
-  is_on_level = heading(tab) == "Level 1 of 12: Two Sides to Everything"
-  is_in_room_a = heading(tab) == "Workshop · Received: Two Sides to Everything"
+  is_on_level = heading(tab) == on_first_level
+  is_in_room_a = heading(tab) == in_room_a
   is_in_lobby = heading(tab) == "Workshop · Received: Lobby"
   expect is_on_level or is_in_room_a or is_in_lobby
   expect tab.is_visible("Level 1, gold seal") == is_on_level
