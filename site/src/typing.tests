@@ -2,7 +2,7 @@
 import random
 import test_tabs { BrowserTab, css }
 import ./playing {
-  build_room_a, drag, ink, new_room, notices, open_on_phone, outcomes, room, saved_rooms,
+  build_room_a, drag, enter, ink, new_room, notices, open_on_phone, outcomes, room, saved_rooms,
   skip_replay, swipe, touch,
 }
 import ./rules/gesture { Tool }
@@ -22,6 +22,60 @@ fn expect_fields_to_show_the_room(tab: BrowserTab) {
   level = saved_rooms(tab)[0].level
   expect fields.map(field => tab.value(field))
     == [level.title, "{level.bottle}", "{level.parcels[0].limit}", "{level.parcels[1].limit}"]
+}
+
+test "a new label replays the deliveries, and is a step of the same Undo as a stroke" {
+  tab = build_room_a()
+  skip_replay(tab)
+  enter(tab, "Plumb’s label", "10")
+  expect outcomes(tab) == ["On its way", "On its way"]
+  skip_replay(tab)
+  expect outcomes(tab) == ["Broken", "Delivered"]
+  expect tab.texts(css(".knock"))[0] == "Hardest hit 10.8 Breaks above 10 m/s"
+  tab.click("Undo")
+  expect tab.value("Plumb’s label") == "15" and ink(tab) == "9 used 21 left"
+  tab.click("Undo")
+  expect ink(tab) == "0 used 30 left"
+  tab.click("Redo")
+  enter(tab, "Bottle", "9")
+  expect ink(tab) == "9 used 0 left"
+}
+
+test "a refused entry says why, is put back, and adds no step to Undo" {
+  set_time_limit(120s)
+  tab = build_room_a()
+  for (field, typed, reason) in [
+    ("Plumb’s label", "0", "A label is a speed of 1 to 30."),
+    ("Plumb’s label", "31", "A label is a speed of 1 to 30."),
+    ("Plumb’s label", "", "A label is a speed of 1 to 30."),
+    ("Bottle", "", "A bottle holds 1 to 60 ink."),
+    ("Bottle", "61", "A bottle holds 1 to 60 ink."),
+    ("Bottle", "8", "The bottle can’t hold less than the ink that’s drawn."),
+    ("Title", "", "A title has 1 to 40 characters, and can’t be blank."),
+    ("Title", "x".repeat(41)[..], "A title has 1 to 40 characters, and can’t be blank."),
+  ] {
+    before = tab.value(field)
+    enter(tab, field, typed)
+    expect notices(tab) == [reason] and tab.value(field) == before
+  }
+
+  tab.click("Undo")
+  expect ink(tab) == "0 used 30 left" and tab.is_disabled("Undo")
+}
+
+test "an entry moves no button from under the press that ends it" {
+  set_time_limit(120s)
+  (width, height) = each((360, 740), (1024, 700))
+  tab = build_room_a()
+  tab.resize(width, height)
+  for (field, typed) in [("Title", "W".repeat(40)[..]), ("Bottle", "60"), ("Plumb’s label", "10")] {
+    skip_replay(tab)
+    tab.type(field, typed)
+    before = tab.bounding_boxes(css(".builder button, .sharing"))
+    tab.press("enter")
+    expect tab.bounding_boxes(css(".builder button, .sharing")).map(box => box.y)
+      == before.map(box => box.y)
+  }
 }
 
 test "a finger's stroke takes the label that was just typed, as a step of its own" {
@@ -109,10 +163,14 @@ test "a figure that isn't a whole number is refused with the reason, and put bac
     ("Plumb’s label", "1e1", "15", label_reason),
     ("Bottle", "8.5", "30", bottle_reason),
     ("Bottle", "12.5", "30", bottle_reason),
+    ("Bottle", "2.5", "30", bottle_reason),
+    ("Bottle", "1e30", "30", bottle_reason),
   ] {
     tab.type(field, typed)
     tab.press(key)
     expect tab.value(field) == kept and notices(tab) == [reason]
+    tab.focus(room())
+    expect tab.value(field) == kept and ink(tab) == "9 used 21 left"
   }
 
   skip_replay(tab)
