@@ -1,8 +1,8 @@
 import test_tabs { BrowserTab, css, open_tab, wait }
-import ./paint/colors { color_of }
-import ./playing {
+import ./page_helpers {
   color_at, drag, drag_and_hold, ink, open_game, outcomes, room, skip_replay, verdict, watch_replay,
 }
+import ./paint/colors { color_of }
 
 with test_tabs
 

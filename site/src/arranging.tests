@@ -1,13 +1,13 @@
 // Moves hatches and trays, and draws and erases girders, in the room itself.
 import test_tabs { BrowserTab, css, role }
-import ./paint/colors
-import ./playing {
+import ./page_helpers {
   build_room_a, color_at, drag, drag_and_hold, ink, new_room, notices, open_game, outcomes,
   point_at, room, saved_rooms, skip_replay, swipe,
 }
+import ./paint/colors
 import ./rules/level { Level }
 import ./rules/ramp { line, peg }
-import ./rules/trials { room_a }
+import ./rules/rule_helpers { room_a }
 
 with test_tabs
 

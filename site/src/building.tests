@@ -1,7 +1,7 @@
 // A room's guests, and how the workshop fits the window. Typed entries are in typing.tests.
 import test_tabs { BrowserTab, css, wait }
+import ./page_helpers { build_room_a, color_at, drag_and_hold, enter, heading, ink, notices, room }
 import ./paint/colors { color_of }
-import ./playing { build_room_a, color_at, drag_and_hold, enter, heading, ink, notices, room }
 
 with test_tabs
 

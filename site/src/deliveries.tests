@@ -1,9 +1,9 @@
 import test_tabs { css, role, wait }
-import ./paint/colors { tint_of }
-import ./playing {
+import ./page_helpers {
   color_at, drag, drag_and_hold, open_game, outcomes, room, skip_replay, verdict, watch_replay,
   wind_to,
 }
+import ./paint/colors { tint_of }
 
 with test_tabs
 

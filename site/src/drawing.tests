@@ -1,10 +1,10 @@
 import random
 import test_tabs { css }
-import ./paint/colors
-import ./playing {
+import ./page_helpers {
   color_at, drag, drag_and_hold, ink, open_game, point_at, room, saved_draft, slide_to, targets,
   touch,
 }
+import ./paint/colors
 import ./rules/ramp { line }
 
 with test_tabs

@@ -2,7 +2,7 @@
 // beside a plain model.
 import random
 import test_tabs { BrowserTab, css }
-import ./playing { drag, ink, open_game, room, saved_draft }
+import ./page_helpers { drag, ink, open_game, room, saved_draft }
 
 with test_tabs
 

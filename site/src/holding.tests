@@ -1,13 +1,13 @@
 import test_tabs { BrowserTab, css, role }
-import ./paint/colors { color_of }
-import ./playing {
+import ./page_helpers {
   all_saves, best, build_room_a, color_at, drag, drag_and_hold, half_solve_level_12, ink, link_to,
   new_room, notices, open_game, open_on_phone, open_room, outcomes, room, room_keys, saved_rooms,
   share, skip_replay, slide_to, store_room, toggle_hold, touch, verdict, watch_replay,
 }
+import ./paint/colors { color_of }
 import ./rules/ramp { line }
+import ./rules/rule_helpers { room_a }
 import ./rules/shelf { Room }
-import ./rules/trials { room_a }
 
 with test_tabs
 

@@ -1,11 +1,11 @@
 // Reads back the figures that are lettered in the pictures.
 import browser
 import test_tabs { BrowserTab, css }
-import ./paint/brush { Lettering }
-import ./playing {
+import ./page_helpers {
   build_room_a, drag, drag_and_hold, enter, half_solve_level_12, notices, open_game, outcomes,
   point_at, toggle_hold, wind_to,
 }
+import ./paint/brush { Lettering }
 import ./rules/levels { level_count }
 
 with test_tabs, Lettering = InvisibleInk {}

@@ -3,18 +3,18 @@
 import json
 import random
 import test_tabs { BrowserTab, css, open_blank_tab }
-import ./paint/colors
-import ./playing {
+import ./page_helpers {
   all_saves, best, build_room_a, color_at, delete_room, drag, enter, heading, in_room_a, ink,
   link_to, new_room, notices, on_first_level, open_game, open_room, outcomes, room, room_keys,
   saved_rooms, share, shelf_entry, shelved, skip_replay, store_room, targets, toggle_hold, verdict,
   watch_replay,
 }
+import ./paint/colors
 import ./rules/album { Album }
 import ./rules/link { forged }
 import ./rules/ramp { line, peg }
+import ./rules/rule_helpers { room_a }
 import ./rules/shelf { Room }
-import ./rules/trials { room_a }
 import ./wording
 
 with test_tabs

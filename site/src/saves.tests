@@ -1,7 +1,7 @@
 // The levels' saves, when the browser is full or what it has kept is damaged.
 import json
 import test_tabs { BrowserTab }
-import ./playing { best, drag, ink, open_game }
+import ./page_helpers { best, drag, ink, open_game }
 import ./rules/album { Album }
 import ./rules/drawing { Drawing }
 import ./rules/levels { level_at, level_count }

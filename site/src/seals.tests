@@ -1,6 +1,6 @@
 // Passing the levels, and the seals and bests that it wins.
 import test_tabs { css }
-import ./playing {
+import ./page_helpers {
   best, drag, drag_and_hold, ink, open_game, outcomes, point_at, skip_replay, verdict, watch_replay,
 }
 import ./rules/levels { level_at, level_count }

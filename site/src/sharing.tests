@@ -1,10 +1,10 @@
 import test_tabs { BrowserTab, css }
-import ./playing {
+import ./page_helpers {
   build_room_a, drag, drag_and_hold, enter, link_to, new_room, open_game, open_room, outcomes,
   shelf_entry, skip_replay, store_room, targets,
 }
 import ./rules/link { code_for }
-import ./rules/trials { fullest_room, room_a }
+import ./rules/rule_helpers { fullest_room, room_a }
 
 with test_tabs
 

@@ -1,13 +1,13 @@
 import json
 import test_tabs { BrowserTab, css }
-import ./playing {
+import ./page_helpers {
   all_saves, build_room_a, delete_room, drag, heading, in_room_a, ink, link_to, new_room, notices,
   on_first_level, open_game, open_room, shelf_entry, shelved, skip_replay, store_room, verdict,
 }
 import ./rules/album { Album }
 import ./rules/levels { level_at, level_count }
+import ./rules/rule_helpers { copy_of, room_a }
 import ./rules/shelf { Room }
-import ./rules/trials { copy_of, room_a }
 import ./wording
 
 with test_tabs

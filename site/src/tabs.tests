@@ -1,11 +1,11 @@
 // Two or three tabs that share a level or a room, and follow each other's changes to it.
 import test_tabs
-import ./playing {
+import ./page_helpers {
   best, build_room_a, delete_room, drag, drag_and_hold, enter, heading, ink, link_to,
   on_first_level, open_game, outcomes, room_keys, saved_rooms, skip_replay,
 }
 import ./rules/ramp { line }
-import ./rules/trials { room_a }
+import ./rules/rule_helpers { room_a }
 
 with test_tabs
 

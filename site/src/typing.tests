@@ -1,7 +1,7 @@
 // The title, labels and bottle that are on show are those that the room uses.
 import random
 import test_tabs { BrowserTab, css }
-import ./playing {
+import ./page_helpers {
   build_room_a, drag, enter, ink, new_room, notices, open_on_phone, outcomes, room, saved_rooms,
   skip_replay, swipe, touch,
 }

@@ -1,6 +1,6 @@
 import ./levels { level_count }
 import ./ramp { line }
-import ./trials { trial_of }
+import ./rule_helpers { trial_of }
 
 const at_par = line(9, 10, 15, 13)
 

@@ -1,6 +1,6 @@
 import ./levels { level_at }
 import ./ramp { Ramp }
-import ./trials { trial_of }
+import ./rule_helpers { trial_of }
 
 fn on_level_12(ramps: [Ramp], held: [Ambassador]) -> Dispatch {
   trial = trial_of(12, ramps)

@@ -1,7 +1,7 @@
 import ./geometry { vector }
 import ./laws { fault_in }
 import ./ramp { line, peg }
-import ./trials { room_a }
+import ./rule_helpers { room_a }
 
 fn dragged(setup: Setup, tool: Tool, from: (F64, F64), to: (F64, F64)) -> Handling {
   var handling =

@@ -1,6 +1,6 @@
 import ./ramp { Ramp, line }
+import ./rule_helpers { from_other_end, trial_of }
 import ./trial { Trial }
-import ./trials { from_other_end, trial_of }
 
 fn passes(level: Level, ramps: [Ramp]) -> Bool {
   Trial(level, level.drawing_of(ramps) else panic("those ramps can't be drawn")).passes()

@@ -1,7 +1,7 @@
 import ./levels { LevelNumber, level_at, level_count }
 import ./ramp { line, peg }
+import ./rule_helpers { copy_of, room_a }
 import ./setup { Change }
-import ./trials { copy_of, room_a }
 
 fn shared(setup: Setup) -> Text { code_for(setup) else panic("that room can't be shared") }
 

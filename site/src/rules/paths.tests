@@ -6,8 +6,8 @@ import ./geometry { Vector, nearest_peg, vector }
 import ./level { Level, Parcel }
 import ./levels { LevelNumber, level_at, level_count }
 import ./ramp { Ramp, line, peg }
+import ./rule_helpers { from_other_end, trial_of }
 import ./trial { Trial }
-import ./trials { from_other_end, trial_of }
 
 type Line = (Vector, Vector)
 

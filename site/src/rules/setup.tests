@@ -1,8 +1,8 @@
 import ../wording
 import ./levels { LevelNumber, level_at, level_count }
 import ./ramp { line }
+import ./rule_helpers { copy_of, room_a }
 import ./trial { Trial }
-import ./trials { copy_of, room_a }
 
 fn reports(setup: Setup) -> List<Text> {
   Trial(setup.level, setup.drawing).flights.map(

@@ -1,6 +1,6 @@
 import ./link { as_posted }
 import ./ramp { line }
-import ./trials { room_a }
+import ./rule_helpers { room_a }
 
 const at_par = line(9, 10, 15, 13)
 

@@ -1,7 +1,7 @@
 import ./flight { Outcome }
 import ./levels { level_at }
 import ./ramp { Ramp, line }
-import ./trials { copy_of, from_other_end, trial_of }
+import ./rule_helpers { copy_of, from_other_end, trial_of }
 
 fn outcomes(trial: Trial) -> List<Outcome> { trial.flights.map(flight => flight.outcome) }
 

@@ -1,4 +1,4 @@
-// Steps that the rules' tests share.
+// Trials and rooms that the tests share.
 import ./levels { LevelNumber, level_at }
 import ./ramp { Ramp, line }
 import ./setup { Change, Setup }
