@@ -51,6 +51,19 @@ test "hints are penciled in one at a time, cost no ink and carry no parcels" {
   expect color_at(tab, room(), 7.76, 9.0) == colors.paper
 }
 
+// Which of level 3's two ramps are penciled in, going by the rings round their ends.
+fn penciled(tab: BrowserTab) -> List<Bool> {
+  [(7.76, 9.0), (17.24, 18.0)].map(((x, y)) => color_at(tab, room(), x, y) != colors.paper)
+}
+
+test "a level keeps its hints while another is open, but not after a reload" {
+  tab = open_game()
+  for button in ["Level 3", "Hint", "Level 1", "Level 3"] { tab.click(button) }
+  expect penciled(tab) == [true, false]
+  tab.reload()
+  expect tab.is_visible("Level 3 of 12") and penciled(tab) == [false, false]
+}
+
 test "a replay runs to its end with the sound on" {
   tab = open_game()
   tab.click("Sound")

@@ -11,6 +11,7 @@ import ./rules/rule_helpers { room_a }
 
 with test_tabs
 
+fn girder_count(tab: BrowserTab) -> Text { tab.texts(css(".girders")).join("") }
 fn saved_level(tab: BrowserTab) -> Level { saved_rooms(tab)[0].level }
 
 test "a refused move says why, changes nothing, and adds no step to Undo" {
@@ -60,12 +61,81 @@ test "a girder costs no ink, keeps off a hatch, and can be erased" {
   skip_replay(tab)
   expect ink(tab) == "9 used 21 left" and outcomes(tab) == ["Stranded", "Delivered"]
   expect color_at(tab, room(), 11.02, 4.63) == colors.alarm
-  expect tab.texts(css(".girders")) == ["1 of 12 girders"]
+  expect girder_count(tab) == "1 of 12 girders"
   tab.click("Clear")
   expect saved_level(tab).girders == [line(9, 6, 11, 6)]
   tab.click("Erase")
   drag(tab, 10.0, 6.0, 10.0, 6.0)
   expect saved_level(tab).girders == []
+}
+
+test "one sweep erases ramps and girders as one step, but spares a girder that's under a ramp" {
+  tab = build_room_a()
+  tab.click("Girder")
+  drag(tab, 16.0, 14.0, 8.0, 10.0)
+  drag(tab, 8.0, 16.0, 16.0, 16.0)
+  tab.click("Erase")
+  drag(tab, 12.0, 8.0, 12.0, 18.0)
+  expect ink(tab) == "0 used 30 left" and girder_count(tab) == "1 of 12 girders"
+  expect saved_level(tab).girders == [line(16, 14, 8, 10)]
+  tab.click("Undo")
+  expect ink(tab) == "9 used 21 left" and girder_count(tab) == "2 of 12 girders"
+}
+
+test "Adjust leaves a girder alone, and a right-click and Shift work while Move is the tool" {
+  set_time_limit(120s)
+  tab = build_room_a()
+  tab.click("Girder")
+  drag(tab, 2.0, 20.0, 6.0, 20.0)
+  before = saved_rooms(tab)
+  tab.click("Adjust")
+  drag(tab, 4.0, 20.0, 4.0, 17.0)
+  expect saved_rooms(tab) == before and notices(tab) == []
+
+  tab.click("Move")
+  point_at(tab, 4.0, 20.0)
+  tab.right_click(room())
+  expect girder_count(tab) == "0 of 12 girders" and ink(tab) == "9 used 21 left"
+  expect tab.attribute("Move", "aria-pressed") == "true"
+
+  tab.key_down("shift")
+  drag(tab, 16.0, 14.0, 14.0, 13.0)
+  tab.key_up("shift")
+  expect saved_rooms(tab)[0].draft == [line(8, 10, 14, 13)] and ink(tab) == "7 used 23 left"
+}
+
+test "a thirteenth girder is refused, and so is a repeated one, which doesn't cost the Redo" {
+  set_time_limit(120s)
+  tab = open_game()
+  new_room(tab)
+  tab.click("Girder")
+  for y in 6..=17 { drag(tab, 0.0, F64(y), 1.0, F64(y)) }
+  drag(tab, 0.0, 20.0, 1.0, 20.0)
+  expect notices(tab) == ["A room takes at most 12 girders."]
+  expect girder_count(tab) == "12 of 12 girders"
+  tab.click("Undo")
+  expect girder_count(tab) == "11 of 12 girders"
+  drag(tab, 1.0, 6.0, 0.0, 6.0)
+  expect notices(tab) == ["That girder is already there."]
+  expect girder_count(tab) == "11 of 12 girders" and tab.is_enabled("Redo")
+}
+
+test "the eraser lights up the line that it would take, and Adjust lights up only a ramp" {
+  tab = build_room_a()
+  tab.click("Girder")
+  drag(tab, 2.0, 20.0, 6.0, 20.0)
+  for (tool, x, y, is_lit) in [
+    ("Erase", 4.5, 20.33, true),
+    ("Erase", 14.36, 13.54, true),
+    ("Adjust", 4.5, 20.33, false),
+    ("Adjust", 14.36, 13.54, true),
+  ] {
+    tab.click(tool)
+    skip_replay(tab)
+    unlit = color_at(tab, room(), x, y)
+    point_at(tab, x - 1.5, y - 0.5)
+    expect (color_at(tab, room(), x, y) != unlit) == is_lit
+  }
 }
 
 test "the side views and Share are the same whichever girder was drawn first" {

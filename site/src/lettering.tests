@@ -128,6 +128,23 @@ test "a held guest's tray still breaks another's parcel, and their hatch can't b
   expect notices(tab) == ["A ramp can’t cover a hatch."] and tab.is_disabled("Undo")
 }
 
+fn is_invited(tab: BrowserTab) -> Bool {
+  wind_to(tab, "home")
+  lettered_by(() => wind_to(tab, "end")).has("Drag from here")
+}
+
+test "a newcomer is shown where to drag, except during a hint, and not after a pass" {
+  tab = open_game()
+  expect is_invited(tab)
+  tab.click("Hint")
+  expect not is_invited(tab)
+  tab.click("Hide")
+  expect is_invited(tab)
+  drag(tab, 8.0, 10.0, 16.0, 14.0)
+  tab.click("Clear")
+  expect not is_invited(tab)
+}
+
 fn prices_at(tab: BrowserTab, x: F64, y: F64) -> List<Text> {
   figures_lettered_by(() => point_at(tab, x, y)).filter(figure => figure.ends_with(" ink"))
 }

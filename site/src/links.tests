@@ -5,9 +5,9 @@ import random
 import test_tabs { BrowserTab, css, open_blank_tab }
 import ./page_helpers {
   all_saves, best, build_room_a, color_at, delete_room, drag, enter, heading, in_room_a, ink,
-  link_to, new_room, notices, on_first_level, open_game, open_room, outcomes, room, room_keys,
-  saved_rooms, share, shelf_entry, shelved, skip_replay, store_room, targets, toggle_hold, verdict,
-  watch_replay,
+  link_a, link_to, new_room, notices, on_first_level, open_game, open_room, outcomes, room,
+  room_keys, saved_rooms, share, shelf_entry, shelved, skip_replay, store_room, targets,
+  toggle_hold, verdict, watch_replay,
 }
 import ./paint/colors
 import ./rules/album { Album }
@@ -18,10 +18,6 @@ import ./rules/shelf { Room }
 import ./wording
 
 with test_tabs
-
-// Room A, which is a copy of level 1 with a par of 9.
-const link_a: Text = "/#room=011e02000117000f0a051618010e0e130200080a100e"
-  + "54776f20536964657320746f2045766572797468696e67"
 
 const unsealed = "Two Sides to Everything Received"
 const sealed = "Two Sides to Everything Received · Gold seal"
@@ -168,6 +164,21 @@ test "of twins that are already on the shelf, a link opens the one with a best, 
   later = open_game(link_a)
   expect best(later) == ["Your best is 7."] and room_keys(later) == ["room/1", "room/2"]
   expect shelved(later) == (if winner == 1 { [sealed, unsealed] } else { [unsealed, sealed] })
+}
+
+test "a room that was saved under another key is found by its link, with its draft and its best" {
+  tab = open_blank_tab()
+  level = `"level":{"title":"Two Sides to Everything","memo":"","parcels":[`
+    + `{"owner":"plumb","hatch":{"x":10,"y":5},"tray":{"x":22,"y":24},"limit":15},`
+    + `{"owner":"oolu","hatch":{"x":14,"y":19},"tray":{"x":2,"y":0},"limit":14}],`
+    + `"girders":[],"bottle":30,"plan":[{"from":{"x":8,"y":10},"to":{"x":16,"y":14}}]},`
+  work = `"draft":[{"from":{"x":8,"y":10},"to":{"x":16,"y":14}}],`
+    + `"best":[{"from":{"x":9,"y":10},"to":{"x":15,"y":13}}]}`
+  tab.store(:local, "room/old", `{"serial":1,"origin":"received",` + level + work)
+  tab.visit(link_a)
+  expect ink(tab) == "9 used 21 left" and best(tab) == ["Your best is 7."]
+  expect tab.is_visible("Bring it back")
+  expect shelved(tab) == [sealed] and room_keys(tab) == ["room/old"]
 }
 
 test "however many tabs open links without hearing of each other, each link has one room" {

@@ -174,6 +174,10 @@ pub fn share(tab: BrowserTab) -> Text {
   "/#{link.cut('#').1 else panic("that link holds no room")}"
 }
 
+// Room A, which is a copy of level 1 with a par of 9.
+pub const link_a: Text = "/#room=011e02000117000f0a051618010e0e130200080a100e"
+  + "54776f20536964657320746f2045766572797468696e67"
+
 pub fn link_to(setup: Setup) -> Text { "/#room={code_for(setup) else panic("it can't be shared")}" }
 
 pub fn all_saves(tab: BrowserTab) -> List<(Text, Text?)> {

@@ -117,6 +117,22 @@ test "par can be beaten" {
   expect tab.is_visible("That’s 2 under par. The postmaster would like a word.")
 }
 
+test "after the last level, Next level opens the first that hasn't been passed" {
+  set_time_limit(120s)
+  tab = open_game()
+  drag(tab, 9.0, 10.0, 15.0, 13.0)
+  tab.click("Level 12")
+  drag(tab, 5.0, 11.0, 7.0, 15.0)
+  drag(tab, 14.0, 12.0, 15.0, 18.0)
+  drag(tab, 14.0, 10.0, 11.0, 10.0)
+  drag(tab, 11.0, 14.0, 10.0, 16.0)
+  skip_replay(tab)
+  expect tab.is_visible("That’s par. The Treasury is delighted.")
+  expect not tab.is_visible("Postmaster General")
+  tab.click("Next level")
+  expect tab.is_visible("Level 2 of 12")
+}
+
 test "the whole game can be played to its end" {
   set_time_limit(120s)
   tab = open_game()

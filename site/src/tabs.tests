@@ -1,9 +1,11 @@
 // Two or three tabs that share a level or a room, and follow each other's changes to it.
-import test_tabs
+import test_tabs { wait }
 import ./page_helpers {
-  best, build_room_a, delete_room, drag, drag_and_hold, enter, heading, ink, link_to,
-  on_first_level, open_game, outcomes, room_keys, saved_rooms, skip_replay,
+  best, build_room_a, color_at, delete_room, drag, drag_and_hold, enter, heading, ink, link_a,
+  link_to, notices, on_first_level, open_game, outcomes, room, room_keys, saved_rooms, skip_replay,
+  toggle_hold,
 }
+import ./paint/colors { color_of }
 import ./rules/ramp { line }
 import ./rules/rule_helpers { room_a }
 
@@ -92,4 +94,23 @@ test "another tab's change to the room is a step for Undo" {
   expect ink(first) == "9 used 3 left" and first.value("Bottle") == "12"
   first.click("Undo")
   expect ink(first) == "9 used 21 left" and ink(second) == ink(first)
+}
+
+test "a tab whose room is deleted says so once, and starts afresh on level 1" {
+  set_time_limit(120s)
+  first = open_game(link_a)
+  toggle_hold(first, "Oolu")
+  first.click("Erase")
+  first.click("Turn the room Oolu’s way up")
+  wait(1s)
+  expect color_at(first, room(), 20.0, 23.0) != color_of(:plumb)
+
+  second = open_game()
+  second.click("Level 4")
+  delete_room(second, 1)
+  expect heading(first) == on_first_level and outcomes(first) == ["On its way", "On its way"]
+  expect notices(first) == ["That room is no longer on the shelf."]
+  expect color_at(first, room(), 20.0, 23.0) == color_of(:plumb)
+  expect first.attribute("Draw", "aria-pressed") == "true"
+  expect heading(second) == "Level 4 of 12: The Partition" and notices(second) == []
 }

@@ -2,8 +2,8 @@
 import random
 import test_tabs { BrowserTab, css }
 import ./page_helpers {
-  build_room_a, drag, enter, ink, new_room, notices, open_on_phone, outcomes, room, saved_rooms,
-  skip_replay, swipe, touch,
+  build_room_a, drag, enter, ink, new_room, notices, open_game, open_on_phone, outcomes, room,
+  saved_rooms, skip_replay, swipe, touch,
 }
 import ./rules/gesture { Tool }
 import ./rules/shelf { Room }
@@ -180,6 +180,20 @@ test "a figure that isn't a whole number is refused with the reason, and put bac
   tab.type("Plumb’s label", "10")
   tab.press(key)
   expect saved_rooms(tab)[0].level.parcels[0].limit == 10 and notices(tab) == []
+}
+
+test "a leading zero, a plus sign or a trailing point is taken, but not a figure that's out of range" {
+  tab = open_game()
+  new_room(tab)
+  for (typed, taken) in [("010", "10"), ("+11", "11"), ("12.", "12")] {
+    enter(tab, "Plumb’s label", typed)
+    expect tab.value("Plumb’s label") == taken and notices(tab) == []
+  }
+
+  for typed in ["100", "-3"] {
+    enter(tab, "Plumb’s label", typed)
+    expect tab.value("Plumb’s label") == "12" and notices(tab) == ["A label is a speed of 1 to 30."]
+  }
 }
 
 type Ending = enter | tab | stroke
