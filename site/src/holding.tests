@@ -1,8 +1,9 @@
 import test_tabs { BrowserTab, css, role }
 import ./page_helpers {
-  all_saves, best, build_room_a, color_at, drag, drag_and_hold, half_solve_level_12, ink, link_to,
-  new_room, notices, open_game, open_on_phone, open_room, outcomes, room, room_keys, saved_rooms,
-  share, skip_replay, slide_to, store_room, toggle_hold, touch, verdict, watch_replay,
+  all_saves, best, build_room_a, color_at, drag, drag_and_hold, half_solve_level_12, heading, ink,
+  link_to, new_room, notices, on_first_level, open_game, open_on_phone, open_room, outcomes, room,
+  room_keys, saved_rooms, share, skip_replay, slide_to, store_room, toggle_hold, touch, verdict,
+  watch_replay,
 }
 import ./paint/colors { color_of }
 import ./rules/ramp { line }
@@ -252,6 +253,31 @@ test "a release that sets a best keeps the draft that another tab has just saved
   toggle_hold(tab, "Oolu")
   expect saved_rooms(tab) == [Room { ..newer, best: [line(9, 10, 15, 13)] }]
   expect ink(tab) == "2 used 28 left"
+}
+
+test "a release that finds a better draft from another tab ends with that as the best" {
+  tab = open_game(link_to(room_a()))
+  toggle_hold(tab, "Oolu")
+  drag(tab, 8.0, 10.0, 16.0, 14.0)
+  newer = Room { ..saved_rooms(tab)[0], draft: [line(9, 10, 15, 13)] }
+  store_room(tab, room_keys(tab)[0], newer, is_heard: false)
+  toggle_hold(tab, "Oolu")
+  expect saved_rooms(tab) == [Room { ..newer, best: newer.draft }]
+  expect ink(tab) == "7 used 23 left" and outcomes(tab) == ["On its way", "On its way"]
+  tab.click("Undo")
+  expect ink(tab) == "9 used 21 left" and best(tab) == ["Your best is 7."]
+}
+
+test "a release that finds its room deleted goes to level 1, and sends the mail there" {
+  set_time_limit(120s)
+  tab = solve_with_mail_held(false)
+  tab.visit(link_to(room_a()))
+  toggle_hold(tab, "Oolu")
+  drag(tab, 8.0, 10.0, 16.0, 14.0)
+  tab.store(:local, room_keys(tab)[0], none, is_heard: false)
+  toggle_hold(tab, "Oolu")
+  expect notices(tab) == ["That room is no longer on the shelf."] and room_keys(tab) == []
+  expect heading(tab) == on_first_level and best(tab) == ["Your best is 7."]
 }
 
 test "holds make no difference to whether a room can be shared, or to its link" {

@@ -238,6 +238,29 @@ test "a deleted room's link opens it blank, with nothing to undo and no hints" {
   expect tab.is_disabled("Undo") and tab.is_visible("Hint")
 }
 
+test "a deleted room starts afresh even if it was a stroke in another room that found it gone" {
+  set_time_limit(120s)
+  tab = open_game(link_a)
+  key = room_keys(tab)[0]
+  draw_gold(tab)
+  tab.click("Hint")
+  new_room(tab)
+  tab.store(:local, key, none, is_heard: false)
+  draw_gold(tab)
+  tab.visit(link_a)
+  expect heading(tab) == in_room_a and ink(tab) == "0 used 30 left"
+  expect tab.is_disabled("Undo") and tab.is_visible("Hint")
+}
+
+test "each link is read once and taken out of the address, even if it's refused" {
+  tab = open_game("/#room=00")
+  expect notices(tab) == [wording.link_is_bad] and tab.address() == "/"
+  tab.visit("/#room=00")
+  expect notices(tab) == [wording.link_is_bad] and tab.address() == "/"
+  tab.visit(link_a)
+  expect heading(tab) == in_room_a and notices(tab) == [] and tab.address() == "/"
+}
+
 test "a damaged room's link shelves it afresh, once, and leaves the damaged text alone" {
   tab = open_game(link_a)
   key = room_keys(tab)[0]
