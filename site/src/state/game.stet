@@ -1,4 +1,5 @@
 // The level or room that's open, and the player's drawing for it.
+import storage
 import extra/undo { History }
 import widgets/toasts
 import ../rules/ambassador { Ambassador }
@@ -55,6 +56,8 @@ pub live is_previewing = @shown != @setup
 live trial = Trial(@level, @shown_drawing)
 pub live dispatch = Dispatch(@trial, @holds)
 
+live other_tabs = storage.watch(rooms.prefix, on.outside_change: catch_up())
+
 // The drawing, and any preview of it, keep to the open level's own bottle and hatches.
 tested claim @setup.level.drawing_of(@drawing.ramps) == @drawing
 tested claim @level.drawing_of(@shown_drawing.ramps) == @shown_drawing
@@ -84,9 +87,9 @@ pub fn open(chosen: Place) {
 }
 
 // A deleted room's link brings it back under the same id, and it has to start afresh.
-pub fn forget_room(id: Str) {
-  @set_aside.swap_remove(:room(id))
-  hints.forget(:room(id))
+pub fn forget_deleted_rooms() {
+  @set_aside.retain((left, _) => not progress.is_deleted(left))
+  hints.forget_deleted_rooms()
 }
 
 pub live tools = Tool.all.filter(each_tool => @is_building or not each_tool.is_for_authors)
@@ -141,9 +144,16 @@ pub fn toggle_hold(guest: Ambassador) {
   send_mail()
 }
 
+// Takes in what other tabs have done to the shelf.
+pub fn catch_up() {
+  rooms.sync()
+  follow_other_tab()
+}
+
 // Another tab's change is a step like any other, so Undo takes back just that.
 // It isn't saved again, since the other tab may have drawn more by now.
 pub fn follow_other_tab() {
+  forget_deleted_rooms()
   saved = progress.draft_at(@place) else {
     toasts.show("That room is no longer on the shelf.")
     return open(:level(1))
@@ -166,8 +176,8 @@ fn commit(changed: Setup) {
 fn start_trial() {
   progress.remember_draft(@place, @setup)
 
-  // Saving may find that another tab has just deleted the room.
-  if progress.draft_at(@place) is none { follow_other_tab() }
+  // Saving may find that another tab has just deleted this room, or another.
+  follow_other_tab()
   send_mail()
 }
 

@@ -20,4 +20,6 @@ pub fn show_next_or_hide() {
   @taken_by_place[game.place] = if @are_all_shown { 0 } else { @taken + 1 }
 }
 
-pub fn forget(place: Place) { @taken_by_place.swap_remove(place) }
+pub fn forget_deleted_rooms() {
+  @taken_by_place.retain((place, _) => not progress.is_deleted(place))
+}

@@ -62,6 +62,8 @@ pub fn draft_at(place: Place) -> Setup? {
   }
 }
 
+pub fn is_deleted(place: Place) -> Bool { place is :room(id) and rooms.is_deleted(id) }
+
 // This is none unless the saved best passes.
 pub fn best_at(place: Place) -> Drawing? {
   match place {

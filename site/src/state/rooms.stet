@@ -2,24 +2,20 @@
 // two tabs that save at once can cost another.
 import json
 import page
-import storage
 import widgets/toasts
 import ../rules/level { Level }
 import ../rules/link
 import ../rules/setup { Setup }
 import ../rules/shelf { Origin, Room, Shelf }
 import ../rules/trial { Trial }
-import ./game
 
-const prefix = "room/"
+pub const prefix = "room/"
 
 // Each room's text as this tab last read or wrote it. Only one that differs is read again, so a
 // room that couldn't be saved stays on the page.
 var known = saved_texts()
 
 pub var shelf = shelf_from(@known)
-
-live other_tabs = storage.watch(prefix, on.outside_change: catch_up())
 
 fn saved_texts() -> Map<Text, Text> {
   var texts = Map<Text, Text>()
@@ -37,29 +33,27 @@ fn shelf_from(texts: Map<Text, Text>) -> Shelf {
   found
 }
 
-// Takes in what other tabs have done.
-pub fn catch_up() {
-  read_again()
-  game.follow_other_tab()
-}
-
-fn read_again() {
-  latest = saved_texts()
-  for id, text in @known {
-    if latest.get(id) != text { @shelf.rooms.swap_remove(id) }
-    if not latest.has(id) { game.forget_room(id) }
+// Takes in what other tabs have saved, and saves any work that this would lose.
+pub fn sync() {
+  earlier = replace(edit @known, saved_texts())
+  for id, text in earlier {
+    if @known.get(id) != text { @shelf.rooms.swap_remove(id) }
   }
 
-  earlier = replace(edit @known, copy latest)
-  for id, text in latest {
+  for id, text in copy @known {
     if earlier.get(id) == text { continue }
-    room = Room.from_saved(text) else continue
-
-    // A room that's still on the shelf here was never saved, and another tab has opened its link.
-    has_unsaved_work = @shelf.rooms.get(id) is some(unsaved) and not unsaved.is_unplayed()
-    if has_unsaved_work and room.is_unplayed() { save(id) } else { @shelf.rooms[id] = room }
+    theirs = Room.from_saved(text) else continue
+    if would_lose_work(id, theirs) { save(id) } else { @shelf.rooms[id] = theirs }
   }
 }
+
+// This happens when a link's room couldn't be saved here, and another tab then shelves it blank.
+fn would_lose_work(id: Str, theirs: Room) -> Bool {
+  theirs.is_unplayed() and @shelf.rooms.get(id) is some(ours) and not ours.is_unplayed()
+}
+
+// A damaged room isn't deleted, and nor is one that couldn't be saved.
+pub fn is_deleted(id: Str) -> Bool { not @known.has(id) and not @shelf.rooms.has(id) }
 
 // Returns the new room's id, or none if the shelf is full.
 pub fn add(origin: Origin, level: Level) -> Text? {
@@ -79,21 +73,20 @@ fn id_for_received(level: Level) -> Text {
 
 pub fn remove(id: Str) {
   @shelf.rooms.swap_remove(id)
-  game.forget_room(id)
   save(id)
 }
 
-// This looks first, so as not to bring back a room that another tab has just deleted, or to
+// This syncs first, so as not to bring back a room that another tab has just deleted, or to
 // replace the best that it has just set.
 pub fn remember_draft(id: Str, setup: Setup) {
-  read_again()
+  sync()
   @shelf.record(id, setup)
   if @shelf.rooms.has(id) { save(id) }
 }
 
-// This looks first too, and so leaves the draft as any other tab has just saved it.
+// This syncs first too, and so leaves the draft as any other tab has just saved it.
 pub fn offer_best(id: Str, trial: Trial) {
-  read_again()
+  sync()
   if @shelf.keep_if_best(id, trial) { save(id) }
 }
 

@@ -12,7 +12,7 @@ const link_prefix = "room="
 
 // Opens a copy of the open level or room. Returns false if the shelf is full.
 pub fn new_room() -> Bool {
-  rooms.catch_up()
+  game.catch_up()
   id = rooms.add(:built, game.setup.level.bare_copy()) else {
     toasts.show(wording.shelf_is_full, kind: :error)
     return false
@@ -25,6 +25,7 @@ pub fn new_room() -> Bool {
 pub fn delete_room(id: Str) {
   if game.place == :room(id) { game.open(:level(1)) }
   rooms.remove(id)
+  game.forget_deleted_rooms()
 }
 
 // This is none if the room can't be shared.
@@ -49,7 +50,7 @@ task open_links {
 fn receive(code: Str) {
   level =
     link.room_in(code) else return toasts.show(wording.link_is_bad, kind: :error, duration: 0s)
-  rooms.catch_up()
+  game.catch_up()
   id = rooms.shelf.find_received(level)
     else rooms.add(:received, level)
     else return toasts.show(wording.shelf_is_full, kind: :error, duration: 0s)
