@@ -1,4 +1,12 @@
 // The level or room that's open, and the player's drawing for it.
+//
+// Every change goes through the same steps, in this order:
+//
+// 1. It's made, by `step_to`, `switch_to`, `adopt_saved_changes`, Undo, Redo or a Hold switch.
+// 2. If it's this tab's own change to the setup, `save_and_settle` saves it.
+// 3. `settle` awards any best, and then replays the deliveries.
+//
+// The functions of step 1 never call those of steps 2 and 3, so a change is replayed just once.
 import storage
 import extra/undo { History }
 import widgets/toasts
@@ -27,9 +35,6 @@ pub var tool = Tool.draw
 pub var gesture: Handling? = none
 
 var holds = Holds()
-
-// A tab starts out at the last place, but isn't really there until it has looked for a link.
-var has_arrived = false
 
 // Each place that isn't open, as the player left it.
 var set_aside = Map<Place, (Setup, History<Setup>)>()
@@ -72,24 +77,15 @@ tested claim @setup == progress.draft_at(@place)
 tested claim @holds.guests.all(guest => @level.parcels.any(parcel => parcel.owner == guest))
 tested claim @dispatch.sent_count() > 0
 
-pub fn open(chosen: Place) {
-  if chosen == @place { return }
-  saved = progress.draft_at(chosen) else return
-  if progress.draft_at(@place) is not none { @set_aside[@place] = (@setup, @history) }
-  @place = chosen
-  (@setup, @history) = @set_aside.swap_remove(chosen) else (saved, History<Setup>.new())
-  @holds = Holds()
-  follow_other_tab()
-  @tool = :draw
-  viewpoint.reset()
-  progress.remember_place(chosen)
-  send_mail()
+// A tab opens on its link's room, if it has one. Only then is any mail sent, so that the last place
+// can't win a seal on the way.
+pub fn start(linked: Place?) {
+  if linked is some(room) { _ = switch_to(room) }
+  settle()
 }
 
-// A deleted room's link brings it back under the same id, and it has to start afresh.
-pub fn forget_deleted_rooms() {
-  @set_aside.retain((left, _) => not progress.is_deleted(left))
-  hints.forget_deleted_rooms()
+pub fn open(chosen: Place) {
+  if switch_to(chosen) { settle() }
 }
 
 pub live tools = Tool.all.filter(each_tool => @is_building or not each_tool.is_for_authors)
@@ -132,71 +128,98 @@ pub fn restore_best() {
 }
 
 pub fn undo() {
-  if @history.undo(edit @setup) { start_trial() }
+  if @history.undo(edit @setup) { save_and_settle() }
 }
 
 pub fn redo() {
-  if @history.redo(edit @setup) { start_trial() }
+  if @history.redo(edit @setup) { save_and_settle() }
 }
 
 pub fn toggle_hold(guest: Ambassador) {
   if not @holds.toggle(guest, @setup.level.parcels) { return toasts.show(wording.last_parcel) }
-  send_mail()
+  settle()
 }
 
-// Takes in what other tabs have done to the shelf.
+// Reads the shelf again, and follows what other tabs have done to it.
 pub fn catch_up() {
   rooms.sync()
-  follow_other_tab()
+  follow_other_tabs()
 }
 
-// Another tab's change is a step like any other, so Undo takes back just that.
-// It isn't saved again, since the other tab may have drawn more by now.
-pub fn follow_other_tab() {
-  forget_deleted_rooms()
-  saved = progress.draft_at(@place) else {
-    toasts.show("That room is no longer on the shelf.")
-    return open(:level(1))
-  }
+// Their change isn't saved again, since they may have drawn more by now.
+pub fn follow_other_tabs() {
+  if adopt_saved_changes() { settle() }
+}
 
-  if saved == @setup { return }
-  @history.record(replace(edit @setup, saved))
-  send_mail()
+// A deleted room's link brings it back under the same id, and it has to start afresh.
+pub fn forget_deleted_rooms() {
+  @set_aside.retain((left, _) => not progress.is_deleted(left))
+  hints.forget_deleted_rooms()
 }
 
 fn redraw(changed: Drawing) { commit(Setup { level: @setup.level, drawing: changed }) }
 
 fn commit(changed: Setup) {
-  if changed == @setup { return }
-  @history.record(replace(edit @setup, changed))
-  start_trial()
+  if step_to(changed) { save_and_settle() }
 }
 
-// Each of this tab's own changes ends here.
-fn start_trial() {
-  progress.remember_draft(@place, @setup)
+fn save_and_settle() {
+  progress.save_draft(@place, @setup)
 
-  // Saving may find that another tab has just deleted this room, or another.
-  follow_other_tab()
-  send_mail()
+  // Saving may find that another tab has just deleted the room.
+  _ = adopt_saved_changes()
+  settle()
 }
 
-pub fn arrive() {
-  if @has_arrived { return }
-  @has_arrived = true
-  send_mail()
-}
-
-// Every change to the place, its room, its drawing or the holds ends here, and drops any gesture.
-// A drawing that was made with mail held may first pass after any of them.
-fn send_mail() {
-  if not @has_arrived { return }
+// Every change to the place, its setup or the holds ends here.
+fn settle() {
   @gesture = none
-  @holds.fit_to(@setup.level.parcels)
-  replay.play()
-  if @is_building or not @dispatch.passes() or not @trial.beats(@best?.ink_used()) { return }
-  progress.offer_best(@place, @trial)
 
-  // Saving may find what another tab has just done to the room.
-  follow_other_tab()
+  // Saving a best may find a newer draft, which could be a best too. So this goes round again only
+  // if another tab has changed the open place since the last look.
+  loop {
+    @holds.fit_to(@setup.level.parcels)
+    if not is_new_best() { break }
+    progress.save_if_best(@place, @trial)
+    if not adopt_saved_changes() { break }
+  }
+
+  replay.play()
+}
+
+// A drawing that was made with mail held may first pass after any change, and not just a stroke.
+fn is_new_best() -> Bool {
+  not @is_building and @dispatch.passes() and @trial.beats(@best?.ink_used())
+}
+
+// The three functions below only make a change, and return whether there was one to make.
+
+// Another tab's change is a step like any other, so Undo takes back just that.
+fn adopt_saved_changes() -> Bool {
+  forget_deleted_rooms()
+  if progress.draft_at(@place) is some(saved) { return step_to(saved) }
+  toasts.show("That room is no longer on the shelf.")
+  switch_to(:level(1))
+}
+
+fn switch_to(chosen: Place) -> Bool {
+  if chosen == @place { return false }
+  saved = progress.draft_at(chosen) else return false
+  if progress.draft_at(@place) is not none { @set_aside[@place] = (@setup, @history) }
+  @place = chosen
+  (@setup, @history) = @set_aside.swap_remove(chosen) else (saved, History<Setup>.new())
+
+  // Another tab may have changed it since it was set aside.
+  _ = step_to(saved)
+  @holds = Holds()
+  @tool = :draw
+  viewpoint.reset()
+  progress.remember_place(chosen)
+  true
+}
+
+fn step_to(changed: Setup) -> Bool {
+  if changed == @setup { return false }
+  @history.record(replace(edit @setup, changed))
+  true
 }

@@ -15,7 +15,7 @@ live saved_drafts = storage.slot(
   "drafts",
   Album {},
   from_text: Album.from_saved,
-  on.outside_change: game.follow_other_tab(),
+  on.outside_change: game.follow_other_tabs(),
 )
 
 live saved_bests = storage.slot("bests", Album {}, from_text: Album.from_saved)
@@ -75,16 +75,16 @@ pub fn best_at(place: Place) -> Drawing? {
   }
 }
 
-pub fn remember_draft(place: Place, setup: Setup) {
+pub fn save_draft(place: Place, setup: Setup) {
   match place {
     :level(number) => @saved_drafts.change(it => it.by_level[number] = setup.drawing.ramps)
-    :room(id) => rooms.remember_draft(id, setup)
+    :room(id) => rooms.save_draft(id, setup)
   }
 }
 
-pub fn offer_best(place: Place, trial: Trial) {
+pub fn save_if_best(place: Place, trial: Trial) {
   match place {
     :level(number) => @saved_bests.change(it => it.keep_if_best(number, trial))
-    :room(id) => rooms.offer_best(id, trial)
+    :room(id) => rooms.save_if_best(id, trial)
   }
 }

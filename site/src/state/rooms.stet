@@ -78,14 +78,14 @@ pub fn remove(id: Str) {
 
 // This syncs first, so as not to bring back a room that another tab has just deleted, or to
 // replace the best that it has just set.
-pub fn remember_draft(id: Str, setup: Setup) {
+pub fn save_draft(id: Str, setup: Setup) {
   sync()
   @shelf.record(id, setup)
   if @shelf.rooms.has(id) { save(id) }
 }
 
 // This syncs first too, and so leaves the draft as any other tab has just saved it.
-pub fn offer_best(id: Str, trial: Trial) {
+pub fn save_if_best(id: Str, trial: Trial) {
   sync()
   if @shelf.keep_if_best(id, trial) { save(id) }
 }

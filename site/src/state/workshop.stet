@@ -2,9 +2,11 @@
 import browser
 import router
 import widgets/toasts
+import ../rules/level { Level }
 import ../rules/link
 import ../wording
 import ./game
+import ./progress { Place }
 import ./rooms
 
 // A room travels after the "#", which a browser never sends to a server.
@@ -33,26 +35,37 @@ pub fn link_to_open_room() -> Text? {
   "{window.origin}/#{link_prefix}{try link.code_for(game.setup)}"
 }
 
-// A link is taken out of the address, so that a reload doesn't shelve a deleted room again.
-task open_links {
-  restart on router.fragment()
+task start_game_and_open_links {
+  // The page has only just read the shelf, so there's nothing to catch up with yet.
+  game.start(if take_link() is some(level) { shelve(level) } else { none })
 
-  fragment = router.fragment()
-  if fragment.strip_prefix(link_prefix) is some(code) {
-    receive(code)
-    router.replace("/")
+  loop {
+    seen = router.fragment()
+    await until router.fragment() != seen
+    level = take_link() else continue
+    game.catch_up()
+    if shelve(level) is some(room) { game.open(room) }
+  }
+}
+
+// The room in the address's link, or none if there's no link or it's refused. The link is taken out
+// of the address, so that a reload doesn't shelve a deleted room again.
+fn take_link() -> Level? {
+  level = link.room_in(try router.fragment().strip_prefix(link_prefix))
+  router.replace("/")
+  if level is none { refuse_link(wording.link_is_bad) }
+  level
+}
+
+// Finds a link's room on the shelf, or adds it. This is none if the shelf is full.
+fn shelve(level: Level) -> Place? {
+  id = rooms.shelf.find_received(level) else rooms.add(:received, level) else {
+    refuse_link(wording.shelf_is_full)
+    return none
   }
 
-  game.arrive()
+  :room(id)
 }
 
 // A refusal stays until it's dismissed, since a link may be opened in a tab that's out of sight.
-fn receive(code: Str) {
-  level =
-    link.room_in(code) else return toasts.show(wording.link_is_bad, kind: :error, duration: 0s)
-  game.catch_up()
-  id = rooms.shelf.find_received(level)
-    else rooms.add(:received, level)
-    else return toasts.show(wording.shelf_is_full, kind: :error, duration: 0s)
-  game.open(:room(id))
-}
+fn refuse_link(reason: Str) { toasts.show(reason, kind: :error, duration: 0s) }
