@@ -1,11 +1,12 @@
 // Marks that help the player to draw.
+import ../rules/fixture { Fixture, fixtures_of }
 import ../rules/geometry { Segment, Vector, nearest_peg, position_of, segment_of, vector }
-import ../rules/gesture { Gesture, Tool, find_ramp }
-import ../rules/handling { Fixture, Handling, find_fixture, fixtures_of }
+import ../rules/gesture { Gesture, Tool }
 import ../rules/laws { Fault }
 import ../rules/level { Parcel, hatch_radius }
 import ../rules/physics { line_thickness }
 import ../rules/ramp { Ramp }
+import ../rules/reach { find_fixture, find_line }
 import ../wording
 import ./brush { Brush, Lettering }
 import ./colors
@@ -32,28 +33,28 @@ pub fn paint_handles(brush: Brush, ramps: [Ramp]) {
   }
 }
 
-// Lights up the ramp that a press would adjust or erase.
-pub fn paint_target(brush: Brush, tool: Tool, ramps: [Ramp], place: Vector) {
-  index = find_ramp(ramps, place) else return
+// Lights up the line that a press would adjust or erase.
+pub fn paint_target(brush: Brush, tool: Tool, lines: [Ramp], place: Vector) {
+  index = find_line(lines, place) else return
   color = if tool == :erase { colors.alarm } else { colors.ink }
-  brush.faded(0.25, () => brush.segment(segment_of(ramps[index]), color, 0.8))
+  brush.faded(0.25, () => brush.segment(segment_of(lines[index]), color, 0.8))
 }
 
 pub fn paint_cursor(brush: Brush, place: Vector) {
   brush.ring(position_of(nearest_peg(place)), 0.3, colors.ink, 0.08)
 }
 
-pub fn paint_handling(brush: Brush, handling: Handling) {
-  match handling.grip {
-    :inking(gesture) => paint_gesture(brush, gesture)
-    :laying_girder(_, some(girder)) => paint_girder_in_hand(brush, girder, handling.fault)
-    :carrying(fixture, _) => paint_fixture_in_hand(brush, fixture, handling.fault)
-    else => {}
+pub fn paint_gesture(brush: Brush, gesture: Gesture) {
+  match gesture.grip {
+    :ramp_end(_, _) | :whole_ramp(_, _) => paint_ramp_in_hand(brush, gesture)
+    :girder_end(_, some(girder)) => paint_girder_in_hand(brush, girder, gesture.fault)
+    :fixture(fixture, _) => paint_fixture_in_hand(brush, fixture, gesture.fault)
+    :eraser(_) | :girder_end(_, none) => {}
   }
 }
 
 // Shows the ramp in hand with its price, or with the reason that it can't be drawn.
-fn paint_gesture(brush: Brush, gesture: Gesture) {
+fn paint_ramp_in_hand(brush: Brush, gesture: Gesture) {
   // A ramp in hand always has a tag. Unless it's refused, that gives its true price.
   claim (Lettering.write called) == (gesture.ramp is not none)
   claim before Lettering.write(_, text) {

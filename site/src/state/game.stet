@@ -14,8 +14,7 @@ import ../rules/ambassador { Ambassador }
 import ../rules/dispatch { Dispatch }
 import ../rules/drawing { Drawing }
 import ../rules/geometry { Vector }
-import ../rules/gesture { Tool }
-import ../rules/handling { Handling }
+import ../rules/gesture { Gesture, Tool }
 import ../rules/holds { Holds }
 import ../rules/laws { fault_in }
 import ../rules/setup { Change, Setup }
@@ -32,7 +31,7 @@ pub var place = progress.last_place()
 pub var setup = progress.draft_at(@place) else panic("the last place is always one that exists")
 pub var history = History<Setup>.new()
 pub var tool = Tool.draw
-pub var gesture: Handling? = none
+pub var gesture: Gesture? = none
 
 var holds = Holds()
 
@@ -95,7 +94,7 @@ pub fn choose(chosen: Tool) {
 }
 
 pub fn begin_gesture(using: Tool, place: Vector) {
-  @gesture = Handling.begin(using, @setup, place, @is_building)
+  @gesture = Gesture.begin(using, @setup, place, @is_building)
 }
 
 pub fn move_gesture(place: Vector) {
@@ -107,10 +106,7 @@ pub fn cancel_gesture() { @gesture = none }
 pub fn finish_gesture() {
   finished = @gesture.take() else return
   if finished.fault is some(fault) { toasts.show(wording.reason_for(fault)) }
-  if finished.grip is :inking(stroke) and stroke.refusal is some(refusal) {
-    toasts.show(wording.advice_on(refusal))
-  }
-
+  if finished.refusal is some(refusal) { toasts.show(wording.advice_on(refusal)) }
   commit(finished.after)
 }
 

@@ -4,7 +4,7 @@ import ../paint/brush { Brush }
 import ../paint/handiwork
 import ../paint/pictures
 import ../rules/geometry { Vector }
-import ../rules/handling { all_lines }
+import ../rules/reach { erasable_lines }
 import ../state/game
 import ../state/hints
 import ../state/pointer
@@ -68,7 +68,7 @@ fn paint(brush: Brush) {
 
   if game.tool == :adjust { handiwork.paint_handles(brush, game.shown_drawing.ramps) }
   if game.tool == :move { handiwork.paint_movables(brush, game.level.parcels) }
-  if game.gesture is some(handling) { handiwork.paint_handling(brush, handling) }
+  if game.gesture is some(gesture) { handiwork.paint_gesture(brush, gesture) }
   place = pointer.place else return
   if game.gesture is none { paint_target(brush, place) }
   handiwork.paint_cursor(brush, place)
@@ -78,8 +78,8 @@ fn paint_target(brush: Brush, place: Vector) {
   match game.tool {
     :draw | :girder => {}
     :move => handiwork.paint_fixture_target(brush, game.level.parcels, place)
-    :erase if game.is_building =>
-      handiwork.paint_target(brush, :erase, all_lines(game.setup).ramps, place)
-    :adjust | :erase => handiwork.paint_target(brush, game.tool, game.drawing.ramps, place)
+    :adjust => handiwork.paint_target(brush, :adjust, game.drawing.ramps, place)
+    :erase =>
+      handiwork.paint_target(brush, :erase, erasable_lines(game.setup, game.is_building), place)
   }
 }
