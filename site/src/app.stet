@@ -9,8 +9,9 @@ import ./state/commands
 import ./state/game
 import ./state/sound
 import ./views/board { Board }
-import ./views/builder { Builder, TitleField }
+import ./views/builder { Builder }
 import ./views/deliveries { Deliveries }
+import ./views/fields { TitleField }
 import ./views/help { Help }
 import ./views/inkwell { Inkwell }
 import ./views/level_picker { LevelPicker }

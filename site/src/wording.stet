@@ -33,6 +33,8 @@ pub table reason_for(fault: Fault) -> Str {
   :bad_title          => "A title has 1 to 40 characters, and can’t be blank."
   :bad_bottle         => "A bottle holds 1 to 60 ink."
   :bad_label          => "A label is a speed of 1 to 30."
+  :bottle_not_whole   => "A bottle has to hold a whole number of ink, from 1 to 60."
+  :label_not_whole    => "A label has to be a whole number from 1 to 30."
   :too_few_guests     => "A room needs at least two guests."
   :too_many_guests    => "A room takes at most four guests."
   :repeated_guest     => "That guest is already here."
@@ -49,9 +51,6 @@ pub table reason_for(fault: Fault) -> Str {
   :hatch_near_ramp    => "A hatch has to be at least one square from every ramp."
   :no_place_for_guest => "There’s no place for another hatch and tray. Erase a girder or a ramp."
 }
-
-pub const label_is_not_whole = "A label has to be a whole number from 1 to 30."
-pub const bottle_is_not_whole = "A bottle has to hold a whole number of ink, from 1 to 60."
 
 // A short reason, for the faults that dragging can cause.
 pub table tag_for_fault(fault: Fault) -> Str {

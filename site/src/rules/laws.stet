@@ -11,10 +11,13 @@ pub const fewest_guests = 2
 pub const most_guests = 4
 pub const most_girders = 12
 
+// Why a room, or a change to one, is refused.
 pub type Fault =
   | bad_title
   | bad_bottle
   | bad_label
+  | bottle_not_whole
+  | label_not_whole
   | too_few_guests
   | too_many_guests
   | repeated_guest

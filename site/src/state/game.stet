@@ -13,10 +13,11 @@ import widgets/toasts
 import ../rules/ambassador { Ambassador }
 import ../rules/dispatch { Dispatch }
 import ../rules/drawing { Drawing }
+import ../rules/entry { Entry, Figure, change_for }
 import ../rules/geometry { Vector }
 import ../rules/gesture { Gesture, Tool }
 import ../rules/holds { Holds }
-import ../rules/laws { fault_in }
+import ../rules/laws { Fault, fault_in }
 import ../rules/setup { Change, Setup }
 import ../rules/shelf { Origin }
 import ../rules/trial { Trial }
@@ -105,17 +106,23 @@ pub fn cancel_gesture() { @gesture = none }
 
 pub fn finish_gesture() {
   finished = @gesture.take() else return
-  if finished.fault is some(fault) { toasts.show(wording.reason_for(fault)) }
+  if finished.fault is some(fault) { refuse(fault) }
   if finished.refusal is some(refusal) { toasts.show(wording.advice_on(refusal)) }
   commit(finished.after)
 }
 
 pub fn change_room(change: Change) {
   if not @is_building { return }
-  changed = @setup.with_change(change) catch fault { return toasts.show(wording.reason_for(fault)) }
-
+  changed = @setup.with_change(change) catch fault { return refuse(fault) }
   commit(changed)
 }
+
+pub fn enter_figure(figure: Figure, entry: Entry) {
+  change = change_for(figure, entry) catch fault { return refuse(fault) }
+  change_room(change)
+}
+
+fn refuse(fault: Fault) { toasts.show(wording.reason_for(fault)) }
 
 pub fn clear() { redraw(@setup.level.blank_drawing()) }
 

@@ -1,5 +1,4 @@
 // The large picture of the room, on which the player draws.
-import browser
 import ../paint/brush { Brush }
 import ../paint/handiwork
 import ../paint/pictures
@@ -13,15 +12,7 @@ import ../state/viewpoint
 import ./canvas { Canvas }
 
 pub view Board() {
-  // A mouse takes the focus out of a field as it's pressed, but a finger that drags doesn't. The
-  // press is heard on its way down, since a field's change can't run inside the room's own handler.
-  task end_entry_before_each_stroke {
-    document.on_pointerdown(
-      press => if press.target?.as<HTMLElement>()?.id == "room" { end_entry() },
-      capture: true,
-    )
-  }
-
+  // fields.stet knows the room by its id, and ends any entry before a press here is heard.
   <Canvas
     id="room"
     class="room tool-{game.tool.name}"
@@ -52,11 +43,6 @@ pub view Board() {
     on.blur={game.cancel_gesture()}
     on.pointerleave={pointer.leave()}
   />
-}
-
-fn end_entry() {
-  field = document.active_element?.as<HTMLInputElement>() else return
-  if field.type is "text" | "number" { field.blur() }
 }
 
 fn paint(brush: Brush) {

@@ -1,10 +1,6 @@
 .builder { --portrait: 1.9rem; display: grid; grid-template-columns: minmax(0, 1fr); gap: 0.45rem }
 .builder > * { margin: 0; outline: none }
 
-input { width: 100%; min-width: 0; border-color: #ffffff30; background: #0b1026; color: var(--paper); text-overflow: ellipsis }
-.title { margin-top: 0.35rem; padding-inline: 0.5rem; font: bold 1.25rem var(--font-heading) }
-input[type="number"] { padding-inline: 0.5rem 0.2rem }
-
 .builder .heads { display: flex; justify-content: space-between }
 ul { display: grid; gap: 0.25rem; padding: 0; list-style: none }
 li { display: grid; grid-template-columns: auto minmax(0, 1fr) 4.2rem auto; gap: 0.4rem; align-items: center; margin: 0 }
@@ -14,7 +10,7 @@ li span { font: bold 1rem var(--font-heading) }
 .absent button { gap: 0.15rem; padding-inline: 0.35rem 0.5rem }
 .builder .stores { display: flex; align-items: center; justify-content: space-between; margin-top: 0.3rem }
 .stores label { display: flex; flex-direction: row; gap: 0.6rem; align-items: center }
-.stores input { width: 4.2rem }
+.stores :global(input) { width: 4.2rem }
 .girders { margin: 0; color: var(--haze); font-size: 0.8rem }
 
 /* In one column, this goes under the tools, so that nothing in it can move the room. */
