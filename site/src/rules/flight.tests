@@ -2,12 +2,12 @@ import ./ambassador { Ambassador }
 import ./geometry { Segment, vector }
 import ./level { SpeedLimit }
 import ./ramp { Ramp, line, peg }
-import ./room
+import ./surfaces { surfaces_of }
 
 type Inside = Int where 2 <= it <= 22
 
 fn send(parcel: Parcel, ramps: [Ramp] = []) -> Flight {
-  fly(parcel, room.surfaces([parcel], [], ramps))
+  fly(parcel, surfaces_of([parcel], [], ramps))
 }
 
 const letter = Parcel { owner: :plumb, hatch: peg(6, 2), tray: peg(18, 24), limit: 99 }
@@ -78,7 +78,7 @@ test "a parcel that stops on a shelf, or in someone else's tray, is stranded" {
   expect send(letter, ramps: [line(4, 5, 8, 5)]).outcome == :stranded
 
   other = Parcel { ..letter, tray: peg(6, 24) }
-  flight = fly(letter, room.surfaces([letter, other], [], []))
+  flight = fly(letter, surfaces_of([letter, other], [], []))
   expect flight.outcome == :stranded and other.is_in_tray(flight.end())
 }
 
@@ -108,7 +108,7 @@ test "a parcel that runs out of speed on a gentle climb slides back" {
 test "a parcel that lands on a tray's lip rolls off it" {
   // This tray's lip is 0.17 meters to one side of the letter's fall.
   tilted = Parcel { ..letter, owner: :blorp, tray: peg(3, 8) }
-  expect fly(letter, room.surfaces([tilted], [], [])).end().y > 23.0
+  expect fly(letter, surfaces_of([tilted], [], [])).end().y > 23.0
 }
 
 // A slow model, which never stops early.
@@ -126,7 +126,7 @@ test "a parcel is only judged where it would have stayed, however slowly it sets
     Segment { from: under + vector(lean, 0.0), to: under + vector(lean, 1.0) },
     Segment { from: under - vector(1.0, lean), to: under + vector(1.0, lean) },
   )
-  surfaces = room.surfaces([letter], [], []) + [Surface { segment: perch, material: :slick }]
+  surfaces = surfaces_of([letter], [], []) + [Surface { segment: perch, material: :slick }]
   expect (fly(letter, surfaces).end() - position_when_time_is_up(letter, surfaces)).length() < 0.1
 }
 
@@ -155,7 +155,7 @@ test "no parcel passes through a line, or hits harder than its fall allows" (
   ramps: List<Ramp>,
 ) {
   parcel = Parcel { owner, hatch: peg(x, y), tray: peg(12, if y > 12 { 4 } else { 20 }), limit: 99 }
-  surfaces = room.surfaces([parcel], [], ramps.filter(ramp => not ramp.crowds(parcel.hatch)))
+  surfaces = surfaces_of([parcel], [], ramps.filter(ramp => not ramp.crowds(parcel.hatch)))
   flight = fly(parcel, surfaces)
   for tick in 1..flight.path.size {
     step = Segment { from: flight.path[tick - 1], to: flight.path[tick] }

@@ -4,7 +4,7 @@ import ./drawing { Drawing }
 import ./flight { Flight, ends_at_rest, fly }
 import ./level { Level, Parcel }
 import ./ramp { Ramp, are_different, are_same_lines, picture_has_no_history, picture_of }
-import ./room
+import ./surfaces { is_whole, surfaces_of }
 
 pub type Trial {
   pub readonly level: Level,
@@ -30,16 +30,11 @@ fn flight_of(level: Level, index: Int, drawing: Drawing) -> Flight {
   claim last fly returned flight and identical(result, flight)
   claim before fly(parcel, surfaces) {
     parcel == level.parcels[index]
-      and room.is_whole(
-        surfaces,
-        level.parcels,
-        picture_of(level.girders),
-        picture_of(drawing.ramps),
-      )
+      and is_whole(surfaces, level.parcels, picture_of(level.girders), picture_of(drawing.ramps))
   }
 
   (girders, ramps) = (picture_of(level.girders), picture_of(drawing.ramps))
-  fly(level.parcels[index], room.surfaces(level.parcels, girders, ramps))
+  fly(level.parcels[index], surfaces_of(level.parcels, girders, ramps))
 }
 
 pub fn Trial.new(level: Level, drawing: Drawing) -> Trial {

@@ -25,7 +25,7 @@ import ../wording
 import ./hints
 import ./progress { Place }
 import ./replay
-import ./rooms
+import ./shelf_store
 import ./viewpoint
 
 pub var place = progress.last_place()
@@ -41,7 +41,7 @@ var set_aside = Map<Place, (Setup, History<Setup>)>()
 
 // This is none on one of the twelve levels.
 pub live origin: Origin? = if @place is :room(id) {
-  rooms.shelf.rooms.get(id)?.origin
+  shelf_store.shelf.rooms.get(id)?.origin
 } else {
   none
 }
@@ -61,7 +61,7 @@ pub live is_previewing = @shown != @setup
 live trial = Trial(@level, @shown_drawing)
 pub live dispatch = Dispatch(@trial, @holds)
 
-live other_tabs = storage.watch(rooms.prefix, on.outside_change: catch_up())
+live other_tabs = storage.watch(shelf_store.prefix, on.outside_change: catch_up())
 
 // The drawing, and any preview of it, keep to the open level's own bottle and hatches.
 tested claim @setup.level.drawing_of(@drawing.ramps) == @drawing
@@ -145,7 +145,7 @@ pub fn toggle_hold(guest: Ambassador) {
 
 // Reads the shelf again, and follows what other tabs have done to it.
 pub fn catch_up() {
-  rooms.sync()
+  shelf_store.sync()
   follow_other_tabs()
 }
 

@@ -6,7 +6,7 @@ import ../rules/levels { LevelNumber, level_at, level_count }
 import ../rules/setup { Setup }
 import ../rules/trial { Trial }
 import ./game
-import ./rooms
+import ./shelf_store
 
 // One of the twelve levels, or a room on the shelf.
 pub type Place = level(LevelNumber) | room(id: Text)
@@ -41,7 +41,7 @@ pub fn best_ink(number: LevelNumber) -> Int? { @scores[number - 1] }
 
 pub fn last_place() -> Place {
   if @last_room == "" { return :level(LevelNumber.of(@saved_level.value) else 1) }
-  if rooms.shelf.rooms.has(@last_room) { :room(@last_room) } else { :level(1) }
+  if shelf_store.shelf.rooms.has(@last_room) { :room(@last_room) } else { :level(1) }
 }
 
 pub fn remember_place(place: Place) {
@@ -58,18 +58,18 @@ pub fn draft_at(place: Place) -> Setup? {
       level = level_at(number)
       Setup { level, drawing: @drafts.drawing(number) else level.blank_drawing() }
     }
-    :room(id) => (try rooms.shelf.rooms.get(id)).setup()
+    :room(id) => (try shelf_store.shelf.rooms.get(id)).setup()
   }
 }
 
-pub fn is_deleted(place: Place) -> Bool { place is :room(id) and rooms.is_deleted(id) }
+pub fn is_deleted(place: Place) -> Bool { place is :room(id) and shelf_store.is_deleted(id) }
 
 // This is none unless the saved best passes.
 pub fn best_at(place: Place) -> Drawing? {
   match place {
     :level(number) => if best_ink(number) is none { none } else { @bests.drawing(number) }
     :room(id) => {
-      room = try rooms.shelf.rooms.get(id)
+      room = try shelf_store.shelf.rooms.get(id)
       if room.score() is none { none } else { room.best_drawing() }
     }
   }
@@ -78,13 +78,13 @@ pub fn best_at(place: Place) -> Drawing? {
 pub fn save_draft(place: Place, setup: Setup) {
   match place {
     :level(number) => @saved_drafts.change(it => it.by_level[number] = setup.drawing.ramps)
-    :room(id) => rooms.save_draft(id, setup)
+    :room(id) => shelf_store.save_draft(id, setup)
   }
 }
 
 pub fn save_if_best(place: Place, trial: Trial) {
   match place {
     :level(number) => @saved_bests.change(it => it.keep_if_best(number, trial))
-    :room(id) => rooms.save_if_best(id, trial)
+    :room(id) => shelf_store.save_if_best(id, trial)
   }
 }

@@ -7,7 +7,7 @@ import ../rules/link
 import ../wording
 import ./game
 import ./progress { Place }
-import ./rooms
+import ./shelf_store
 
 // A room travels after the "#", which a browser never sends to a server.
 const link_prefix = "room="
@@ -15,7 +15,7 @@ const link_prefix = "room="
 // Opens a copy of the open level or room. Returns false if the shelf is full.
 pub fn new_room() -> Bool {
   game.catch_up()
-  id = rooms.add(:built, game.setup.level.bare_copy()) else {
+  id = shelf_store.add(:built, game.setup.level.bare_copy()) else {
     toasts.show(wording.shelf_is_full, kind: :error)
     return false
   }
@@ -26,7 +26,7 @@ pub fn new_room() -> Bool {
 
 pub fn delete_room(id: Str) {
   if game.place == :room(id) { game.open(:level(1)) }
-  rooms.remove(id)
+  shelf_store.remove(id)
   game.forget_deleted_rooms()
 }
 
@@ -59,7 +59,7 @@ fn take_link() -> Level? {
 
 // Finds a link's room on the shelf, or adds it. This is none if the shelf is full.
 fn shelve(level: Level) -> Place? {
-  id = rooms.shelf.find_received(level) else rooms.add(:received, level) else {
+  id = shelf_store.shelf.find_received(level) else shelf_store.add(:received, level) else {
     refuse_link(wording.shelf_is_full)
     return none
   }

@@ -4,7 +4,7 @@ import widgets/dialog { Dialog }
 import ../paint/pictures
 import ../rules/shelf { Room, shelf_size }
 import ../state/game
-import ../state/rooms
+import ../state/shelf_store
 import ../state/workshop
 import ../wording
 import ./canvas { Canvas }
@@ -24,7 +24,7 @@ pub view Workshop() {
 }
 
 view Shelf(on.close) {
-  live entries = rooms.shelf.in_order()
+  live entries = shelf_store.shelf.in_order()
 
   <Dialog class="shelf" aria-label="Your shelf" on.close={on.close()}>
     <header>

@@ -39,7 +39,7 @@ pub spec fn is_whole(solids: [Surface], parcels: [Parcel], girders: [Ramp], ramp
 
 // Every tray is solid for every parcel. Trays come first, so that the felt of one that stands on a
 // wall counts in place of the wall.
-pub fn surfaces(parcels: [Parcel], girders: [Ramp], ramps: [Ramp]) -> List<Surface> {
+pub fn surfaces_of(parcels: [Parcel], girders: [Ramp], ramps: [Ramp]) -> List<Surface> {
   claim is_whole(result, parcels, girders, ramps)
 
   trays = parcels.flat_map(tray_surfaces)
