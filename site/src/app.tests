@@ -1,6 +1,7 @@
 import test_tabs { BrowserTab, css, open_tab, wait }
 import ./page_helpers {
-  color_at, drag, drag_and_hold, ink, open_game, outcomes, room, skip_replay, verdict, watch_replay,
+  color_at, drag, drag_and_hold, ink, open_game, outcomes, board, skip_replay, verdict,
+  watch_replay,
 }
 import ./paint/colors { color_of }
 
@@ -9,20 +10,20 @@ with test_tabs
 test "the room shows the chosen level's trays" {
   tab = open_tab("/")
   expect tab.texts(css(".memo h2")) == ["Two Sides to Everything"]
-  expect color_at(tab, room(), 20.0, 23.0) == color_of(:plumb)
-  expect color_at(tab, room(), 4.0, 1.0) == color_of(:oolu)
+  expect color_at(tab, board(), 20.0, 23.0) == color_of(:plumb)
+  expect color_at(tab, board(), 4.0, 1.0) == color_of(:oolu)
 
   tab.click("Level 4")
   expect tab.texts(css(".memo h2")) == ["The Partition"]
-  expect color_at(tab, room(), 4.0, 1.5) == colors.paper
-  expect color_at(tab, room(), 21.0, 20.0) == color_of(:krabb)
+  expect color_at(tab, board(), 4.0, 1.5) == colors.paper
+  expect color_at(tab, board(), 21.0, 20.0) == color_of(:krabb)
 }
 
 // lettering.tests reads what the figures say, with a fake that leaves no mark.
 test "a hatch's figure reaches the canvas" {
   tab = open_game()
   skip_replay(tab)
-  across = List.filled_by(11, i => color_at(tab, room(), 9.5 + F64(i) / 10.0, 5.0))
+  across = List.filled_by(11, i => color_at(tab, board(), 9.5 + F64(i) / 10.0, 5.0))
   expect across[0] == colors.wood and across.any(color => color != colors.wood)
 }
 
@@ -41,19 +42,19 @@ test "hints are penciled in one at a time, cost no ink and carry no parcels" {
   tab.click("Hint")
 
   // These are on the rings round the ends of the plan's two ramps.
-  expect color_at(tab, room(), 7.76, 9.0) != colors.paper
-  expect color_at(tab, room(), 17.24, 18.0) == colors.paper
+  expect color_at(tab, board(), 7.76, 9.0) != colors.paper
+  expect color_at(tab, board(), 17.24, 18.0) == colors.paper
   tab.click("Hint")
-  expect color_at(tab, room(), 17.24, 18.0) != colors.paper
+  expect color_at(tab, board(), 17.24, 18.0) != colors.paper
   watch_replay()
   expect ink(tab) == "0 used 30 left" and outcomes(tab) == ["Broken", "Broken"]
   tab.click("Hide")
-  expect color_at(tab, room(), 7.76, 9.0) == colors.paper
+  expect color_at(tab, board(), 7.76, 9.0) == colors.paper
 }
 
 // Which of level 3's two ramps are penciled in, going by the rings round their ends.
 fn penciled(tab: BrowserTab) -> List<Bool> {
-  [(7.76, 9.0), (17.24, 18.0)].map(((x, y)) => color_at(tab, room(), x, y) != colors.paper)
+  [(7.76, 9.0), (17.24, 18.0)].map(((x, y)) => color_at(tab, board(), x, y) != colors.paper)
 }
 
 test "a level keeps its hints while another is open, but not after a reload" {
@@ -102,10 +103,10 @@ test "on a phone, the room stays under a finger that draws after a pass" {
   drag(tab, 9.0, 10.0, 15.0, 13.0)
   watch_replay()
   scroll_down(tab, 2000.0)
-  before = tab.bounding_box(room())
+  before = tab.bounding_box(board())
   expect tab.bounding_box(css("h1")).y < 0.0 <= before.y
   drag_and_hold(tab, 2.0, 20.0, 6.0, 20.0)
-  expect tab.bounding_box(room()).y == before.y
+  expect tab.bounding_box(board()).y == before.y
 }
 
 test "the room holds still during a stroke, whatever the window, the scroll and the verdict" {
@@ -117,11 +118,11 @@ test "the room holds still during a stroke, whatever the window, the scroll and 
   // These are drawn on a blank room, after a pass, and after a failure.
   for (x1, y1, x2, y2) in [(9.0, 10.0, 15.0, 13.0), (8.0, 8.0, 12.0, 8.0), (2.0, 9.0, 6.0, 9.0)] {
     skip_replay(tab)
-    scroll_down(tab, tab.bounding_box(room()).y - 2.0)
-    before = tab.bounding_box(room())
+    scroll_down(tab, tab.bounding_box(board()).y - 2.0)
+    before = tab.bounding_box(board())
     drag_and_hold(tab, x1, y1, x2, y2)
     wait(500ms)
-    expect tab.bounding_box(room()) == before
+    expect tab.bounding_box(board()) == before
     tab.pointer_up()
   }
 }
@@ -135,14 +136,14 @@ test "the room holds still during a stroke when its top is scrolled out of sight
   skip_replay(tab)
 
   // Moving a test's finger scrolls the whole room into view, so it's a key that moves this stroke.
-  tab.focus(room())
-  tab.finger_down(room(), 50.0, 300.0)
+  tab.focus(board())
+  tab.finger_down(board(), 50.0, 300.0)
   scroll_down(tab, 2000.0)
-  before = tab.bounding_box(room())
+  before = tab.bounding_box(board())
   tab.press("right")
   wait(500ms)
   expect verdict(tab) == "Let go to send the mail" and before.y < 0.0
-  expect tab.bounding_box(room()) == before
+  expect tab.bounding_box(board()) == before
 }
 
 test "random use doesn't break the page" {

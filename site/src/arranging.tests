@@ -2,7 +2,7 @@
 import test_tabs { BrowserTab, css, role }
 import ./page_helpers {
   build_room_a, color_at, drag, drag_and_hold, ink, new_room, notices, open_game, outcomes,
-  point_at, room, saved_rooms, skip_replay, swipe,
+  point_at, board, saved_rooms, skip_replay, swipe,
 }
 import ./paint/colors
 import ./rules/level { Level }
@@ -40,7 +40,7 @@ test "a move is previewed in every picture, and is saved as one step when it's l
   tab.click("Move")
   drag_and_hold(tab, 10.0, 5.0, 1.0, 5.0)
   expect outcomes(tab) == ["Broken", "Delivered"] and saved_level(tab) == room_a().level
-  for picture in [room(), role(:img, "The room as Plumb sees it")] {
+  for picture in [board(), role(:img, "The room as Plumb sees it")] {
     expect color_at(tab, picture, 1.0, 4.45) == colors.wood
   }
 
@@ -60,7 +60,7 @@ test "a girder costs no ink, keeps off a hatch, and can be erased" {
   drag(tab, 9.0, 6.0, 11.0, 6.0)
   skip_replay(tab)
   expect ink(tab) == "9 used 21 left" and outcomes(tab) == ["Stranded", "Delivered"]
-  expect color_at(tab, room(), 11.02, 4.63) == colors.alarm
+  expect color_at(tab, board(), 11.02, 4.63) == colors.alarm
   expect girder_count(tab) == "1 of 12 girders"
   tab.click("Clear")
   expect saved_level(tab).girders == [line(9, 6, 11, 6)]
@@ -94,7 +94,7 @@ test "Adjust leaves a girder alone, and a right-click and Shift work while Move 
 
   tab.click("Move")
   point_at(tab, 4.0, 20.0)
-  tab.right_click(room())
+  tab.right_click(board())
   expect girder_count(tab) == "0 of 12 girders" and ink(tab) == "9 used 21 left"
   expect tab.attribute("Move", "aria-pressed") == "true"
 
@@ -132,9 +132,9 @@ test "the eraser lights up the line that it would take, and Adjust lights up onl
   ] {
     tab.click(tool)
     skip_replay(tab)
-    unlit = color_at(tab, room(), x, y)
+    unlit = color_at(tab, board(), x, y)
     point_at(tab, x - 1.5, y - 0.5)
-    expect (color_at(tab, room(), x, y) != unlit) == is_lit
+    expect (color_at(tab, board(), x, y) != unlit) == is_lit
   }
 }
 
@@ -163,7 +163,7 @@ test "the keyboard and a finger can each move things and draw girders" {
   set_time_limit(120s)
   tab = open_game()
   new_room(tab)
-  tab.focus(room())
+  tab.focus(board())
   for key in ["g", "enter", "left", "left", "enter"] { tab.press(key) }
   tab.press("m")
   for _ in 0..7 { tab.press("up") }
@@ -186,5 +186,5 @@ test "a level has no tools for building, and its girders can't be erased" {
   expect tab.attribute("Draw", "aria-pressed") == "true"
   tab.click("Erase")
   drag(tab, 10.0, 3.0, 14.0, 3.0)
-  expect color_at(tab, room(), 12.0, 3.2) == colors.wood and tab.is_disabled("Undo")
+  expect color_at(tab, board(), 12.0, 3.2) == colors.wood and tab.is_disabled("Undo")
 }

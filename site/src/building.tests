@@ -1,6 +1,6 @@
 // A room's guests, and how the workshop fits the window. Typed entries are in typing.tests.
 import test_tabs { BrowserTab, css, wait }
-import ./page_helpers { build_room_a, color_at, drag_and_hold, enter, heading, ink, notices, room }
+import ./page_helpers { build_room_a, color_at, drag_and_hold, enter, heading, ink, notices, board }
 import ./paint/colors { color_of }
 
 with test_tabs
@@ -25,7 +25,7 @@ test "guests come and go, up to four, and the room is kept" {
   tab.reload()
   expect guests(tab) == ["Envoy Oolu", "Legate Tock", "Attaché Blorp"]
   expect heading(tab) == "Workshop · Built by you: dear e. a." and ink(tab) == "9 used 21 left"
-  expect color_at(tab, room(), 1.0, 14.0) == color_of(:tock)
+  expect color_at(tab, board(), 1.0, 14.0) == color_of(:tock)
 }
 
 test "the room turns back when the guest whose way up it is has gone" {
@@ -33,9 +33,9 @@ test "the room turns back when the guest whose way up it is has gone" {
   tab.click("Add Tock")
   tab.click("Turn the room Tock’s way up")
   wait(1s)
-  expect color_at(tab, room(), 20.0, 23.0) != color_of(:plumb)
+  expect color_at(tab, board(), 20.0, 23.0) != color_of(:plumb)
   tab.click(each("Remove Tock", "Undo"))
-  expect color_at(tab, room(), 20.0, 23.0) == color_of(:plumb)
+  expect color_at(tab, board(), 20.0, 23.0) == color_of(:plumb)
 }
 
 test "the busiest room and its shelf fit a phone and a small laptop, and hold still in a move" {
@@ -51,10 +51,10 @@ test "the busiest room and its shelf fit a phone and a small laptop, and hold st
   tab.click("Close")
 
   tab.click("Move")
-  tab.hover(room())
-  before = tab.bounding_box(room())
+  tab.hover(board())
+  before = tab.bounding_box(board())
   drag_and_hold(tab, 10.0, 5.0, 5.0, 5.0)
-  expect tab.bounding_box(room()) == before
+  expect tab.bounding_box(board()) == before
 }
 
 test "random use of a room doesn't break the page, or the room's laws" {

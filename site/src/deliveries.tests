@@ -1,6 +1,6 @@
 import test_tabs { css, role, wait }
 import ./page_helpers {
-  color_at, drag, drag_and_hold, open_game, outcomes, room, skip_replay, verdict, watch_replay,
+  color_at, drag, drag_and_hold, open_game, outcomes, board, skip_replay, verdict, watch_replay,
   wind_to,
 }
 import ./paint/colors { tint_of }
@@ -58,7 +58,7 @@ test "every picture shows every ramp, and the last one that's drawn still counts
   skip_replay(tab)
   expect outcomes(tab) == ["Stranded", "Delivered"]
   for (x, y) in shelves {
-    expect color_at(tab, room(), x + 2.5, y) == colors.ink
+    expect color_at(tab, board(), x + 2.5, y) == colors.ink
     expect color_at(tab, role(:img, "The room as Plumb sees it"), x + 2.5, y) == colors.ink
     expect color_at(tab, role(:img, "The room as Oolu sees it"), 21.5 - x, 24.0 - y) == colors.ink
   }
@@ -70,7 +70,7 @@ test "a girder shows in the room and in the side views" {
   tab.resize(1280, 800, pixel_ratio: 3.0)
 
   // This is between two rivets.
-  expect color_at(tab, room(), 12.0, 3.2) == colors.wood
+  expect color_at(tab, board(), 12.0, 3.2) == colors.wood
   expect color_at(tab, role(:img, "The room as Krabb sees it"), 20.8, 12.0) == colors.wood
 }
 
@@ -88,7 +88,7 @@ test "a stranded parcel wears a badge once it has stopped, in the room and in it
   drag(tab, 8.0, 8.0, 12.0, 8.0)
   for (key, has_badge) in [("home", false), ("end", true)] {
     wind_to(tab, key)
-    for picture in [room(), role(:img, "The room as Plumb sees it")] {
+    for picture in [board(), role(:img, "The room as Plumb sees it")] {
       expect (color_at(tab, picture, 11.0, 6.63) == colors.alarm) == has_badge
     }
   }
@@ -100,7 +100,7 @@ test "a delivered parcel leaves its tray's name as it was" {
   var readings = List<List<Text>>()
   for key in ["home", "end"] {
     wind_to(tab, key)
-    readings.push(List.filled_by(14, i => color_at(tab, room(), 20.7 + F64(i) / 5.0, 24.3)))
+    readings.push(List.filled_by(14, i => color_at(tab, board(), 20.7 + F64(i) / 5.0, 24.3)))
   }
 
   expect outcomes(tab) == ["Delivered", "Delivered"] and readings[1] == readings[0]
@@ -117,8 +117,8 @@ test "the slider holds the replay at a moment, and Replay starts it again" {
   expect tab.texts(css(".knock b")) == ["0.0", "15 m/s", "0.0", "14 m/s"]
 
   // In a second, one parcel has fallen 5 meters and the other 4. These are just under their labels.
-  expect color_at(tab, room(), 10.27, 10.41) == colors.wrapping
-  expect color_at(tab, room(), 14.16, 15.4) == colors.wrapping
+  expect color_at(tab, board(), 10.27, 10.41) == colors.wrapping
+  expect color_at(tab, board(), 14.16, 15.4) == colors.wrapping
   expect color_at(tab, oolus_view, 10.5, 9.0) != tint_of(:oolu)
   tab.click("Replay")
   expect tab.texts(css(".clock")) == ["0.0 s"]
@@ -131,13 +131,13 @@ test "a ramp lands under the pointer or the arrow keys while the room is turned"
   wait(1s)
   drag(tab, 2.0, 20.0, 6.0, 20.0)
   for key in ["enter", "up", "up", "enter"] { tab.press(key) }
-  expect color_at(tab, room(), 3.5, 20.0) == colors.ink
-    and color_at(tab, room(), 6.0, 19.0) == colors.ink
+  expect color_at(tab, board(), 3.5, 20.0) == colors.ink
+    and color_at(tab, board(), 6.0, 19.0) == colors.ink
 
   tab.click("Turn the room Krabb’s way up")
   wait(1s)
-  expect color_at(tab, room(), 20.0, 20.5) == colors.ink
-    and color_at(tab, room(), 3.5, 20.0) == colors.paper
+  expect color_at(tab, board(), 20.0, 20.5) == colors.ink
+    and color_at(tab, board(), 3.5, 20.0) == colors.paper
 }
 
 test "another level opens upright, even in the middle of a turn" {
@@ -145,7 +145,7 @@ test "another level opens upright, even in the middle of a turn" {
   tab.click("Turn the room Oolu’s way up")
   tab.click("Level 2")
   wait(1s)
-  expect color_at(tab, room(), 7.0, 21.0) == colors.color_of(:plumb)
+  expect color_at(tab, board(), 7.0, 21.0) == colors.color_of(:plumb)
 }
 
 test "each trail is in its owner's color, and follows a stroke that's still in hand" {
@@ -153,9 +153,9 @@ test "each trail is in its owner's color, and follows a stroke that's still in h
   tab.resize(1280, 800, pixel_ratio: 2.0)
 
   // These are the dots for 1.2 seconds, when the parcels have fallen 7.25 and 5.8 meters.
-  expect color_at(tab, room(), 10.0, 12.25) == colors.color_of(:plumb)
-  expect color_at(tab, room(), 14.0, 13.2) == colors.color_of(:oolu)
+  expect color_at(tab, board(), 10.0, 12.25) == colors.color_of(:plumb)
+  expect color_at(tab, board(), 14.0, 13.2) == colors.color_of(:oolu)
   drag_and_hold(tab, 8.0, 8.0, 12.0, 8.0)
-  expect color_at(tab, room(), 10.0, 12.25) != colors.color_of(:plumb)
-  expect color_at(tab, room(), 14.0, 13.2) == colors.color_of(:oolu)
+  expect color_at(tab, board(), 10.0, 12.25) != colors.color_of(:plumb)
+  expect color_at(tab, board(), 14.0, 13.2) == colors.color_of(:oolu)
 }

@@ -1,7 +1,7 @@
 import random
 import test_tabs { css }
 import ./page_helpers {
-  color_at, drag, drag_and_hold, ink, open_game, point_at, room, saved_draft, slide_to, targets,
+  color_at, drag, drag_and_hold, ink, open_game, point_at, board, saved_draft, slide_to, targets,
   touch,
 }
 import ./paint/colors
@@ -15,7 +15,7 @@ test "a drag draws a ramp between the nearest pegs, and pays for it" {
   expect targets(tab) == ["Gold ≤ 7", "Silver ≤ 10", "Bronze ≤ 30"]
   drag(tab, 2.3, 13.6, 6.8, 15.4)
   expect ink(tab) == "6 used 24 left" and tab.count(css(".drop.spent")) == 6
-  expect color_at(tab, room(), 4.5, 14.5) == colors.ink
+  expect color_at(tab, board(), 4.5, 14.5) == colors.ink
 }
 
 test "a drag is priced as it goes, and is free if it ends where it began" {
@@ -69,12 +69,12 @@ test "the eraser and a right-click each refund a ramp exactly" {
   drag(tab, 2.0, 14.0, 7.0, 15.0)
   drag(tab, 18.0, 4.0, 19.0, 5.0)
   point_at(tab, 18.5, 4.5)
-  tab.right_click(room())
+  tab.right_click(board())
   expect ink(tab) == "6 used 24 left"
   tab.click("Erase")
   drag(tab, 4.5, 14.5, 4.5, 14.5)
   expect ink(tab) == "0 used 30 left"
-  expect color_at(tab, room(), 3.5, 14.3) == colors.paper
+  expect color_at(tab, board(), 3.5, 14.3) == colors.paper
 }
 
 test "Shift, or the Adjust tool, reshapes and carries a ramp" {
@@ -87,8 +87,8 @@ test "Shift, or the Adjust tool, reshapes and carries a ramp" {
   tab.click("Adjust")
   drag(tab, 4.0, 14.0, 4.0, 20.0)
   expect ink(tab) == "4 used 26 left"
-  expect color_at(tab, room(), 3.5, 20.0) == colors.ink
-  expect color_at(tab, room(), 3.5, 14.0) == colors.paper
+  expect color_at(tab, board(), 3.5, 20.0) == colors.ink
+  expect color_at(tab, board(), 3.5, 14.0) == colors.paper
 }
 
 test "a shaky click near a ramp's end doesn't reshape it" {
@@ -120,9 +120,9 @@ test "Escape abandons a stroke, and so does Undo" {
 
 test "the keyboard can draw and erase, and leaving the room abandons its stroke" {
   tab = open_game()
-  tab.focus(room())
+  tab.focus(board())
   for key in ["enter", "left", "left", "left", "down", "space"] { tab.press(key) }
-  expect ink(tab) == "4 used 26 left" and color_at(tab, room(), 10.5, 12.5) == colors.ink
+  expect ink(tab) == "4 used 26 left" and color_at(tab, board(), 10.5, 12.5) == colors.ink
   for key in ["enter", "up", "tab"] { tab.press(key) }
   expect ink(tab) == "4 used 26 left"
   for key in ["shift+tab", "e", "down", "enter", "enter"] { tab.press(key) }
@@ -131,7 +131,7 @@ test "the keyboard can draw and erase, and leaving the room abandons its stroke"
 
 test "a mouse that moves over the room doesn't steer a keyboard stroke" {
   tab = open_game()
-  tab.focus(room())
+  tab.focus(board())
   for key in ["enter", "left", "left", "left"] { tab.press(key) }
   point_at(tab, 20.0, 14.0)
   tab.press("enter")
@@ -169,7 +169,7 @@ test "with any tool, only the keys steer their gesture, wherever the mouse wande
 
 test "the mouse still places the cursor before a keyboard stroke, and takes over with a press" {
   tab = open_game()
-  tab.focus(room())
+  tab.focus(board())
   point_at(tab, 4.0, 14.0)
   for key in ["enter", "left", "enter", "enter", "up"] { tab.press(key) }
   drag(tab, 2.0, 16.0, 5.0, 16.0)

@@ -2,7 +2,7 @@
 // beside a plain model.
 import random
 import test_tabs { BrowserTab, css }
-import ./page_helpers { drag, ink, open_game, room, saved_draft }
+import ./page_helpers { drag, ink, open_game, board, saved_draft }
 
 with test_tabs
 
@@ -47,11 +47,11 @@ test "each level's Undo and Redo follow its own list of versions" {
         timelines[open].saved = 0
       }
       :undo => {
-        tab.press_in(room(), "ctrl+z")
+        tab.press_in(board(), "ctrl+z")
         timelines[open].step(-1)
       }
       :redo => {
-        tab.press_in(room(), "ctrl+shift+z")
+        tab.press_in(board(), "ctrl+shift+z")
         timelines[open].step(1)
       }
       :open => {
@@ -92,7 +92,7 @@ test "each level's Undo and Redo follow its own list of versions" {
     edit timeline = timelines[i]
     timeline.show_saved()
     for version in reverse timeline.versions[..timeline.shown] {
-      tab.press_in(room(), "ctrl+z")
+      tab.press_in(board(), "ctrl+z")
       expect ink(tab) == "{version} used {30 - version} left"
     }
 

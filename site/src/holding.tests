@@ -1,14 +1,14 @@
 import test_tabs { BrowserTab, css, role }
 import ./page_helpers {
   all_saves, best, build_room_a, color_at, drag, drag_and_hold, half_solve_level_12, heading, ink,
-  link_to, new_room, notices, on_first_level, open_game, open_on_phone, open_room, outcomes, room,
+  link_to, new_room, notices, on_first_level, open_game, open_on_phone, open_room, outcomes, board,
   room_keys, saved_rooms, share, skip_replay, slide_to, store_room, toggle_hold, touch, verdict,
   watch_replay,
 }
 import ./paint/colors { color_of }
 import ./rules/ramp { line }
+import ./rules/room { Room }
 import ./rules/rule_helpers { room_a }
-import ./rules/shelf { Room }
 
 with test_tabs
 
@@ -62,7 +62,7 @@ test "a held parcel waits in its hatch, with no trail or badge, and its tray sta
   for is_held in [false, true, false] {
     if tab.is_checked("Hold Plumb’s mail") != is_held { toggle_hold(tab, "Plumb") }
     skip_replay(tab)
-    for picture in [room(), side_view] {
+    for picture in [board(), side_view] {
       expect (color_at(tab, picture, 10.0, 5.45) == colors.wood) == not is_held
       expect (color_at(tab, picture, 11.0, 6.63) == colors.alarm) == not is_held
       expect color_at(tab, picture, 20.0, 23.0) == color_of(:plumb)
@@ -81,8 +81,8 @@ test "the last parcel can't be held, and the tools work as usual while another i
 
   // These are each trail's dot for 1.2 seconds.
   drag_and_hold(tab, 1.0, 20.0, 3.0, 20.0)
-  expect color_at(tab, room(), 10.0, 12.25) != color_of(:plumb)
-  expect color_at(tab, room(), 14.0, 13.2) == color_of(:oolu)
+  expect color_at(tab, board(), 10.0, 12.25) != color_of(:plumb)
+  expect color_at(tab, board(), 14.0, 13.2) == color_of(:oolu)
   expect outcomes(tab) == ["Held", "Broken"]
   tab.pointer_up()
   expect ink(tab) == "2 used 28 left" and ending(tab).1 == "0 of 1 delivered"
@@ -93,7 +93,7 @@ test "the last parcel can't be held, and the tools work as usual while another i
   toggle_hold(tab, "Plumb")
   expect tab.is_disabled("Undo")
   tab.click("Redo")
-  expect ink(tab) == "2 used 28 left" and color_at(tab, room(), 10.0, 12.25) == color_of(:plumb)
+  expect ink(tab) == "2 used 28 left" and color_at(tab, board(), 10.0, 12.25) == color_of(:plumb)
 }
 
 test "the keyboard works the switch, and the shortcuts still work from there" {

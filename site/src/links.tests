@@ -5,7 +5,7 @@ import random
 import test_tabs { BrowserTab, css, open_blank_tab }
 import ./page_helpers {
   all_saves, best, build_room_a, color_at, delete_room, drag, enter, heading, in_room_a, ink,
-  link_a, link_to, new_room, notices, on_first_level, open_game, open_room, outcomes, room,
+  link_a, link_to, new_room, notices, on_first_level, open_game, open_room, outcomes, board,
   room_keys, saved_rooms, share, shelf_entry, shelved, skip_replay, store_room, targets,
   toggle_hold, verdict, watch_replay,
 }
@@ -13,8 +13,8 @@ import ./paint/colors
 import ./rules/album { Album }
 import ./rules/link { forged }
 import ./rules/ramp { line, peg }
+import ./rules/room { Room }
 import ./rules/rule_helpers { room_a }
-import ./rules/shelf { Room }
 import ./wording
 
 with test_tabs
@@ -35,7 +35,7 @@ test "a friend's room opens blank, plays like a level, and is found again by its
   // These are on the rings round the ends of the author's ramp.
   for is_penciled in [false, true] {
     for (x, y) in [(7.76, 10.0), (16.24, 14.0)] {
-      expect (color_at(friend, room(), x, y) != colors.paper) == is_penciled
+      expect (color_at(friend, board(), x, y) != colors.paper) == is_penciled
     }
 
     friend.click(if is_penciled { "Hide" } else { "Hint" })

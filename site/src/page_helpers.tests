@@ -4,8 +4,8 @@ import test_tabs { BrowserTab, css, open_blank_tab, open_tab, wait }
 import ./rules/album { Album }
 import ./rules/link { as_posted, code_for }
 import ./rules/ramp { Ramp }
+import ./rules/room { Origin, Room }
 import ./rules/setup { Setup }
-import ./rules/shelf { Origin, Room }
 
 // Few frames make a replay quick to test.
 pub fn open_game(address: Str = "/", browser: Str = "tab") -> BrowserTab {
@@ -25,7 +25,7 @@ pub fn open_on_phone() -> BrowserTab {
 
 pub fn watch_replay() { wait(8s) }
 
-pub fn room() -> Text { css("#room") }
+pub fn board() -> Text { css("#room") }
 
 // A picture that isn't tilted is 26 squares across, counting the frame.
 fn pixels_to(tab: BrowserTab, canvas: Str, squares: F64) -> F64 {
@@ -38,7 +38,7 @@ pub fn color_at(tab: BrowserTab, canvas: Str, x: F64, y: F64) -> Text {
 }
 
 pub fn point_at(tab: BrowserTab, x: F64, y: F64) {
-  tab.point_at(room(), pixels_to(tab, room(), x), pixels_to(tab, room(), y))
+  tab.point_at(board(), pixels_to(tab, board(), x), pixels_to(tab, board(), y))
 }
 
 pub fn drag_and_hold(tab: BrowserTab, x1: F64, y1: F64, x2: F64, y2: F64) {
@@ -53,11 +53,11 @@ pub fn drag(tab: BrowserTab, x1: F64, y1: F64, x2: F64, y2: F64) {
 }
 
 pub fn touch(tab: BrowserTab, x: F64, y: F64, finger: Int = 1) {
-  tab.finger_down(room(), pixels_to(tab, room(), x), pixels_to(tab, room(), y), finger: finger)
+  tab.finger_down(board(), pixels_to(tab, board(), x), pixels_to(tab, board(), y), finger: finger)
 }
 
 pub fn slide_to(tab: BrowserTab, x: F64, y: F64, finger: Int = 1) {
-  tab.finger_move(room(), pixels_to(tab, room(), x), pixels_to(tab, room(), y), finger: finger)
+  tab.finger_move(board(), pixels_to(tab, board(), x), pixels_to(tab, board(), y), finger: finger)
 }
 
 pub fn swipe(tab: BrowserTab, x1: F64, y1: F64, x2: F64, y2: F64) {

@@ -6,8 +6,8 @@ import ./page_helpers {
 }
 import ./rules/album { Album }
 import ./rules/levels { level_at, level_count }
+import ./rules/room { Room }
 import ./rules/rule_helpers { copy_of, room_a }
-import ./rules/shelf { Room }
 import ./wording
 
 with test_tabs

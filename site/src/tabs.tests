@@ -2,7 +2,7 @@
 import test_tabs { wait }
 import ./page_helpers {
   best, build_room_a, color_at, delete_room, drag, drag_and_hold, enter, heading, ink, link_a,
-  link_to, notices, on_first_level, open_game, outcomes, room, room_keys, saved_rooms, skip_replay,
+  link_to, notices, on_first_level, open_game, outcomes, board, room_keys, saved_rooms, skip_replay,
   toggle_hold,
 }
 import ./paint/colors { color_of }
@@ -103,14 +103,14 @@ test "a tab whose room is deleted says so once, and starts afresh on level 1" {
   first.click("Erase")
   first.click("Turn the room Oolu’s way up")
   wait(1s)
-  expect color_at(first, room(), 20.0, 23.0) != color_of(:plumb)
+  expect color_at(first, board(), 20.0, 23.0) != color_of(:plumb)
 
   second = open_game()
   second.click("Level 4")
   delete_room(second, 1)
   expect heading(first) == on_first_level and outcomes(first) == ["On its way", "On its way"]
   expect notices(first) == ["That room is no longer on the shelf."]
-  expect color_at(first, room(), 20.0, 23.0) == color_of(:plumb)
+  expect color_at(first, board(), 20.0, 23.0) == color_of(:plumb)
   expect first.attribute("Draw", "aria-pressed") == "true"
   expect heading(second) == "Level 4 of 12: The Partition" and notices(second) == []
 }

@@ -2,11 +2,11 @@
 import random
 import test_tabs { BrowserTab, css }
 import ./page_helpers {
-  build_room_a, drag, enter, ink, new_room, notices, open_game, open_on_phone, outcomes, room,
+  build_room_a, drag, enter, ink, new_room, notices, open_game, open_on_phone, outcomes, board,
   saved_rooms, skip_replay, swipe, touch,
 }
 import ./rules/gesture { Tool }
-import ./rules/shelf { Room }
+import ./rules/room { Room }
 
 with test_tabs
 
@@ -119,7 +119,7 @@ fn take_back(tab: BrowserTab, start: Room) -> (List<Text>, List<Room>) {
   while saved_rooms(tab) != [start] {
     expect versions.size < 2
     versions.extend(saved_rooms(tab))
-    tab.press_in(room(), "ctrl+z")
+    tab.press_in(board(), "ctrl+z")
   }
 
   (said, versions)
@@ -169,7 +169,7 @@ test "a figure that isn't a whole number is refused with the reason, and put bac
     tab.type(field, typed)
     tab.press(key)
     expect tab.value(field) == kept and notices(tab) == [reason]
-    tab.focus(room())
+    tab.focus(board())
     expect tab.value(field) == kept and ink(tab) == "9 used 21 left"
   }
 

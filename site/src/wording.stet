@@ -5,7 +5,8 @@ import ./rules/flight { Outcome }
 import ./rules/laws { Fault }
 import ./rules/level { Level }
 import ./rules/link { Obstacle }
-import ./rules/shelf { Origin, shelf_size }
+import ./rules/room { Origin }
+import ./rules/shelf { shelf_size }
 
 // This rounds up, so a knock that broke a parcel never reads as being within its limit.
 pub fn speed(meters_a_second: F64) -> Text { ((meters_a_second * 10.0).ceil() / 10.0).to_fixed(1) }

@@ -1,5 +1,5 @@
 import ./link { as_posted }
-import ./ramp { line }
+import ./ramp { Ramp, line }
 import ./rule_helpers { room_a }
 
 const at_par = line(9, 10, 15, 13)
@@ -12,7 +12,7 @@ fn play(edit shelf: Shelf, id: Str, level: Level, ramps: [Ramp]) {
 }
 
 // Room A as its author has it, and as a friend who has passed it does.
-fn two_rooms() -> Shelf {
+pub fn two_rooms() -> Shelf {
   var shelf = Shelf {}
   _ = shelf.add("mine", :built, room_a().level)
   _ = shelf.add("gift", :received, as_posted(room_a()))
@@ -20,7 +20,7 @@ fn two_rooms() -> Shelf {
   shelf
 }
 
-fn room_of(shelf: Shelf, id: Str) -> Room { shelf.rooms.get(id) else panic("no such room") }
+pub fn room_of(shelf: Shelf, id: Str) -> Room { shelf.rooms.get(id) else panic("no such room") }
 
 test "a shelf takes thirty rooms, and lists them as they came" {
   var shelf = Shelf {}
@@ -78,27 +78,4 @@ test "of any twins, a link finds the one with the lowest best, or else one with 
 
 test "no seal's limit is above the bottle" {
   expect [30, 12, 9].map(ink => as_posted(room_a([:bottle(ink)])).silver_limit()) == [13, 12, 9]
-}
-
-test "a saved room comes back, unless any part of it is damaged" {
-  room = room_of(two_rooms(), each("mine", "gift"))
-  text = json.encode(room)
-  expect Room.from_saved(text) == room
-  expect Room.from_saved(text[..text.size / 2]) is none
-  for (right, wrong) in [
-    (`"x":22`, `"x":23`),
-    (`"x":15`, `"x":25`),
-    (`"oolu"`, `"plumb"`),
-    (`"girders"`, `"girdles"`),
-    (`"bottle":30`, `"bottle":6`),
-    (`"origin":"`, `"origin":"un`),
-  ] {
-    expect text.contains(right) and Room.from_saved(text.replace(right, wrong)) is none
-  }
-}
-
-test "a received room is dropped if its plan no longer passes, or if it's passed off as built" {
-  text = json.encode(room_of(two_rooms(), "gift"))
-  expect Room.from_saved(text.replace(`"limit":15`, `"limit":10`)) is none
-  expect Room.from_saved(text.replace("received", "built")) is none
 }

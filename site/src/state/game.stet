@@ -18,8 +18,8 @@ import ../rules/geometry { Vector }
 import ../rules/gesture { Gesture, Tool }
 import ../rules/holds { Holds }
 import ../rules/laws { Fault, fault_in }
+import ../rules/room { Origin }
 import ../rules/setup { Change, Setup }
-import ../rules/shelf { Origin }
 import ../rules/trial { Trial }
 import ../wording
 import ./hints

@@ -5,8 +5,9 @@ import page
 import widgets/toasts
 import ../rules/level { Level }
 import ../rules/link
+import ../rules/room { Origin, Room }
 import ../rules/setup { Setup }
-import ../rules/shelf { Origin, Room, Shelf }
+import ../rules/shelf { Shelf }
 import ../rules/trial { Trial }
 
 pub const prefix = "room/"

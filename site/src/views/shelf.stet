@@ -2,7 +2,8 @@
 import icons { Icon }
 import widgets/dialog { Dialog }
 import ../paint/pictures
-import ../rules/shelf { Room, shelf_size }
+import ../rules/room { Room }
+import ../rules/shelf { shelf_size }
 import ../state/game
 import ../state/shelf_store
 import ../state/workshop
