@@ -1,7 +1,7 @@
 .embassy {
   --room: clamp(22rem, min(100dvh - 10rem, 100vw - 39rem), 58rem);
 
-  min-height: max(100dvh, var(--held-height));
+  min-height: max(100dvh, var(--height-at-press));
   /* The verdict moves during a stroke, and the browser mustn't scroll to follow it. */
   overflow-anchor: none;
   padding: 0.9rem 1.5rem 0.75rem;

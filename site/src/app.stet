@@ -29,7 +29,7 @@ view Page() {
 
   <div
     class="embassy dark"
-    style.--held-height="{if game.gesture is none { 0.0 } else { @height_at_press }}px"
+    style.--height-at-press="{if game.gesture is none { 0.0 } else { @height_at_press }}px"
     on.pointerdown={@height_at_press = event.height}
     on.keydown={commands.hear(event)}
   >

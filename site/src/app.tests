@@ -1,7 +1,6 @@
 import test_tabs { BrowserTab, css, open_tab, wait }
 import ./page_helpers {
-  color_at, drag, drag_and_hold, ink, open_game, outcomes, board, skip_replay, verdict,
-  watch_replay,
+  color_at, drag, begin_drag, ink, open_game, outcomes, board, skip_replay, verdict, watch_replay,
 }
 import ./paint/colors { color_of }
 
@@ -105,7 +104,7 @@ test "on a phone, the room stays under a finger that draws after a pass" {
   scroll_down(tab, 2000.0)
   before = tab.bounding_box(board())
   expect tab.bounding_box(css("h1")).y < 0.0 <= before.y
-  drag_and_hold(tab, 2.0, 20.0, 6.0, 20.0)
+  begin_drag(tab, 2.0, 20.0, 6.0, 20.0)
   expect tab.bounding_box(board()).y == before.y
 }
 
@@ -120,7 +119,7 @@ test "the room holds still during a stroke, whatever the window, the scroll and 
     skip_replay(tab)
     scroll_down(tab, tab.bounding_box(board()).y - 2.0)
     before = tab.bounding_box(board())
-    drag_and_hold(tab, x1, y1, x2, y2)
+    begin_drag(tab, x1, y1, x2, y2)
     wait(500ms)
     expect tab.bounding_box(board()) == before
     tab.pointer_up()

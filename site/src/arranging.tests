@@ -1,8 +1,8 @@
 // Moves hatches and trays, and draws and erases girders, in the room itself.
 import test_tabs { BrowserTab, css, role }
 import ./page_helpers {
-  build_room_a, color_at, drag, drag_and_hold, ink, new_room, notices, open_game, outcomes,
-  point_at, board, saved_rooms, skip_replay, swipe,
+  build_room_a, color_at, drag, begin_drag, ink, new_room, notices, open_game, outcomes, point_at,
+  board, saved_rooms, skip_replay, swipe,
 }
 import ./paint/colors
 import ./rules/level { Level }
@@ -38,7 +38,7 @@ test "a refused move says why, changes nothing, and adds no step to Undo" {
 test "a move is previewed in every picture, and is saved as one step when it's let go" {
   tab = build_room_a()
   tab.click("Move")
-  drag_and_hold(tab, 10.0, 5.0, 1.0, 5.0)
+  begin_drag(tab, 10.0, 5.0, 1.0, 5.0)
   expect outcomes(tab) == ["Broken", "Delivered"] and saved_level(tab) == room_a().level
   for picture in [board(), role(:img, "The room as Plumb sees it")] {
     expect color_at(tab, picture, 1.0, 4.45) == colors.wood

@@ -1,6 +1,6 @@
 // A room's guests, and how the workshop fits the window. Typed entries are in typing.tests.
 import test_tabs { BrowserTab, css, wait }
-import ./page_helpers { build_room_a, color_at, drag_and_hold, enter, heading, ink, notices, board }
+import ./page_helpers { build_room_a, color_at, begin_drag, enter, heading, ink, notices, board }
 import ./paint/colors { color_of }
 
 with test_tabs
@@ -53,7 +53,7 @@ test "the busiest room and its shelf fit a phone and a small laptop, and hold st
   tab.click("Move")
   tab.hover(board())
   before = tab.bounding_box(board())
-  drag_and_hold(tab, 10.0, 5.0, 5.0, 5.0)
+  begin_drag(tab, 10.0, 5.0, 5.0, 5.0)
   expect tab.bounding_box(board()) == before
 }
 

@@ -1,6 +1,6 @@
 import test_tabs { css, role, wait }
 import ./page_helpers {
-  color_at, drag, drag_and_hold, open_game, outcomes, board, skip_replay, verdict, watch_replay,
+  color_at, drag, begin_drag, open_game, outcomes, board, skip_replay, verdict, watch_replay,
   wind_to,
 }
 import ./paint/colors { tint_of }
@@ -32,7 +32,7 @@ test "every stroke replays every delivery" {
 
 test "a stroke's result is previewed before it's let go" {
   tab = open_game()
-  drag_and_hold(tab, 8.0, 10.0, 16.0, 14.0)
+  begin_drag(tab, 8.0, 10.0, 16.0, 14.0)
   expect outcomes(tab) == ["Delivered", "Delivered"]
 }
 
@@ -155,7 +155,7 @@ test "each trail is in its owner's color, and follows a stroke that's still in h
   // These are the dots for 1.2 seconds, when the parcels have fallen 7.25 and 5.8 meters.
   expect color_at(tab, board(), 10.0, 12.25) == colors.color_of(:plumb)
   expect color_at(tab, board(), 14.0, 13.2) == colors.color_of(:oolu)
-  drag_and_hold(tab, 8.0, 8.0, 12.0, 8.0)
+  begin_drag(tab, 8.0, 8.0, 12.0, 8.0)
   expect color_at(tab, board(), 10.0, 12.25) != colors.color_of(:plumb)
   expect color_at(tab, board(), 14.0, 13.2) == colors.color_of(:oolu)
 }

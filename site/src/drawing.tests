@@ -1,7 +1,7 @@
 import random
 import test_tabs { css }
 import ./page_helpers {
-  color_at, drag, drag_and_hold, ink, open_game, point_at, board, saved_draft, slide_to, targets,
+  color_at, drag, begin_drag, ink, open_game, point_at, board, saved_draft, slide_to, targets,
   touch,
 }
 import ./paint/colors
@@ -20,7 +20,7 @@ test "a drag draws a ramp between the nearest pegs, and pays for it" {
 
 test "a drag is priced as it goes, and is free if it ends where it began" {
   tab = open_game()
-  drag_and_hold(tab, 2.0, 14.0, 5.0, 18.0)
+  begin_drag(tab, 2.0, 14.0, 5.0, 18.0)
   expect ink(tab) == "5 used 25 left"
   point_at(tab, 2.0, 14.0)
   tab.pointer_up()
@@ -102,13 +102,13 @@ test "a shaky click near a ramp's end doesn't reshape it" {
 test "Escape abandons a stroke, and so does Undo" {
   tab = open_game()
   drag(tab, 2.0, 14.0, 8.0, 14.0)
-  drag_and_hold(tab, 2.0, 16.0, 5.0, 16.0)
+  begin_drag(tab, 2.0, 16.0, 5.0, 16.0)
   tab.press("escape")
   tab.pointer_up()
   expect ink(tab) == "6 used 24 left"
 
   tab.press("a")
-  drag_and_hold(tab, 8.0, 14.0, 12.0, 14.0)
+  begin_drag(tab, 8.0, 14.0, 12.0, 14.0)
   expect ink(tab) == "10 used 20 left"
   tab.press("ctrl+z")
   point_at(tab, 11.0, 14.0)

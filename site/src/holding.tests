@@ -1,6 +1,6 @@
 import test_tabs { BrowserTab, css, role }
 import ./page_helpers {
-  all_saves, best, build_room_a, color_at, drag, drag_and_hold, half_solve_level_12, heading, ink,
+  all_saves, best, build_room_a, color_at, drag, begin_drag, half_solve_level_12, heading, ink,
   link_to, new_room, notices, on_first_level, open_game, open_on_phone, open_room, outcomes, board,
   room_keys, saved_rooms, share, skip_replay, slide_to, store_room, toggle_hold, touch, verdict,
   watch_replay,
@@ -80,7 +80,7 @@ test "the last parcel can't be held, and the tools work as usual while another i
   expect tab.is_disabled("Undo") and holds_note(tab).starts_with("Mail is held for Plumb.")
 
   // These are each trail's dot for 1.2 seconds.
-  drag_and_hold(tab, 1.0, 20.0, 3.0, 20.0)
+  begin_drag(tab, 1.0, 20.0, 3.0, 20.0)
   expect color_at(tab, board(), 10.0, 12.25) != color_of(:plumb)
   expect color_at(tab, board(), 14.0, 13.2) == color_of(:oolu)
   expect outcomes(tab) == ["Held", "Broken"]

@@ -2,7 +2,7 @@
 import browser
 import test_tabs { BrowserTab, css }
 import ./page_helpers {
-  build_room_a, drag, drag_and_hold, enter, half_solve_level_12, notices, open_game, outcomes,
+  build_room_a, drag, begin_drag, enter, half_solve_level_12, notices, open_game, outcomes,
   point_at, toggle_hold, wind_to,
 }
 import ./paint/brush { Lettering }
@@ -91,7 +91,7 @@ test "an author's label is lettered at once, and so is what a girder does to a p
 test "a hatch in hand is tagged with the reason, just where it would be refused" {
   tab = build_room_a()
   tab.click("Move")
-  drag_and_hold(tab, 10.0, 5.0, 10.0, 7.0)
+  begin_drag(tab, 10.0, 5.0, 10.0, 7.0)
   expect lettered_by(() => point_at(tab, 10.0, 10.0)).has("Too near a ramp")
   expect not lettered_by(() => point_at(tab, 10.0, 9.0)).has("Too near a ramp")
 }

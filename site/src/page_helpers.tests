@@ -1,4 +1,4 @@
-// Steps and questions that the page tests share. Places are in the room's own squares.
+// Steps and questions that the page tests share. Points are in the room's own squares.
 import json
 import test_tabs { BrowserTab, css, open_blank_tab, open_tab, wait }
 import ./rules/album { Album }
@@ -41,14 +41,14 @@ pub fn point_at(tab: BrowserTab, x: F64, y: F64) {
   tab.point_at(board(), pixels_to(tab, board(), x), pixels_to(tab, board(), y))
 }
 
-pub fn drag_and_hold(tab: BrowserTab, x1: F64, y1: F64, x2: F64, y2: F64) {
+pub fn begin_drag(tab: BrowserTab, x1: F64, y1: F64, x2: F64, y2: F64) {
   point_at(tab, x1, y1)
   tab.pointer_down()
   point_at(tab, x2, y2)
 }
 
 pub fn drag(tab: BrowserTab, x1: F64, y1: F64, x2: F64, y2: F64) {
-  drag_and_hold(tab, x1, y1, x2, y2)
+  begin_drag(tab, x1, y1, x2, y2)
   tab.pointer_up()
 }
 

@@ -1,7 +1,7 @@
 // Passing the levels, and the seals and bests that it wins.
 import test_tabs { css }
 import ./page_helpers {
-  best, drag, drag_and_hold, ink, open_game, outcomes, point_at, skip_replay, verdict, watch_replay,
+  best, drag, begin_drag, ink, open_game, outcomes, point_at, skip_replay, verdict, watch_replay,
 }
 import ./rules/levels { level_at, level_count }
 
@@ -35,7 +35,7 @@ test "deliveries from different trials don't add up to a pass" {
 
 test "a preview doesn't pass a level" {
   tab = open_game()
-  drag_and_hold(tab, 8.0, 10.0, 16.0, 14.0)
+  begin_drag(tab, 8.0, 10.0, 16.0, 14.0)
   watch_replay()
   expect verdict(tab) == "Let go to send the mail"
   point_at(tab, 8.0, 10.0)
@@ -46,7 +46,7 @@ test "a preview doesn't pass a level" {
 test "a winning stroke that's abandoned is never saved" {
   tab = open_game()
   drag(tab, 2.0, 20.0, 5.0, 20.0)
-  drag_and_hold(tab, 8.0, 10.0, 16.0, 14.0)
+  begin_drag(tab, 8.0, 10.0, 16.0, 14.0)
   expect outcomes(tab) == ["Delivered", "Delivered"]
   (key, left) = each(("escape", "3 used 27 left"), ("ctrl+z", "0 used 30 left"))
   tab.press(key)

@@ -1,6 +1,6 @@
 import test_tabs { BrowserTab, css }
 import ./page_helpers {
-  build_room_a, drag, drag_and_hold, enter, link_to, new_room, open_game, open_room, outcomes,
+  build_room_a, drag, begin_drag, enter, link_to, new_room, open_game, open_room, outcomes,
   shelf_entry, skip_replay, store_room, targets,
 }
 import ./rules/link { code_for }
@@ -22,7 +22,7 @@ test "Share copies and shows a link to the room and its drawing" {
 test "Share is available just while the drawing passes, and a preview doesn't count" {
   tab = open_game()
   new_room(tab)
-  drag_and_hold(tab, 8.0, 10.0, 16.0, 14.0)
+  begin_drag(tab, 8.0, 10.0, 16.0, 14.0)
   expect tab.is_disabled("Share")
   tab.pointer_up()
   expect tab.is_enabled("Share")

@@ -1,8 +1,8 @@
 // Two or three tabs that share a level or a room, and follow each other's changes to it.
 import test_tabs { wait }
 import ./page_helpers {
-  best, build_room_a, color_at, delete_room, drag, drag_and_hold, enter, heading, ink, link_a,
-  link_to, notices, on_first_level, open_game, outcomes, board, room_keys, saved_rooms, skip_replay,
+  best, build_room_a, color_at, delete_room, drag, begin_drag, enter, heading, ink, link_a, link_to,
+  notices, on_first_level, open_game, outcomes, board, room_keys, saved_rooms, skip_replay,
   toggle_hold,
 }
 import ./paint/colors { color_of }
@@ -39,9 +39,9 @@ test "tabs that draw at the same time keep each other's levels, and the first st
   set_time_limit(120s)
   (first, second, third) = (open_game(), open_game(), open_game())
   third.click("Level 2")
-  drag_and_hold(first, 9.0, 10.0, 15.0, 13.0)
-  drag_and_hold(second, 8.0, 10.0, 16.0, 14.0)
-  drag_and_hold(third, 13.0, 16.0, 18.0, 10.0)
+  begin_drag(first, 9.0, 10.0, 15.0, 13.0)
+  begin_drag(second, 8.0, 10.0, 16.0, 14.0)
+  begin_drag(third, 13.0, 16.0, 18.0, 10.0)
   for tab in [first, third, second] { tab.pointer_up() }
 
   first.reload()
@@ -55,9 +55,9 @@ test "tabs that draw at the same time keep each other's rooms, and the better be
   set_time_limit(120s)
   (first, second) = (open_game(link_to(room_a())), open_game(link_to(room_a())))
   third = open_game(link_to(room_a([:bottle(9)])))
-  drag_and_hold(first, 9.0, 10.0, 15.0, 13.0)
-  drag_and_hold(second, 2.0, 20.0, 5.0, 20.0)
-  drag_and_hold(third, 8.0, 10.0, 16.0, 14.0)
+  begin_drag(first, 9.0, 10.0, 15.0, 13.0)
+  begin_drag(second, 2.0, 20.0, 5.0, 20.0)
+  begin_drag(third, 8.0, 10.0, 16.0, 14.0)
   for tab in [first, third, second] { tab.pointer_up() }
   expect ink(second) == "7 used 23 left"
   second.click("Clear")

@@ -31,26 +31,26 @@ pub table advice_on(refusal: Refusal) -> Str {
 }
 
 pub table reason_for(fault: Fault) -> Str {
-  :bad_title          => "A title has 1 to 40 characters, and can’t be blank."
-  :bad_bottle         => "A bottle holds 1 to 60 ink."
-  :bad_label          => "A label is a speed of 1 to 30."
-  :bottle_not_whole   => "A bottle has to hold a whole number of ink, from 1 to 60."
-  :label_not_whole    => "A label has to be a whole number from 1 to 30."
-  :too_few_guests     => "A room needs at least two guests."
-  :too_many_guests    => "A room takes at most four guests."
-  :repeated_guest     => "That guest is already here."
-  :too_many_girders   => "A room takes at most 12 girders."
-  :repeated_girder    => "That girder is already there."
-  :repeated_ramp      => "That ramp is already there."
-  :bottle_below_ink   => "The bottle can’t hold less than the ink that’s drawn."
-  :tray_outside       => "A tray has to lie wholly in the room."
-  :trays_touch        => "Two trays can’t touch."
-  :hatch_near_wall    => "A hatch has to be at least one square from every wall."
-  :hatch_near_hatch   => "Two hatches have to be at least two squares apart."
-  :hatch_near_tray    => "A hatch has to be at least one square from every tray."
-  :hatch_near_girder  => "A hatch has to be at least one square from every girder."
-  :hatch_near_ramp    => "A hatch has to be at least one square from every ramp."
-  :no_place_for_guest => "There’s no place for another hatch and tray. Erase a girder or a ramp."
+  :bad_title         => "A title has 1 to 40 characters, and can’t be blank."
+  :bad_bottle        => "A bottle holds 1 to 60 ink."
+  :bad_label         => "A label is a speed of 1 to 30."
+  :bottle_not_whole  => "A bottle has to hold a whole number of ink, from 1 to 60."
+  :label_not_whole   => "A label has to be a whole number from 1 to 30."
+  :too_few_guests    => "A room needs at least two guests."
+  :too_many_guests   => "A room takes at most four guests."
+  :repeated_guest    => "That guest is already here."
+  :too_many_girders  => "A room takes at most 12 girders."
+  :repeated_girder   => "That girder is already there."
+  :repeated_ramp     => "That ramp is already there."
+  :bottle_below_ink  => "The bottle can’t hold less than the ink that’s drawn."
+  :tray_outside      => "A tray has to lie wholly in the room."
+  :trays_touch       => "Two trays can’t touch."
+  :hatch_near_wall   => "A hatch has to be at least one square from every wall."
+  :hatch_near_hatch  => "Two hatches have to be at least two squares apart."
+  :hatch_near_tray   => "A hatch has to be at least one square from every tray."
+  :hatch_near_girder => "A hatch has to be at least one square from every girder."
+  :hatch_near_ramp   => "A hatch has to be at least one square from every ramp."
+  :no_spot_for_guest => "There’s no place for another hatch and tray. Erase a girder or a ramp."
 }
 
 // A short reason, for the faults that dragging can cause.

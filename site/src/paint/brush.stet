@@ -36,17 +36,17 @@ pub fn Brush.new(pen: CanvasRenderingContext2D, camera: Camera) -> Brush {
   Brush { pen, camera }
 }
 
-// Paints with the origin moved to `place`, and the axes turned.
-pub fn Brush.at(self, place: Vector, turn: F64, paint: fn()) {
+// Paints with the origin moved to `point`, and the axes turned.
+pub fn Brush.at(self, point: Vector, turn: F64, paint: fn()) {
   @pen.save()
-  @pen.translate(place.x, place.y)
+  @pen.translate(point.x, point.y)
   @pen.rotate(turn)
   paint()
   @pen.restore()
 }
 
-// Paints something at `place` that stays the right way up, however the room is turned.
-pub fn Brush.upright_at(self, place: Vector, paint: fn()) { @at(place, -@camera.turn, paint) }
+// Paints something at `point` that stays the right way up, however the room is turned.
+pub fn Brush.upright_at(self, point: Vector, paint: fn()) { @at(point, -@camera.turn, paint) }
 
 pub fn Brush.faded(self, opacity: F64, paint: fn()) {
   @pen.save()

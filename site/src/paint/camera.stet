@@ -20,8 +20,8 @@ pub fn Camera.span(self) -> F64 {
   (F64(room_size) + 2.0 * frame_width) * (@turn.cos().abs() + @turn.sin().abs())
 }
 
-// The place in the room that's shown at these fractions of the picture's width and height.
-pub fn Camera.place_at(self, across: F64, down: F64) -> Vector {
+// The point in the room that's shown at these fractions of the picture's width and height.
+pub fn Camera.point_at(self, across: F64, down: F64) -> Vector {
   middle + vector(across - 0.5, down - 0.5).rotate(vector(@turn.cos(), -@turn.sin())) * @span()
 }
 

@@ -34,14 +34,14 @@ pub fn paint_handles(brush: Brush, ramps: [Ramp]) {
 }
 
 // Lights up the line that a press would adjust or erase.
-pub fn paint_target(brush: Brush, tool: Tool, lines: [Ramp], place: Vector) {
-  index = find_line(lines, place) else return
+pub fn paint_target(brush: Brush, tool: Tool, lines: [Ramp], point: Vector) {
+  index = find_line(lines, point) else return
   color = if tool == :erase { colors.alarm } else { colors.ink }
   brush.faded(0.25, () => brush.segment(segment_of(lines[index]), color, 0.8))
 }
 
-pub fn paint_cursor(brush: Brush, place: Vector) {
-  brush.ring(position_of(nearest_peg(place)), 0.3, colors.ink, 0.08)
+pub fn paint_cursor(brush: Brush, point: Vector) {
+  brush.ring(position_of(nearest_peg(point)), 0.3, colors.ink, 0.08)
 }
 
 pub fn paint_gesture(brush: Brush, gesture: Gesture) {
@@ -96,8 +96,8 @@ pub fn paint_movables(brush: Brush, parcels: [Parcel]) {
   }
 }
 
-pub fn paint_fixture_target(brush: Brush, parcels: [Parcel], place: Vector) {
-  fixture = find_fixture(parcels, place) else return
+pub fn paint_fixture_target(brush: Brush, parcels: [Parcel], point: Vector) {
+  fixture = find_fixture(parcels, point) else return
   brush.faded(0.25, () => paint_outline(brush, fixture, colors.ink, 0.5))
 }
 
@@ -116,8 +116,8 @@ fn paint_fixture_in_hand(brush: Brush, fixture: Fixture, fault: Fault?) {
     fixture.parcel.tray_point(0.0, 1.0)
   }
 
-  place = over_or_under(brush.camera, center, vector(0.0, 0.0), gap: 2.8)
-  paint_tag(brush, wording.tag_for_fault(found), place, colors.alarm)
+  point = over_or_under(brush.camera, center, vector(0.0, 0.0), gap: 2.8)
+  paint_tag(brush, wording.tag_for_fault(found), point, colors.alarm)
 }
 
 fn paint_outline(brush: Brush, fixture: Fixture, color: Str, width: F64) {

@@ -65,8 +65,8 @@ pub fn paint_floor(brush: Brush, parcel: Parcel, is_labeled: Bool) {
   brush.at(lowest, -Camera.of(owner).turn, () => {
     brush.line([vector(-7.0, 0.0), vector(7.0, 0.0)], color_of(owner), carpet_width)
     if is_labeled {
-      place = vector(label_shift(parcel, lowest), 0.0)
-      brush.words("{owner.title} {owner.surname}’s floor", place, 0.52, colors.white)
+      point = vector(label_shift(parcel, lowest), 0.0)
+      brush.words("{owner.title} {owner.surname}’s floor", point, 0.52, colors.white)
     }
   })
 }

@@ -45,8 +45,8 @@ pub fn paint_damage_report(brush: Brush, parcel: Parcel, flight: Flight) {
 
   if flight.outcome != :broken { return }
   speed = wording.speed(flight.hardest_knock_by(flight.last_tick()))
-  place = flight.end() + (middle - flight.end()).normalize_or_zero() * 2.2
-  paint_tag(brush, "{speed} > {parcel.limit}", place, color_of(parcel.owner))
+  point = flight.end() + (middle - flight.end()).normalize_or_zero() * 2.2
+  paint_tag(brush, "{speed} > {parcel.limit}", point, color_of(parcel.owner))
 }
 
 // Says why a parcel that's still whole hasn't arrived.
@@ -62,8 +62,8 @@ pub fn paint_delay_report(brush: Brush, parcel: Parcel, flight: Flight) {
   // The tag goes on the side that the parcel fell from, unless it would cover the hatch there.
   is_near_hatch = (flight.end() - flight.path[0]).length() < 3.0
   side = if is_near_hatch { parcel.owner.down() } else { -parcel.owner.down() }
-  place = over_or_under(brush.camera, flight.end(), side)
-  paint_tag(brush, wording.status_of(flight.outcome), place, color_of(parcel.owner))
+  point = over_or_under(brush.camera, flight.end(), side)
+  paint_tag(brush, wording.status_of(flight.outcome), point, color_of(parcel.owner))
 }
 
 // A tag is wide, so it goes over or under a spot on the screen, whichever is nearer to `toward`
@@ -76,10 +76,10 @@ pub fn over_or_under(camera: Camera, spot: Vector, toward: Vector, gap: F64 = 1.
 }
 
 // A short label, which is moved as far as it must be to fit in the picture.
-pub fn paint_tag(brush: Brush, text: Str, place: Vector, color: Str) {
+pub fn paint_tag(brush: Brush, text: Str, point: Vector, color: Str) {
   width = 0.7 + 0.34 * F64(text.char_count())
   margin = max(width / 2.0 - 0.5, 0.0)
-  brush.upright_at(place.map(part => part.clamp(margin, F64(room_size) - margin)), () => {
+  brush.upright_at(point.map(part => part.clamp(margin, F64(room_size) - margin)), () => {
     brush.box(vector(0.0, 0.0), width, 1.0, color, rounding: 0.3)
     brush.words(text, vector(0.0, 0.0), 0.62, colors.white)
   })

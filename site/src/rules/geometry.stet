@@ -33,10 +33,10 @@ pub fn Segment.runs_into(self, other: Segment) -> Bool {
     and 0.0 <= gap.cross(span) / slant <= 1.0
 }
 
-// A place outside the room gets the nearest peg on its wall.
-pub fn nearest_peg(place: Vector) -> Peg {
+// A point outside the room gets the nearest peg on its wall.
+pub fn nearest_peg(point: Vector) -> Peg {
   Peg {
-    x: place.x.round().to_int_clamped(0, room_size),
-    y: place.y.round().to_int_clamped(0, room_size),
+    x: point.x.round().to_int_clamped(0, room_size),
+    y: point.y.round().to_int_clamped(0, room_size),
   }
 }

@@ -32,7 +32,7 @@ pub type Fault =
   | hatch_near_tray
   | hatch_near_girder
   | hatch_near_ramp
-  | no_place_for_guest
+  | no_spot_for_guest
 
 // These are README.md's words and figures, for a room with these ramps drawn in it.
 pub spec fn is_lawful(level: Level, ramps: [Ramp]) -> Bool {

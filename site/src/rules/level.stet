@@ -59,8 +59,9 @@ pub fn Parcel.is_in_tray(self, position: Vector) -> Bool {
     and 0.0 < -offset.dot(@owner.down()) < tray_depth
 }
 
-// `girders` are lines that come with the room. `plan` is the postmaster's own answer, which sets
-// the par and supplies the hints.
+// The layout of one of the twelve levels, or of a workshop Room. `girders` are lines that come with
+// it. `plan` is the postmaster's own answer, or a received room's author's, which sets the par and
+// supplies the hints. A room that's built here has none.
 pub data Level {
   title: Text,
   memo: Text,

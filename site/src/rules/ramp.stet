@@ -11,6 +11,8 @@ pub data Peg { x: Coordinate, y: Coordinate }
 pub Peg is Json
 pub Peg is Ordered
 
+// A straight line between two pegs. It may be a ramp that the player has drawn, or else a girder or
+// a wall, which costs no ink.
 pub data Ramp { from: Peg, to: Peg } where from != to
 pub Ramp is Json
 pub Ramp is Ordered

@@ -85,7 +85,7 @@ fn change_parcel(edit level: Level, guest: Ambassador, change: fn(edit Parcel)) 
 }
 
 // The tray goes as near as it can to the middle of the guest's floor, and the hatch high above it.
-// Every place is tried before the guest is turned away.
+// Every spot is tried before the guest is turned away.
 fn with_newcomer(level: Level, owner: Ambassador, ramps: [Ramp]) -> Level {
   if level.parcels.size >= most_guests { fail Fault.too_many_guests }
   if level.parcels.any(parcel => parcel.owner == owner) { fail Fault.repeated_guest }
@@ -105,14 +105,14 @@ fn with_newcomer(level: Level, owner: Ambassador, ramps: [Ramp]) -> Level {
     }
   }
 
-  fail Fault.no_place_for_guest
+  fail Fault.no_spot_for_guest
 }
 
-fn pegs_nearest(place: Vector) -> List<Peg> {
+fn pegs_nearest(point: Vector) -> List<Peg> {
   var pegs = List<Peg>()
   for y in 0..=room_size {
     for x in 0..=room_size { pegs.push(peg(x, y)) }
   }
 
-  pegs.sorted_by(spot => (position_of(spot) - place).length_squared())
+  pegs.sorted_by(spot => (position_of(spot) - point).length_squared())
 }

@@ -65,7 +65,7 @@ test "a guest finds the last free dot, and is refused when there's none" {
   expect arrived.level.parcels[2].hatch == peg(23, 1)
   expect crowded
     .with_change(:girders(slats + [line(11, 1, 23, 1)]))
-    .with_change(:invite(:tock)) fails Fault.no_place_for_guest
+    .with_change(:invite(:tock)) fails Fault.no_spot_for_guest
 }
 
 test "after any changes, the drawing is one that could be drawn in the room" (

@@ -6,9 +6,9 @@ import ./ramp { room_size }
 // A slanted tray's corners are rounded, so a gap that's smaller than this is a touch.
 const hair = 1e-9
 
-// This is 0 for a place that's in the tray.
-pub fn distance_from_tray(parcel: Parcel, place: Vector) -> F64 {
-  offset = place - position_of(parcel.tray)
+// This is 0 for a point that's in the tray.
+pub fn distance_from_tray(parcel: Parcel, point: Vector) -> F64 {
+  offset = point - position_of(parcel.tray)
   (across, height) = (offset.dot(parcel.owner.right()), -offset.dot(parcel.owner.down()))
   beside = max(across.abs() - tray_half_width, 0.0)
   vector(beside, height - height.clamp(0.0, tray_depth)).length()

@@ -12,9 +12,9 @@ fn outline(parcel: Parcel) -> List<Segment> {
   List.filled_by(4, i => Segment { from: corners[i], to: corners[(i + 1) % 4] })
 }
 
-fn measured_distance(parcel: Parcel, place: Vector) -> F64 {
-  if parcel.is_in_tray(place) { return 0.0 }
-  outline(parcel).map(side => side.distance_to(place)).min() else panic("a tray has sides")
+fn measured_distance(parcel: Parcel, point: Vector) -> F64 {
+  if parcel.is_in_tray(point) { return 0.0 }
+  outline(parcel).map(side => side.distance_to(point)).min() else panic("a tray has sides")
 }
 
 fn reaches(parcel: Parcel, other: Parcel) -> Bool {
@@ -31,10 +31,10 @@ test "every dot is as far from a tray as it is from its outline, unless it's ins
   parcel = tray_at(Ambassador.all[each(0..6)], peg(11, 13))
   for x in 0..=room_size {
     for y in 0..=room_size {
-      place = position_of(peg(x, y))
-      measured = measured_distance(parcel, place)
-      expect (distance_from_tray(parcel, place) - measured).abs() < 1e-9
-      expect (distance_from_tray(parcel, place) < 1.0) == (measured < 0.999)
+      point = position_of(peg(x, y))
+      measured = measured_distance(parcel, point)
+      expect (distance_from_tray(parcel, point) - measured).abs() < 1e-9
+      expect (distance_from_tray(parcel, point) < 1.0) == (measured < 0.999)
     }
   }
 }

@@ -94,12 +94,12 @@ pub fn choose(chosen: Tool) {
   if @tools.has(chosen) { @tool = chosen }
 }
 
-pub fn begin_gesture(using: Tool, place: Vector) {
-  @gesture = Gesture.begin(using, @setup, place, @is_building)
+pub fn begin_gesture(using: Tool, point: Vector) {
+  @gesture = Gesture.begin(using, @setup, point, @is_building)
 }
 
-pub fn move_gesture(place: Vector) {
-  if edit @gesture is some(gesture) { gesture.move_to(place) }
+pub fn move_gesture(point: Vector) {
+  if edit @gesture is some(gesture) { gesture.move_to(point) }
 }
 
 pub fn cancel_gesture() { @gesture = none }

@@ -9,37 +9,37 @@ const main_button = 0
 const right_button = 2
 
 // Where in the room the player is pointing.
-pub var place: Vector? = none
+pub var point: Vector? = none
 
-// The pointer that began the gesture. It's none if the keyboard did.
-var holder: Int? = none
+// The id of the pointer that began the gesture. It's none if the keyboard did.
+var steering_id: Int? = none
 
 pub fn press(event: PointerEvent) {
   if is_bystander(event) or not [main_button, right_button].has(event.button) { return }
-  @holder = event.id
-  @place = place_of(event)
-  game.begin_gesture(tool_for(event), place_of(event))
+  @steering_id = event.id
+  @point = point_of(event)
+  game.begin_gesture(tool_for(event), point_of(event))
 }
 
 // A pointer steers only a gesture that it began, so it leaves the keyboard's alone.
 pub fn move(event: PointerEvent) {
-  if game.gesture is not none and @holder != event.id { return }
-  @place = place_of(event)
-  game.move_gesture(place_of(event))
+  if game.gesture is not none and @steering_id != event.id { return }
+  @point = point_of(event)
+  game.move_gesture(point_of(event))
 }
 
 pub fn release(event: PointerEvent) {
-  if @holder != event.id { return }
-  @holder = none
+  if @steering_id != event.id { return }
+  @steering_id = none
   game.finish_gesture()
 }
 
 pub fn cancel(event: PointerEvent) {
-  if @holder == event.id { game.cancel_gesture() }
+  if @steering_id == event.id { game.cancel_gesture() }
 }
 
 pub fn leave() {
-  if game.gesture is none { @place = none }
+  if game.gesture is none { @point = none }
 }
 
 pub fn hear_key(event: KeyEvent) {
@@ -56,27 +56,27 @@ pub fn hear_key(event: KeyEvent) {
 }
 
 fn step(direction: Vector) {
-  next = position_of(nearest_peg((@place else middle) + viewpoint.camera.grid_step(direction)))
-  @place = next
+  next = position_of(nearest_peg((@point else middle) + viewpoint.camera.grid_step(direction)))
+  @point = next
   game.move_gesture(next)
 }
 
 fn press_or_release() {
-  @holder = none
-  here = @place else middle
-  @place = here
+  @steering_id = none
+  here = @point else middle
+  @point = here
   if game.gesture is none { game.begin_gesture(game.tool, here) } else { game.finish_gesture() }
 }
 
 // A second finger, or a resting palm, mustn't disturb a stroke.
 fn is_bystander(event: PointerEvent) -> Bool {
-  game.gesture is not none and @holder is some(id) and id != event.id
+  game.gesture is not none and @steering_id is some(id) and id != event.id
 }
 
 fn tool_for(event: PointerEvent) -> Tool {
   if event.button == right_button { :erase } else if event.shift { :adjust } else { game.tool }
 }
 
-fn place_of(event: PointerEvent) -> Vector {
-  viewpoint.camera.place_at(event.x / event.width, event.y / event.height)
+fn point_of(event: PointerEvent) -> Vector {
+  viewpoint.camera.point_at(event.x / event.width, event.y / event.height)
 }

@@ -8,7 +8,7 @@ import ../rules/trial { Trial }
 import ./game
 import ./shelf_store
 
-// One of the twelve levels, or a room on the shelf.
+// Where the player can be: one of the twelve levels, or a room on the shelf.
 pub type Place = level(LevelNumber) | room(id: Text)
 
 live saved_drafts = storage.slot(

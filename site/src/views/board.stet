@@ -27,7 +27,7 @@ pub view Board() {
         game.gesture,
         game.dispatch.held_guests(),
         game.tool,
-        pointer.place,
+        pointer.point,
         hints.penciled,
         replay.tick,
         viewpoint.camera,
@@ -55,17 +55,17 @@ fn paint(brush: Brush) {
   if game.tool == :adjust { handiwork.paint_handles(brush, game.shown_drawing.ramps) }
   if game.tool == :move { handiwork.paint_movables(brush, game.level.parcels) }
   if game.gesture is some(gesture) { handiwork.paint_gesture(brush, gesture) }
-  place = pointer.place else return
-  if game.gesture is none { paint_target(brush, place) }
-  handiwork.paint_cursor(brush, place)
+  point = pointer.point else return
+  if game.gesture is none { paint_target(brush, point) }
+  handiwork.paint_cursor(brush, point)
 }
 
-fn paint_target(brush: Brush, place: Vector) {
+fn paint_target(brush: Brush, point: Vector) {
   match game.tool {
     :draw | :girder => {}
-    :move => handiwork.paint_fixture_target(brush, game.level.parcels, place)
-    :adjust => handiwork.paint_target(brush, :adjust, game.drawing.ramps, place)
+    :move => handiwork.paint_fixture_target(brush, game.level.parcels, point)
+    :adjust => handiwork.paint_target(brush, :adjust, game.drawing.ramps, point)
     :erase =>
-      handiwork.paint_target(brush, :erase, erasable_lines(game.setup, game.is_building), place)
+      handiwork.paint_target(brush, :erase, erasable_lines(game.setup, game.is_building), point)
   }
 }
