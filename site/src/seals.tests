@@ -1,11 +1,17 @@
 // Passing the levels, and the seals and bests that it wins.
-import test_tabs { css }
+import test_tabs { BrowserTab, css }
 import ./page_helpers {
   best, drag, begin_drag, ink, open_game, outcomes, point_at, skip_replay, verdict, watch_replay,
 }
 import ./rules/levels { level_at, level_count }
+import ./rules/ramp { Ramp }
+import ./state/hints
 
 with test_tabs
+
+fn draw_ramp(tab: BrowserTab, ramp: Ramp) {
+  drag(tab, F64(ramp.from.x), F64(ramp.from.y), F64(ramp.to.x), F64(ramp.to.y))
+}
 
 test "passing a level earns a seal, and leads to the next" {
   tab = open_game()
@@ -16,6 +22,25 @@ test "passing a level earns a seal, and leads to the next" {
   expect tab.is_visible("Save 2 more ink for gold.") and tab.is_visible("Level 1, silver seal")
   tab.click("Next level")
   expect tab.is_visible("Level 2 of 12") and ink(tab) == "0 used 30 left"
+}
+
+test "README.md's first game goes as it says" {
+  set_time_limit(120s)
+  tab = open_game()
+  watch_replay()
+  expect outcomes(tab) == ["Broken", "Broken"]
+  draw_ramp(tab, hints.first_stroke)
+  expect ink(tab) == "9 used 21 left"
+  watch_replay()
+  expect verdict(tab) == "All delivered: Silver seal"
+    and tab.is_visible("Save 2 more ink for gold.")
+  for button in ["Clear", "Hint"] { tab.click(button) }
+  draw_ramp(tab, level_at(1).plan[0])
+  expect ink(tab) == "7 used 23 left"
+  watch_replay()
+  expect verdict(tab) == "All delivered: Gold seal"
+  tab.click("Next level")
+  expect tab.is_visible("Level 2 of 12")
 }
 
 test "deliveries from different trials don't add up to a pass" {
@@ -137,10 +162,7 @@ test "the whole game can be played to its end" {
   set_time_limit(120s)
   tab = open_game()
   for number in 1..=level_count {
-    for ramp in level_at(number).plan {
-      drag(tab, F64(ramp.from.x), F64(ramp.from.y), F64(ramp.to.x), F64(ramp.to.y))
-    }
-
+    for ramp in level_at(number).plan { draw_ramp(tab, ramp) }
     skip_replay(tab)
     expect verdict(tab) == "All delivered: Gold seal"
     expect tab.is_visible("Postmaster General") == (number == level_count)
